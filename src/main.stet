@@ -1,0 +1,31 @@
+// lounges --listen HOST:PORT
+//
+// A chat server whose lounges split when they're crowded and merge when they're quiet.
+
+import cli
+import net
+import tasks
+import server/listener
+import ./chat { Shared }
+import ./talk
+
+data Options is cli.Cli {
+  listen: net.Address,  // where residents connect
+}
+
+// The exit code is 2 for a bad option, and 1 for any other failure.
+fn main() {
+  options = cli.read<Options>("lounges")
+  address = options.listen
+  with Shared = chat.new() {
+    has_listened = listener.serve(
+      address.host,
+      address.port,
+      talk.options,
+      port => Console.line("listening on {address.line_with_port(port)}"),
+      connection => talk.handle_connection(edit connection),
+      talk.send_goodbye,
+    )
+    if not has_listened { tasks.quit(1) }
+  }
+}

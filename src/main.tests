@@ -1,0 +1,95 @@
+// These tests run the real main on a simulated network and clock, so a wait takes no time and a
+// race can be repeated.
+import tasks
+import server/scenarios { checkpoint, close, send_sigterm, wait, write_bytes }
+
+with scenarios
+
+fn with_server(flags: [Str], scenario: fn()) {
+  scenarios.run(main, settings: ["--listen", "127.0.0.1:8090"] + flags, scenario)
+}
+
+// Sends text on the named connection, which stays open, and returns what arrives within a second.
+fn send(connection: Str, text: Str) -> Text {
+  write_bytes(connection, text, 1s).bytes().utf8_lossy()
+}
+
+fn receive(connection: Str) -> Text { send(connection, "") }
+
+// Connects each resident under their own name, and discards what they're told of the arrivals.
+fn connect(names: [Str]) {
+  for name in names {
+    expect send(name, "hello {name}\n").starts_with("welcome {name}\n")
+  }
+
+  discard_output(names)
+}
+
+fn discard_output(names: [Str]) {
+  for name in names { _ = write_bytes(name, "", 10ms) }
+}
+
+test "a message reaches the speaker and the listeners, but not someone who comes later" {
+  with_server([], () => {
+    connect(["ann", "bob"])
+    expect send("ann", "say hi all\r\n") == "said ann hi all\n"
+    expect receive("bob") == "said ann hi all\n"
+    expect send("cat", "hello cat\n") == "welcome cat\n"
+  })
+}
+
+test "a name is held until its connection ends" {
+  with_server([], () => {
+    connect(["ann"])
+    reply = write_bytes("other", "hello Ann\n", 1s)
+    expect reply.bytes().starts_with("error name-taken ") and reply.is_closed()
+
+    close("ann")
+    wait(1s)
+    connect(["ann"])
+  })
+}
+
+test "of those who ask for a name at once, one gets it" {
+  with_server([], () => {
+    replies = simulate(only: [], () => tasks.map_index(3, i => send("client-{i}", "hello ann\n")))
+    expect replies.count(reply => reply.starts_with("welcome ann\n")) == 1
+    expect replies.count(reply => reply.starts_with("error name-taken ")) == 2
+  })
+}
+
+test "a bad first line closes the connection, and a later one is only refused" {
+  with_server([], () => {
+    reply = write_bytes("stranger", "say hi\nhello eve\n", 1s)
+    expect reply.bytes() == "error no-hello begin with: hello NAME\n" and reply.is_closed()
+
+    connect(["ann"])
+    expect send("ann", "\ndance\n").starts_with("error bad-command ")
+    longest = "a".repeat(1020)
+    expect send("ann", "say {longest}a\nsay {longest}\n")
+      == "error too-long a line is at most 1024 bytes\nsaid ann {longest}\n"
+  })
+}
+
+test "a resident may listen in silence, but a stranger may not" {
+  with_server([], () => {
+    connect(["ann"])
+    expect receive("stranger") == ""
+    wait(5m)
+    expect receive("stranger") == "bye idle\n"
+    expect send("ann", "say still here\nquit\n") == "said ann still here\nbye quit\n"
+  })
+}
+
+test "a shutdown delivers what was accepted, and doesn't wait for idle residents" {
+  with_server([], () => {
+    connect(["ann", "bob"])
+    expect send("ann", "say good night\n") == "said ann good night\n"
+    since = checkpoint()
+    send_sigterm()
+    expect since.exit_codes() == [0]
+    expect checkpoint().at - since.at < 1000
+    heard = receive("bob")
+    expect heard.starts_with("said ann good night\n") and heard.ends_with("bye shutdown\n")
+  })
+}

@@ -1,0 +1,74 @@
+// The lines that clients send, and those that they're sent. README.md describes them for users.
+
+pub const max_line_size = 1024
+const max_name_size = 24
+
+pub type Command = say(Text) | quit
+
+pub table Refusal | code: Str     | explanation: Str {
+  no_hello        | "no-hello"    | "begin with: hello NAME"
+  bad_name        | "bad-name"    | "a name is 1 to 24 of a-z, 0-9, _ and -"
+  name_taken      | "name-taken"  | "somebody is connected under that name"
+  bad_text        | "bad-text"    | "a line is UTF-8 with no control characters"
+  too_long        | "too-long"    | "a line is at most 1024 bytes"
+  bad_command     | "bad-command" | "try: say TEXT, quit"
+}
+
+pub table Goodbye | code: Str {
+  quit            | "quit"
+  too_slow        | "too-slow"
+  full            | "full"
+  idle            | "idle"
+  shutdown        | "shutdown"
+}
+
+pub type Notice =
+  | welcome(name: Text)
+  | said(speaker: Text, text: Text)
+  | refused(Refusal)
+  | bye(Goodbye)
+
+pub fn Notice.line(self) -> Text {
+  match self {
+    :welcome(name) => "welcome {name}\n"
+    :said(speaker, text) => "said {speaker} {text}\n"
+    :refused(refusal) => "error {refusal.code} {refusal.explanation}\n"
+    :bye(reason) => "bye {reason.code}\n"
+  }
+}
+
+// Reads a connection's first line, and returns the name in it.
+pub fn parse_hello(line: [u8]) -> Text fails Refusal {
+  (verb, rest) = first_word(printable(line))
+  if verb != "hello" { fail Refusal.no_hello }
+  parse_name(rest)
+}
+
+pub fn parse_command(line: [u8]) -> Command fails Refusal {
+  match first_word(printable(line)) {
+    ("say", text) if text != "" => :say(text)
+    ("quit", "") => :quit
+    else => fail Refusal.bad_command
+  }
+}
+
+// With a control character, such as CR, a message could pass for someone else's.
+fn printable(line: [u8]) -> Str fails Refusal {
+  text = line.utf8() else fail Refusal.bad_text
+  if text.chars.any(char => char.is_unsafe_to_print()) { fail Refusal.bad_text }
+  text
+}
+
+// Returns the first word and what follows it, without the spaces around either.
+fn first_word(text: Str) -> (Str, Str) {
+  (word, rest) = text.trim().cut(' ')
+  (word, (rest else "").trim())
+}
+
+// Names are ASCII and lose their case, so that nobody can pose as "ann" by being "Ann".
+fn parse_name(text: Str) -> Text fails Refusal {
+  name = text.lower_ascii()
+  is_plain = name.bytes.all(byte => byte is 'a'..='z' | '0'..='9' | '_' | '-')
+  if not is_plain or not 1 <= name.size <= max_name_size { fail Refusal.bad_name }
+  name
+}

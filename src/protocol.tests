@@ -1,0 +1,23 @@
+test "a hello gives a plain, lower-case name" {
+  expect parse_hello("hello  Ann_B-2 ") == "ann_b-2"
+  expect parse_hello("hello {"a".repeat(24)}") == "a".repeat(24)
+  expect parse_hello("hello {each("", "ann bob", "änn", "a".repeat(25))}") fails :bad_name
+  expect parse_hello(each("", "say hi", "helloann")) fails :no_hello
+}
+
+test "commands are read" {
+  expect parse_command("say  où est  la laverie? ") == :say("où est  la laverie?")
+  expect parse_command("quit") == :quit
+  expect parse_command(each("say", "say  ", "quit now", "dance")) fails :bad_command
+}
+
+test "text that could forge a line or drive a terminal is refused" {
+  expect parse_command("say a{each("\r", "\x1b", "\0", "\u{2028}", "\u{202e}")}b") fails :bad_text
+  expect parse_command(['s', 'a', 'y', ' ', 0xff]) fails :bad_text
+}
+
+test "whatever is said goes out as one line" (text: Text) {
+  command = parse_command("say {text}") catch _ { return }
+  :say(said) = command else panic("it began with say")
+  expect Notice.said("ann", said).line().lines() == ["said ann {text.trim()}"]
+}

@@ -1,0 +1,112 @@
+// Handles one connection: it reads the resident's commands, and sends them their outbox.
+import net
+import shared_state
+import tasks
+import server/listener { Connection, EndReason }
+import ./chat { Shared }
+import ./outboxes { Outbox }
+import ./protocol { Command, Goodbye, Notice, Refusal, max_line_size }
+
+pub const options: listener.Options = listener.Options {
+  max_connections: 2000,
+  files_per_connection: 0,
+  memory_per_connection: 256 << 10,
+  read_timeout: 60s,
+  shutdown_timeout: 4s,
+  limits: tasks.Limits { cpu: :per_slice(10s), memory: 16 << 20 },
+}
+
+// However the connection ends, even in a panic, dropping this takes the resident out of the chat.
+unique type Presence { name: Text } cleanup leave(name)
+
+fn leave(name: Str) -> Outbox { shared_state.change(Shared, (chat, _) => chat.leave(name)) }
+
+pub fn handle_connection(edit connection: Connection) fails EndReason {
+  connection.mark_idle()
+  hello = connection.read_line(max_line_size)
+
+  // A bad first line closes the connection, since the client may be speaking some other protocol.
+  presence = arrive(hello) catch refusal { return connection.send(Notice.refused(refusal).line()) }
+  name = copy presence.name
+
+  connection.idle_timeout = forever  // A resident may only listen. TCP keepalive drops a dead one.
+  var interruption: EndReason? = none
+  converse(edit connection, name) catch reason { interruption = reason }
+  if interruption is some(:aborted) { fail EndReason.aborted }
+
+  // Whatever was accepted while the resident was in the lounge is still theirs.
+  presence.cancel_cleanup()
+  unsent = leave(name)
+  connection.send(unsent.text())
+  if unsent.has_overflowed { return connection.send(Notice.bye(:too_slow).line()) }
+  reason = interruption else return connection.send(Notice.bye(:quit).line())
+  connection.flush()
+  connection.mark_idle()
+  fail reason
+}
+
+fn arrive(hello: [u8]) -> Presence fails Refusal {
+  name = protocol.parse_hello(hello)
+  shared_state.change(Shared, (chat, tx) => chat.arrive(edit tx, name))
+  Presence { name }
+}
+
+// Returns when the resident quits or their outbox overflows.
+fn converse(edit connection: Connection, name: Str) fails EndReason {
+  loop {
+    outbox = shared_state.change(Shared, (chat, _) => chat.take_output(name))
+    connection.send(outbox.text())
+    if outbox.has_overflowed { return }
+    connection.mark_idle()
+
+    line = next_line(edit connection, name) else continue
+    if line.trim().is_empty() { continue }
+    {
+      command = protocol.parse_command(line)
+      if command is :quit { return }
+      run(name, command)
+    } catch refusal {
+      refuse(name, refusal)
+    }
+  }
+}
+
+// Returns none if there's something to send first.
+fn next_line(edit connection: Connection, name: Str) -> List<u8>? fails EndReason {
+  connection.read_line_or(
+    max_line_size,
+    outboxes.signal_for(name),
+    () => has_output(name),
+  ) catch :too_long {
+    connection.skip_line()
+    refuse(name, :too_long)
+    none
+  }
+}
+
+fn has_output(name: Str) -> Bool { shared_state.read(Shared, chat => chat.has_output(name)) }
+
+fn run(name: Str, command: Command) fails Refusal {
+  shared_state.change(Shared, (chat, tx) => match command {
+    :say(text) => chat.say(edit tx, name, text)
+    :quit => {}
+  })
+}
+
+// A refusal goes through the outbox too, so that it keeps its place among the other lines.
+fn refuse(name: Str, refusal: Refusal) {
+  shared_state.change(Shared, (chat, tx) => chat.refuse(edit tx, name, refusal))
+}
+
+// The listener calls this whenever a connection ends, unless handle_connection returned normally.
+pub fn send_goodbye(socket: net.Conn, reason: EndReason) {
+  notice: Notice = match reason {
+    :full => :bye(:full)
+    :idle => :bye(:idle)
+    :draining => :bye(:shutdown)
+    :too_long => :refused(:too_long)
+    :stopped(_) | :closed | :aborted => return
+  }
+
+  _ = Net.write(socket, notice.line())
+}
