@@ -1,0 +1,247 @@
+// Who is in which lounge, and who has to stay with whom. This module keeps the rules, and others
+// choose the moves.
+
+pub type Limit = Int where 2 <= it <= 500
+pub type Lounge = distinct Int
+pub type Group = distinct Int
+
+const max_absent = 10_000
+
+// Somebody with no roommates is a group of one. `lounge` is none while they're disconnected.
+data Resident { group: Group, lounge: Lounge? }
+
+// A lounge exists for as long as somebody is in it.
+pub type Seating {
+  pub readonly limit: Limit,
+  residents: Map<Text, Resident> = Map(),  // Those who are absent are in the order that they left.
+  groups_made: Int = 0,
+}
+  // No lounge is over its limit.
+  claim every lounge: Lounge {
+    @residents.values().count(one => one.lounge == lounge) <= @limit
+  }
+  // Every group fits in a lounge, even if all of its absent members return.
+  claim every group: Group {
+    @residents.values().count(one => one.group == group) <= @limit
+  }
+  // No group is separated.
+  claim every _, one in @residents {
+    every _, other in @residents {
+      one.group != other.group
+        or one.lounge is none
+        or other.lounge is none
+        or one.lounge == other.lounge
+    }
+  }
+  claim every _, one in @residents { Int(one.group) < @groups_made }
+
+pub fn Seating.new(limit: Limit) -> Seating { Seating { limit } }
+
+pub fn Seating.lounge_of(self, name: Str) -> Lounge? { (try @residents.get(name)).lounge }
+
+pub fn Seating.group_of(self, name: Str) -> Group? { @residents.get(name)?.group }
+
+pub fn Seating.is_present(self, name: Str) -> Bool { @lounge_of(name) is not none }
+
+pub fn Seating.are_together(self, one: Str, other: Str) -> Bool {
+  @group_of(one) is not none and @group_of(one) == @group_of(other)
+}
+
+pub fn Seating.size_of(self, lounge: Lounge) -> Int {
+  @residents.count((_, one) => one.lounge == lounge)
+}
+
+pub fn Seating.members(self, lounge: Lounge) -> Set<Text> {
+  claim every name: Text { result.has(name) == (@lounge_of(name) == lounge) }
+
+  var names = Set<Text>()
+  for name, resident in @residents {
+    if resident.lounge == lounge { names.add(name) }
+  }
+
+  names
+}
+
+// Counts absent members too.
+pub fn Seating.group_size(self, group: Group) -> Int {
+  @residents.count((_, one) => one.group == group)
+}
+
+// Returns the lowest number that no lounge has.
+fn Seating.unused_lounge(self) -> Lounge {
+  claim every _, one in @residents { one.lounge != result }
+
+  used = Set.of(@residents.values().map(one => one.lounge))
+  var number = 1
+  while used.has(Lounge(number)) { number += 1 }
+  Lounge(number)
+}
+
+pub spec fn Seating.has_same_people(self, before: Seating) -> Bool {
+  every name: Text { @is_present(name) == before.is_present(name) }
+}
+
+pub spec fn Seating.has_same_groups(self, before: Seating) -> Bool {
+  every name: Text { @group_of(name) == before.group_of(name) }
+}
+
+// Seats a resident, and any roommates who are present, in a new lounge. That can't break a rule, so
+// the caller is free to work out afterward which lounge they should join.
+pub fn Seating.arrive(edit self, name: Str) -> Lounge {
+  claim @lounge_of(name) == result
+  claim every other: Text {
+    other == name or @is_present(other) == (old self).is_present(other)
+  }
+
+  claim every known: Text {
+    (old self).group_of(known) is none or @group_of(known) == (old self).group_of(known)
+  }
+
+  group = @enroll(name)
+  lounge = @set_aside(group)
+  @residents[name].lounge = lounge
+  prove @residents.values().count(one => one.lounge == lounge)
+    <= @residents.values().count(one => one.group == group)
+  lounge
+}
+
+// Moves a group to a lounge of its own.
+fn Seating.set_aside(edit self, group: Group) -> Lounge {
+  claim @has_same_people(old self) and @has_same_groups(old self)
+  claim every _, one in @residents {
+    (one.lounge == result) == (one.group == group and one.lounge is not none)
+  }
+
+  lounge = @unused_lounge()
+  prove @size_of(lounge) == 0
+  prove @residents.values().count(one => one.group == group) <= @limit
+  for _, edit resident in @residents {
+    if resident.group == group and resident.lounge is not none { resident.lounge = lounge }
+  }
+
+  lounge
+}
+
+// Returns a resident's group, after giving them one of their own if they're new.
+fn Seating.enroll(edit self, name: Str) -> Group {
+  claim @group_of(name) == result and @has_same_people(old self)
+  claim every known: Text {
+    (old self).group_of(known) is none or @group_of(known) == (old self).group_of(known)
+  }
+
+  if @group_of(name) is some(known) { return known }
+  group = Group(@groups_made)
+  @groups_made += 1
+  @residents[name] = Resident { group, lounge: none }
+  group
+}
+
+// Somebody with roommates stays in their group, so that a dropped connection doesn't separate them.
+pub fn Seating.leave(edit self, name: Str, absent_quota: Size = max_absent) {
+  require @is_present(name)
+  claim not @is_present(name)
+  claim every other: Text {
+    other == name or @lounge_of(other) == (old self).lounge_of(other)
+  }
+
+  claim every other: Text {
+    if @is_present(other) { @group_of(other) == (old self).group_of(other) }
+  }
+
+  group = @residents[name].group
+  has_roommates = @group_size(group) > 1
+  @forget(name)
+  if has_roommates { @residents[name] = Resident { group, lounge: none } }
+
+  absent = @residents.filter_map((other, one) => if one.lounge is none { copy other } else { none })
+  if absent.size > absent_quota { @forget(absent[0]) }
+}
+
+fn Seating.forget(edit self, name: Str) {
+  claim not @residents.has(name)
+  claim every group: Group {
+    @group_size(group) == (old self).group_size(group) - Int((old self).group_of(name) == group)
+  }
+
+  claim every other: Text {
+    other == name or @residents.get(other) == (old @residents).get(other)
+  }
+
+  @residents.retain((other, _) => other != name)
+}
+
+// Moves everyone in `from` to `into`.
+pub fn Seating.merge(edit self, from: Lounge, into: Lounge) {
+  proved require @size_of(from) + @size_of(into) <= @limit
+  claim @has_same_people(old self) and @has_same_groups(old self)
+  claim every name: Text {
+    @lounge_of(name)
+      == if (old self).lounge_of(name) == from { into } else { (old self).lounge_of(name) }
+  }
+
+  for _, edit resident in @residents {
+    if resident.lounge == from { resident.lounge = into }
+  }
+}
+
+fn Seating.count_in(self, one: Lounge, other: Lounge, groups: Set<Group>, is_listed: Bool) -> Int {
+  @residents.count(
+    (_, r) => (r.lounge == one or r.lounge == other) and groups.has(r.group) == is_listed
+  )
+}
+
+// Shares out the people of two lounges anew: the `leaving` groups go to `annex`, the rest to
+// `home`.
+pub fn Seating.divide(edit self, home: Lounge, annex: Lounge, leaving: Set<Group>) {
+  require home != annex
+  require @count_in(home, annex, leaving, is_listed: true) <= @limit
+  require @count_in(home, annex, leaving, is_listed: false) <= @limit
+  claim @has_same_people(old self) and @has_same_groups(old self)
+
+  for _, edit resident in @residents {
+    if resident.lounge == home or resident.lounge == annex {
+      resident.lounge = if leaving.has(resident.group) { annex } else { home }
+    }
+  }
+}
+
+// Makes one group of two residents' groups, and seats it in a new lounge, as `arrive` does. Returns
+// none, and changes nothing, if no lounge could hold it.
+pub fn Seating.unite(edit self, one: Str, other: Str) -> Lounge? {
+  require @is_present(one), @is_present(other), not @are_together(one, other)
+  claim @has_same_people(old self)
+  claim if result is none { identical(self, old self) }
+  claim if result is not none { @lounge_of(one) == result and @lounge_of(other) == result }
+  claim every name: Text {
+    @group_of(name) == (old self).group_of(
+      if result is not none and (old self).are_together(name, other) { one } else { name }
+    )
+  }
+
+  kept = @residents[one].group
+  absorbed = @residents[other].group
+  if @group_size(kept) + @group_size(absorbed) > @limit { return none }
+
+  lounge = @unused_lounge()
+  for _, edit resident in @residents {
+    if resident.group == kept or resident.group == absorbed {
+      resident.group = kept
+      if resident.lounge is not none { resident.lounge = lounge }
+    }
+  }
+
+  lounge
+}
+
+// Takes a resident out of their group. Nobody moves.
+pub fn Seating.leave_group(edit self, name: Str) {
+  require @is_present(name)
+  claim every other: Text { @lounge_of(other) == (old self).lounge_of(other) }
+  claim every other: Text {
+    other == name
+      or (@group_of(other) == (old self).group_of(other) and not @are_together(name, other))
+  }
+
+  @residents[name].group = Group(@groups_made)
+  @groups_made += 1
+}
