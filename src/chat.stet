@@ -1,33 +1,92 @@
 // The state that all connections share, and what each command does to it. A command is one change,
 // which runs on a draft: nobody sees it half done, and if it fails or panics it leaves no trace.
 import shared_state { SharedState, Tx, Visitor }
+import ./announce
 import ./outboxes { Outbox, Outboxes }
+import ./placement
 import ./protocol { Notice, Refusal }
+import ./seating { Limit, Lounge, Seating }
 
 pub shared port Shared = SharedState<Chat>
 
-pub type Chat { outboxes: Outboxes = Outboxes() }
+pub type Chat {
+  seating: Frozen<Seating>,  // Only a change that reseats people pays for a copy.
+  outboxes: Outboxes = Outboxes(),
+}
+
+fn Chat.new(limit: Limit) -> Chat { Chat { seating: Frozen.of(Seating(limit)) } }
 
 fn Chat.visit_tables(edit self, edit visitor: Visitor) { @outboxes.visit(edit visitor) }
 
-pub fn new() -> SharedState<Chat> { shared_state.new(Chat {}, Chat.visit_tables) }
+pub fn new(limit: Limit) -> SharedState<Chat> { shared_state.new(Chat(limit), Chat.visit_tables) }
 
 pub fn Chat.arrive(edit self, edit tx: Tx, name: Str) fails Refusal {
-  if @outboxes.is_open(name) { fail Refusal.name_taken }
+  claim fails == (old @seating).is_present(name)
+  claim @seating.is_present(name)
+  claim every other: Text {
+    other == name or @seating.is_present(other) == (old @seating).is_present(other)
+  }
+
+  if @seating.is_present(name) { fail Refusal.name_taken }
   @outboxes.open(name)
   @tell(edit tx, name, :welcome(name))
+
+  var next = copy @seating.value
+  placement.admit(edit next, name)
+  @reseat(edit tx, next)
 }
 
 // Returns what the resident had yet to be sent. It's safe to repeat, as a cleanup has to be.
-pub fn Chat.leave(edit self, name: Str) -> Outbox {
-  if not @outboxes.is_open(name) { return Outbox {} }
+pub fn Chat.leave(edit self, edit tx: Tx, name: Str) -> Outbox {
+  claim not @seating.is_present(name)
+  claim every other: Text {
+    other == name or @seating.lounge_of(other) == (old @seating).lounge_of(other)
+  }
+
+  if not @seating.is_present(name) { return Outbox {} }
+  var next = copy @seating.value
+  next.leave(name)
+  @reseat(edit tx, next)
+
   unsent = @outboxes.drain(name)
   @outboxes.close(name)
   unsent
 }
 
+// Every change of seating goes through here, so that it's announced.
+fn Chat.reseat(edit self, edit tx: Tx, take next: Seating) {
+  announce.changes(edit @outboxes, edit tx, @seating.value, next)
+  @seating = Frozen.of(next)
+}
+
 pub fn Chat.say(edit self, edit tx: Tx, speaker: Str, text: Str) {
-  @tell_all(edit tx, @outboxes.names(), :said(speaker, text))
+  @post(edit tx, speaker, Notice.said(speaker, text).line())
+}
+
+fn Chat.post(edit self, edit tx: Tx, speaker: Str, line: Str) {
+  // The line is queued once for everyone in the speaker's lounge, and for nobody else.
+  claim every name: Text {
+    if @seating.lounge_of(name) == @seating.lounge_of(speaker) {
+      @outboxes.was_sent(old @outboxes, name, line)
+    } else {
+      @outboxes.is_untouched(old @outboxes, name)
+    }
+  }
+
+  @outboxes.send_to_all(edit tx, @seating.members(@lounge_of(speaker)), Frozen.of(copy line))
+}
+
+pub fn Chat.show_lounge(edit self, edit tx: Tx, name: Str) {
+  lounge = @lounge_of(name)
+  @tell(edit tx, name, :lounge(lounge, @seating.members(lounge).keys()))
+}
+
+pub fn Chat.show_lounges(edit self, edit tx: Tx, name: Str) {
+  @tell(edit tx, name, :lounges(@seating.sizes().into_list()))
+}
+
+fn Chat.lounge_of(self, name: Str) -> Lounge {
+  @seating.lounge_of(name) else panic("everyone who is connected is in a lounge")
 }
 
 pub fn Chat.has_output(self, name: Str) -> Bool { @outboxes.has_output(name) }
@@ -40,8 +99,4 @@ pub fn Chat.refuse(edit self, edit tx: Tx, name: Str, refusal: Refusal) {
 
 fn Chat.tell(edit self, edit tx: Tx, name: Str, notice: Notice) {
   @outboxes.send(edit tx, name, Frozen.of(notice.line()))
-}
-
-fn Chat.tell_all(edit self, edit tx: Tx, names: Set<Text>, notice: Notice) {
-  @outboxes.send_to_all(edit tx, names, Frozen.of(notice.line()))
 }

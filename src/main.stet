@@ -1,4 +1,4 @@
-// lounges --listen HOST:PORT
+// lounges --listen HOST:PORT [--limit 20]
 //
 // A chat server whose lounges split when they're crowded and merge when they're quiet.
 
@@ -7,17 +7,19 @@ import net
 import tasks
 import server/listener
 import ./chat { Shared }
+import ./seating { Limit }
 import ./talk
 
 data Options is cli.Cli {
   listen: net.Address,  // where residents connect
+  limit: Limit = 20,    // the most people in a lounge
 }
 
 // The exit code is 2 for a bad option, and 1 for any other failure.
 fn main() {
   options = cli.read<Options>("lounges")
   address = options.listen
-  with Shared = chat.new() {
+  with Shared = chat.new(options.limit) {
     has_listened = listener.serve(
       address.host,
       address.port,

@@ -34,7 +34,7 @@ test "a message reaches the speaker and the listeners, but not someone who comes
     connect(["ann", "bob"])
     expect send("ann", "say hi all\r\n") == "said ann hi all\n"
     expect receive("bob") == "said ann hi all\n"
-    expect send("cat", "hello cat\n") == "welcome cat\n"
+    expect send("cat", "hello cat\n") == "welcome cat\nlounge 1 ann bob cat\n"
   })
 }
 
@@ -91,5 +91,24 @@ test "a shutdown delivers what was accepted, and doesn't wait for idle residents
     expect checkpoint().at - since.at < 1000
     heard = receive("bob")
     expect heard.starts_with("said ann good night\n") and heard.ends_with("bye shutdown\n")
+  })
+}
+
+test "a lounge hears who comes and goes" {
+  with_server([], () => {
+    expect send("bob", "hello bob\n") == "welcome bob\nlounge 1 bob\n"
+    expect send("ann", "hello ann\n") == "welcome ann\nlounge 1 ann bob\n"
+    expect send("bob", "who\n") == "joined ann\nlounge 1 ann bob\n"
+    close("ann")
+    expect receive("bob") == "left ann\n"
+  })
+}
+
+test "a message stays in its lounge" {
+  with_server(["--limit", "2"], () => {
+    connect(["ann", "bob", "cat"])
+    expect send("cat", "lounges\n") == "lounges 1:2 2:1\n"
+    expect send("ann", "say psst\n") == "said ann psst\n"
+    expect receive("bob") == "said ann psst\n" and receive("cat") == ""
   })
 }

@@ -28,10 +28,6 @@ pub fn Outboxes.open(edit self, name: Str) { @by_name.put(name, Outbox {}) }
 
 pub fn Outboxes.close(edit self, name: Str) { @by_name.remove(name) }
 
-pub fn Outboxes.is_open(self, name: Str) -> Bool { @by_name.has(name) }
-
-pub fn Outboxes.names(self) -> Set<Text> { Set.of(@by_name.keys()) }
-
 pub fn Outboxes.has_output(self, name: Str) -> Bool {
   outbox = @by_name.at(name)
   outbox.has_overflowed or not outbox.lines.is_empty()

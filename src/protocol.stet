@@ -1,9 +1,10 @@
 // The lines that clients send, and those that they're sent. README.md describes them for users.
+import ./seating { Lounge }
 
 pub const max_line_size = 1024
 const max_name_size = 24
 
-pub type Command = say(Text) | quit
+pub type Command = say(Text) | who | lounges | quit
 
 pub table Refusal | code: Str     | explanation: Str {
   no_hello        | "no-hello"    | "begin with: hello NAME"
@@ -11,7 +12,7 @@ pub table Refusal | code: Str     | explanation: Str {
   name_taken      | "name-taken"  | "somebody is connected under that name"
   bad_text        | "bad-text"    | "a line is UTF-8 with no control characters"
   too_long        | "too-long"    | "a line is at most 1024 bytes"
-  bad_command     | "bad-command" | "try: say TEXT, quit"
+  bad_command     | "bad-command" | "try: say TEXT, who, lounges, quit"
 }
 
 pub table Goodbye | code: Str {
@@ -25,6 +26,11 @@ pub table Goodbye | code: Str {
 pub type Notice =
   | welcome(name: Text)
   | said(speaker: Text, text: Text)
+  | lounge(lounge: Lounge, names: List<Text>)
+  | lounges(sizes: List<(Lounge, Int)>)
+  | joined(names: List<Text>)
+  | left(names: List<Text>)
+  | went(to: Lounge, names: List<Text>)
   | refused(Refusal)
   | bye(Goodbye)
 
@@ -32,10 +38,20 @@ pub fn Notice.line(self) -> Text {
   match self {
     :welcome(name) => "welcome {name}\n"
     :said(speaker, text) => "said {speaker} {text}\n"
+    :lounge(lounge, names) => "lounge {Int(lounge)} {listed(names)}\n"
+    :lounges(sizes) => {
+      entries = sizes.sorted().map(((lounge, size)) => "{Int(lounge)}:{size}")
+      "lounges {entries.join(" ")}\n"
+    }
+    :joined(names) => "joined {listed(names)}\n"
+    :left(names) => "left {listed(names)}\n"
+    :went(to, names) => "went {Int(to)} {listed(names)}\n"
     :refused(refusal) => "error {refusal.code} {refusal.explanation}\n"
     :bye(reason) => "bye {reason.code}\n"
   }
 }
+
+fn listed(names: [Text]) -> Text { names.sorted().join(" ") }
 
 // Reads a connection's first line, and returns the name in it.
 pub fn parse_hello(line: [u8]) -> Text fails Refusal {
@@ -47,6 +63,8 @@ pub fn parse_hello(line: [u8]) -> Text fails Refusal {
 pub fn parse_command(line: [u8]) -> Command fails Refusal {
   match first_word(printable(line)) {
     ("say", text) if text != "" => :say(text)
+    ("who", "") => :who
+    ("lounges", "") => :lounges
     ("quit", "") => :quit
     else => fail Refusal.bad_command
   }

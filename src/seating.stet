@@ -62,6 +62,27 @@ pub fn Seating.members(self, lounge: Lounge) -> Set<Text> {
   names
 }
 
+pub fn Seating.everyone(self) -> Set<Text> {
+  claim every name: Text { result.has(name) == @is_present(name) }
+
+  var names = Set<Text>()
+  for name, resident in @residents {
+    if resident.lounge is not none { names.add(name) }
+  }
+
+  names
+}
+
+// Returns how many people are in each lounge.
+pub fn Seating.sizes(self) -> Map<Lounge, Int> {
+  var sizes = Map<Lounge, Int>()
+  for _, resident in @residents {
+    if resident.lounge is some(lounge) { sizes.increment(lounge) }
+  }
+
+  sizes
+}
+
 // Counts absent members too.
 pub fn Seating.group_size(self, group: Group) -> Int {
   @residents.count((_, one) => one.group == group)

@@ -19,7 +19,9 @@ pub const options: listener.Options = listener.Options {
 // However the connection ends, even in a panic, dropping this takes the resident out of the chat.
 unique type Presence { name: Text } cleanup leave(name)
 
-fn leave(name: Str) -> Outbox { shared_state.change(Shared, (chat, _) => chat.leave(name)) }
+fn leave(name: Str) -> Outbox {
+  shared_state.change(Shared, (chat, tx) => chat.leave(edit tx, name))
+}
 
 pub fn handle_connection(edit connection: Connection) fails EndReason {
   connection.mark_idle()
@@ -89,6 +91,8 @@ fn has_output(name: Str) -> Bool { shared_state.read(Shared, chat => chat.has_ou
 fn run(name: Str, command: Command) fails Refusal {
   shared_state.change(Shared, (chat, tx) => match command {
     :say(text) => chat.say(edit tx, name, text)
+    :who => chat.show_lounge(edit tx, name)
+    :lounges => chat.show_lounges(edit tx, name)
     :quit => {}
   })
 }

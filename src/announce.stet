@@ -1,0 +1,52 @@
+// Tells residents what has changed between two seatings. It works from the difference, so no kind
+// of move can go unannounced, and somebody who ends up where they began isn't bothered.
+import shared_state { Tx }
+import ./outboxes { Outboxes }
+import ./protocol { Notice }
+import ./seating { Lounge, Seating }
+
+// `from` is none for somebody who has just connected, and `to` for somebody who has gone.
+data Move { name: Text, from: Lounge?, to: Lounge? }
+
+pub fn changes(edit outboxes: Outboxes, edit tx: Tx, before: Seating, after: Seating) {
+  moves = moves_between(before, after)
+  var changed = Set<Lounge>()
+  for move in moves {
+    if move.from is some(lounge) { changed.add(lounge) }
+    if move.to is some(lounge) { changed.add(lounge) }
+  }
+
+  for lounge in changed {
+    tell_lounge(edit outboxes, edit tx, lounge, after.members(lounge), moves)
+  }
+}
+
+fn moves_between(before: Seating, after: Seating) -> List<Move> {
+  before.everyone().union(after.everyone()).filter_map(name => {
+    from = before.lounge_of(name)
+    to = after.lounge_of(name)
+    if from == to { none } else { Move { name, from, to } }
+  })
+}
+
+// Those who came learn who is in the lounge, and those who stayed learn who went and who came.
+fn tell_lounge(
+  edit outboxes: Outboxes,
+  edit tx: Tx,
+  lounge: Lounge,
+  members: Set<Text>,
+  moves: [Move],
+) {
+  came = Set.of(moves.filter(move => move.to == lounge).map(move => copy move.name))
+  outboxes.send_to_all(edit tx, came, Frozen.of(Notice.lounge(lounge, members.keys()).line()))
+
+  var news = ""
+  for to, gone in moves.filter(move => move.from == lounge).group_by(move => move.to) {
+    names = gone.map(move => copy move.name)
+    notice: Notice = if to is some(other) { :went(other, names) } else { :left(names) }
+    news.add(notice.line())
+  }
+
+  if not came.is_empty() { news.add(Notice.joined(came.keys()).line()) }
+  outboxes.send_to_all(edit tx, members.difference(came), Frozen.of(news))
+}
