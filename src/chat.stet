@@ -6,19 +6,30 @@ import ./outboxes { Outbox, Outboxes }
 import ./placement
 import ./protocol { Notice, Refusal }
 import ./seating { Limit, Lounge, Seating }
+import ./ties { HalfLife, Ties }
 
 pub shared port Shared = SharedState<Chat>
 
+pub data Settings { limit: Limit, half_life: HalfLife }
+
 pub type Chat {
   seating: Frozen<Seating>,  // Only a change that reseats people pays for a copy.
+  ties: Ties,
   outboxes: Outboxes = Outboxes(),
 }
 
-fn Chat.new(limit: Limit) -> Chat { Chat { seating: Frozen.of(Seating(limit)) } }
+fn Chat.new(settings: Settings) -> Chat {
+  Chat { seating: Frozen.of(Seating(settings.limit)), ties: Ties(settings.half_life) }
+}
 
-fn Chat.visit_tables(edit self, edit visitor: Visitor) { @outboxes.visit(edit visitor) }
+fn Chat.visit_tables(edit self, edit visitor: Visitor) {
+  @ties.visit(edit visitor)
+  @outboxes.visit(edit visitor)
+}
 
-pub fn new(limit: Limit) -> SharedState<Chat> { shared_state.new(Chat(limit), Chat.visit_tables) }
+pub fn new(settings: Settings) -> SharedState<Chat> {
+  shared_state.new(Chat(settings), Chat.visit_tables)
+}
 
 pub fn Chat.arrive(edit self, edit tx: Tx, name: Str) fails Refusal {
   claim fails == (old @seating).is_present(name)
@@ -61,6 +72,26 @@ fn Chat.reseat(edit self, edit tx: Tx, take next: Seating) {
 
 pub fn Chat.say(edit self, edit tx: Tx, speaker: Str, text: Str) {
   @post(edit tx, speaker, Notice.said(speaker, text).line())
+}
+
+// The whole lounge hears a reply. It's refused if the person that it's meant for wouldn't.
+pub fn Chat.reply(
+  edit self,
+  edit tx: Tx,
+  speaker: Str,
+  addressee: Str,
+  text: Str,
+  now: MonotonicTime,
+) fails Refusal {
+  @check_addressee(speaker, addressee)
+  if @lounge_of(addressee) != @lounge_of(speaker) { fail Refusal.elsewhere }
+  @ties.record_reply(speaker, addressee, now)
+  @post(edit tx, speaker, Notice.replied(speaker, addressee, text).line())
+}
+
+fn Chat.check_addressee(self, speaker: Str, addressee: Str) fails Refusal {
+  if addressee == speaker { fail Refusal.yourself }
+  if not @seating.is_present(addressee) { fail Refusal.offline }
 }
 
 fn Chat.post(edit self, edit tx: Tx, speaker: Str, line: Str) {

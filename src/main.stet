@@ -1,4 +1,4 @@
-// lounges --listen HOST:PORT [--limit 20]
+// lounges --listen HOST:PORT [--limit 20] [--half-life 5m]
 //
 // A chat server whose lounges split when they're crowded and merge when they're quiet.
 
@@ -9,17 +9,18 @@ import server/listener
 import ./chat { Shared }
 import ./seating { Limit }
 import ./talk
+import ./ties { HalfLife }
 
 data Options is cli.Cli {
-  listen: net.Address,  // where residents connect
-  limit: Limit = 20,    // the most people in a lounge
+  listen: net.Address,       // where residents connect
+  limit: Limit = 20,         // the most people in a lounge
+  half_life: HalfLife = 5m,  // how long a reply takes to lose half of its weight
 }
 
 // The exit code is 2 for a bad option, and 1 for any other failure.
 fn main() {
-  options = cli.read<Options>("lounges")
-  address = options.listen
-  with Shared = chat.new(options.limit) {
+  Options { listen: address, limit, half_life } = cli.read<Options>("lounges")
+  with Shared = chat.new(chat.Settings { limit, half_life }) {
     has_listened = listener.serve(
       address.host,
       address.port,

@@ -112,3 +112,14 @@ test "a message stays in its lounge" {
     expect receive("bob") == "said ann psst\n" and receive("cat") == ""
   })
 }
+
+test "a reply is refused unless its addressee would hear it" {
+  with_server(["--limit", "2"], () => {
+    connect(["ann", "bob", "cat"])
+    expect send("ann", "reply cat hi\n").starts_with("error elsewhere ")
+    expect send("ann", "reply dan hi\n").starts_with("error offline ")
+    expect send("ann", "reply ann hi\n").starts_with("error yourself ")
+    expect send("ann", "reply bob hi\n") == "replied ann bob hi\n"
+    expect receive("bob") == "replied ann bob hi\n" and receive("cat") == ""
+  })
+}

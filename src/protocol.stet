@@ -4,7 +4,7 @@ import ./seating { Lounge }
 pub const max_line_size = 1024
 const max_name_size = 24
 
-pub type Command = say(Text) | who | lounges | quit
+pub type Command = say(Text) | reply(addressee: Text, text: Text) | who | lounges | quit
 
 pub table Refusal | code: Str     | explanation: Str {
   no_hello        | "no-hello"    | "begin with: hello NAME"
@@ -12,7 +12,10 @@ pub table Refusal | code: Str     | explanation: Str {
   name_taken      | "name-taken"  | "somebody is connected under that name"
   bad_text        | "bad-text"    | "a line is UTF-8 with no control characters"
   too_long        | "too-long"    | "a line is at most 1024 bytes"
-  bad_command     | "bad-command" | "try: say TEXT, who, lounges, quit"
+  bad_command     | "bad-command" | "try: say TEXT, reply NAME TEXT, who, lounges, quit"
+  offline         | "offline"     | "nobody is connected under that name"
+  elsewhere       | "elsewhere"   | "they are in another lounge"
+  yourself        | "yourself"    | "that is your own name"
 }
 
 pub table Goodbye | code: Str {
@@ -26,6 +29,7 @@ pub table Goodbye | code: Str {
 pub type Notice =
   | welcome(name: Text)
   | said(speaker: Text, text: Text)
+  | replied(speaker: Text, addressee: Text, text: Text)
   | lounge(lounge: Lounge, names: List<Text>)
   | lounges(sizes: List<(Lounge, Int)>)
   | joined(names: List<Text>)
@@ -38,6 +42,7 @@ pub fn Notice.line(self) -> Text {
   match self {
     :welcome(name) => "welcome {name}\n"
     :said(speaker, text) => "said {speaker} {text}\n"
+    :replied(speaker, addressee, text) => "replied {speaker} {addressee} {text}\n"
     :lounge(lounge, names) => "lounge {Int(lounge)} {listed(names)}\n"
     :lounges(sizes) => {
       entries = sizes.sorted().map(((lounge, size)) => "{Int(lounge)}:{size}")
@@ -63,6 +68,11 @@ pub fn parse_hello(line: [u8]) -> Text fails Refusal {
 pub fn parse_command(line: [u8]) -> Command fails Refusal {
   match first_word(printable(line)) {
     ("say", text) if text != "" => :say(text)
+    ("reply", rest) => {
+      (addressee, text) = first_word(rest)
+      if text == "" { fail Refusal.bad_command }
+      :reply(parse_name(addressee), text)
+    }
     ("who", "") => :who
     ("lounges", "") => :lounges
     ("quit", "") => :quit

@@ -7,8 +7,9 @@ test "a hello gives a plain, lower-case name" {
 
 test "commands are read" {
   expect parse_command("say  où est  la laverie? ") == :say("où est  la laverie?")
+  expect parse_command("reply Bob floor 2") == :reply("bob", "floor 2")
   expect parse_command("quit") == :quit
-  expect parse_command(each("say", "say  ", "quit now", "dance")) fails :bad_command
+  expect parse_command(each("say", "say  ", "reply bob", "quit now", "dance")) fails :bad_command
 }
 
 test "text that could forge a line or drive a terminal is refused" {

@@ -91,6 +91,7 @@ fn has_output(name: Str) -> Bool { shared_state.read(Shared, chat => chat.has_ou
 fn run(name: Str, command: Command) fails Refusal {
   shared_state.change(Shared, (chat, tx) => match command {
     :say(text) => chat.say(edit tx, name, text)
+    :reply(addressee, text) => chat.reply(edit tx, name, addressee, text, Clock.monotonic())
     :who => chat.show_lounge(edit tx, name)
     :lounges => chat.show_lounges(edit tx, name)
     :quit => {}
