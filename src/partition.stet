@@ -1,0 +1,163 @@
+// Divides groups of people in two, cutting as little conversation as it can. That's NP-hard, so a
+// small crowd is searched in full, and a large one by Fiduccia and Mattheyses's local search.
+
+const max_groups_searched_in_full = 21  // A lounge of the default limit, and one newcomer.
+const seed_count = 12
+const max_passes = 8
+
+// Conversation between two groups, given by their positions in `Crowd.sizes`.
+pub data Link { one: Size, other: Size, weight: Int }
+
+pub data Crowd { sizes: List<Int>, links: List<Link>, limit: Int }
+
+// Lower is better, and an earlier field outranks the later ones.
+data Score {
+  shortfall: Int,  // How many more people the smaller side should have.
+  cut: Int,
+  imbalance: Int,
+}
+
+Score is Ordered
+
+// A Crowd, laid out for searching.
+type Search { sizes: List<Int>, neighbors: List<List<(Size, Int)>>, people: Int, least_side: Int }
+
+fn Search.new(crowd: Crowd) -> Search {
+  var weights = List.filled(crowd.sizes.size, Map<Size, Int>())
+  for link in crowd.links {
+    if link.one == link.other { continue }  // Talk within a group is never cut.
+    weights[link.one].get_or_insert(link.other, 0) += link.weight
+    weights[link.other].get_or_insert(link.one, 0) += link.weight
+  }
+
+  // The smaller side has to relieve the larger. It should also hold a quarter of the people, or the
+  // cheapest cut would nearly always leave a newcomer alone.
+  people = crowd.sizes.sum()
+  least_side = max(people - crowd.limit, people.ceil_div(4))
+  neighbors = weights.map(row => row.map((group, weight) => (group, weight)))
+  Search { sizes: crowd.sizes, neighbors, people, least_side }
+}
+
+// `gains` has how much the cut would fall if each group changed sides.
+data Division { is_leaving: List<Bool>, leavers: Int = 0, cut: Int = 0, gains: List<Int> }
+
+fn Search.division(self, is_leaving: [Bool]) -> Division {
+  var division = Division {
+    is_leaving: List.filled(@sizes.size, false),
+    gains: @neighbors.map(row => -row.sum(((_, weight)) => weight)),
+  }
+
+  for group, leaves in is_leaving {
+    if leaves { @flip(edit division, group) }
+  }
+
+  division
+}
+
+fn Search.flip(self, edit division: Division, group: Int) {
+  leaves = not division.is_leaving[group]
+  division.is_leaving[group] = leaves
+  division.leavers += if leaves { @sizes[group] } else { -@sizes[group] }
+  division.cut -= division.gains[group]
+  division.gains[group] = -division.gains[group]
+  for (neighbor, weight) in @neighbors[group] {
+    is_beside = division.is_leaving[neighbor] == leaves
+    division.gains[neighbor] += if is_beside { -2 * weight } else { 2 * weight }
+  }
+}
+
+fn Search.score_of(self, leavers: Int, cut: Int) -> Score {
+  smaller = min(leavers, @people - leavers)
+  Score { shortfall: max(@least_side - smaller, 0), cut, imbalance: @people - 2 * smaller }
+}
+
+fn Search.score(self, division: Division) -> Score { @score_of(division.leavers, division.cut) }
+
+fn Search.score_after_flip(self, division: Division, group: Int) -> Score {
+  change = if division.is_leaving[group] { -@sizes[group] } else { @sizes[group] }
+  @score_of(division.leavers + change, division.cut - division.gains[group])
+}
+
+// Returns a side for each group. It never scores worse than `start`, so if both sides of `start`
+// are within the limit, so are the result's.
+pub fn divide(crowd: Crowd, start: [Bool]) -> List<Bool> {
+  require start.size == crowd.sizes.size, start.size >= 2
+
+  search = Search(crowd)
+  if start.size <= max_groups_searched_in_full {
+    search.in_full(start)
+  } else {
+    search.locally(start)
+  }
+}
+
+// Visits every division in Gray-code order, so each costs one flip. The last group stays put, since
+// a mirror image scores the same.
+fn Search.in_full(self, start: [Bool]) -> List<Bool> {
+  var division = @division(start), best = copy start, best_score = @score(division)
+  for step in 1..(1 << (start.size - 1)) {
+    @flip(edit division, u64(step).trailing_zeros())
+    score = @score(division)
+    if score < best_score {
+      best = division.is_leaving
+      best_score = score
+    }
+  }
+
+  best
+}
+
+// Improves `start`, and sides of two sizes grown from several seeds, and returns the best result.
+fn Search.locally(self, start: [Bool]) -> List<Bool> {
+  var best = @improved(@division(start))
+  for seed in 0..seed_count {
+    for target in [@least_side, @people / 2] {
+      candidate = @improved(@grown(seed * start.size / seed_count, target))
+      if @score(candidate) < @score(best) { best = candidate }
+    }
+  }
+
+  best.is_leaving
+}
+
+// Starts a side with `seed`, and adds whoever cuts least until it has `target` people.
+fn Search.grown(self, seed: Int, target: Int) -> Division {
+  var division = @division(List.filled_by(@sizes.size, group => group == seed))
+  var staying = List.filled_by(@sizes.size, group => group).filter(group => group != seed)
+  while division.leavers < target
+      and staying.find_max_by(group => division.gains[group]) is some(at) {
+    @flip(edit division, staying.swap_remove(at))
+  }
+
+  division
+}
+
+fn Search.improved(self, take start: Division) -> Division {
+  var best = start
+  for _ in 0..max_passes {
+    next = @after_pass(best)
+    if @score(next) == @score(best) { break }
+    best = next
+  }
+
+  best
+}
+
+// Flips every group once, best first, and goes back to the best point on the way. Taking bad flips
+// too lets a whole conversation cross over, where any one of its members would make things worse.
+fn Search.after_pass(self, take start: Division) -> Division {
+  var division = start, best_score = @score(division), since_best = List<Int>()
+  var unflipped = List.filled_by(@sizes.size, group => group)
+  while unflipped.find_min_by(group => @score_after_flip(division, group)) is some(at) {
+    group = unflipped.swap_remove(at)
+    @flip(edit division, group)
+    since_best.push(group)
+    if @score(division) < best_score {
+      best_score = @score(division)
+      since_best.clear()
+    }
+  }
+
+  for group in since_best { @flip(edit division, group) }
+  division
+}
