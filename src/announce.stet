@@ -2,14 +2,24 @@
 // of move can go unannounced, and somebody who ends up where they began isn't bothered.
 import shared_state { Tx }
 import ./outboxes { Outboxes }
-import ./protocol { Notice }
+import ./protocol { Cause, Notice }
 import ./seating { Lounge, Seating }
 
 // `from` is none for somebody who has just connected, and `to` for somebody who has gone.
 data Move { name: Text, from: Lounge?, to: Lounge? }
 
-pub fn changes(edit outboxes: Outboxes, edit tx: Tx, before: Seating, after: Seating) {
+pub fn changes(
+  edit outboxes: Outboxes,
+  edit tx: Tx,
+  before: Seating,
+  after: Seating,
+  cause: Cause?,
+) {
   moves = moves_between(before, after)
+  if moves.any(move => move.from is not none and move.to is not none) {
+    tell_movers(edit outboxes, edit tx, before, after, cause else panic("a move has a cause"))
+  }
+
   var changed = Set<Lounge>()
   for move in moves {
     if move.from is some(lounge) { changed.add(lounge) }
@@ -18,6 +28,29 @@ pub fn changes(edit outboxes: Outboxes, edit tx: Tx, before: Seating, after: Sea
 
   for lounge in changed {
     tell_lounge(edit outboxes, edit tx, lounge, after.members(lounge), moves)
+  }
+}
+
+fn tell_movers(
+  edit outboxes: Outboxes,
+  edit tx: Tx,
+  before: Seating,
+  after: Seating,
+  cause: Cause,
+) {
+  // Everyone whose lounge changed is told from where to where, and nobody else is told that.
+  claim every name: Text {
+    if before.lounge_of(name) is some(from) and after.lounge_of(name) is some(to) and from != to {
+      outboxes.was_sent(old outboxes, name, Notice.moved(from, to, cause).line())
+    } else {
+      outboxes.is_untouched(old outboxes, name)
+    }
+  }
+
+  for name in after.everyone() {
+    if before.lounge_of(name) is some(from) and after.lounge_of(name) is some(to) and from != to {
+      outboxes.send(edit tx, name, Frozen.of(Notice.moved(from, to, cause).line()))
+    }
   }
 }
 

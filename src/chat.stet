@@ -4,7 +4,7 @@ import shared_state { SharedState, Tx, Visitor }
 import ./announce
 import ./outboxes { Outbox, Outboxes }
 import ./placement
-import ./protocol { Notice, Refusal }
+import ./protocol { Cause, Notice, Refusal }
 import ./seating { Limit, Lounge, Seating }
 import ./ties { HalfLife, Ties }
 
@@ -31,7 +31,7 @@ pub fn new(settings: Settings) -> SharedState<Chat> {
   shared_state.new(Chat(settings), Chat.visit_tables)
 }
 
-pub fn Chat.arrive(edit self, edit tx: Tx, name: Str) fails Refusal {
+pub fn Chat.arrive(edit self, edit tx: Tx, name: Str, now: MonotonicTime) fails Refusal {
   claim fails == (old @seating).is_present(name)
   claim @seating.is_present(name)
   claim every other: Text {
@@ -43,8 +43,8 @@ pub fn Chat.arrive(edit self, edit tx: Tx, name: Str) fails Refusal {
   @tell(edit tx, name, :welcome(name))
 
   var next = copy @seating.value
-  placement.admit(edit next, name)
-  @reseat(edit tx, next)
+  placement.admit(edit next, name, @ties, now)
+  @reseat(edit tx, next, :split)
 }
 
 // Returns what the resident had yet to be sent. It's safe to repeat, as a cleanup has to be.
@@ -57,16 +57,17 @@ pub fn Chat.leave(edit self, edit tx: Tx, name: Str) -> Outbox {
   if not @seating.is_present(name) { return Outbox {} }
   var next = copy @seating.value
   next.leave(name)
-  @reseat(edit tx, next)
+  @reseat(edit tx, next, none)
 
   unsent = @outboxes.drain(name)
   @outboxes.close(name)
   unsent
 }
 
-// Every change of seating goes through here, so that it's announced.
-fn Chat.reseat(edit self, edit tx: Tx, take next: Seating) {
-  announce.changes(edit @outboxes, edit tx, @seating.value, next)
+// Every change of seating goes through here, so that it's announced. It needs a cause unless it
+// moves nobody.
+fn Chat.reseat(edit self, edit tx: Tx, take next: Seating, cause: Cause?) {
+  announce.changes(edit @outboxes, edit tx, @seating.value, next, cause)
   @seating = Frozen.of(next)
 }
 

@@ -123,3 +123,79 @@ test "a reply is refused unless its addressee would hear it" {
     expect receive("bob") == "replied ann bob hi\n" and receive("cat") == ""
   })
 }
+
+// Has the first of each pair reply to the second.
+fn exchange_replies(pairs: [(Str, Str)]) {
+  for (speaker, addressee) in pairs {
+    expect send(speaker, "reply {addressee} hi\n").ends_with("replied {speaker} {addressee} hi\n")
+  }
+}
+
+test "a crowded lounge splits between its conversations, and everyone is told" {
+  with_server(["--limit", "5"], () => {
+    names = ["ann", "bob", "cat", "dan", "eve"]
+    connect(names)
+    exchange_replies([("ann", "cat"), ("eve", "cat"), ("bob", "dan")])
+    discard_output(names)
+
+    expect send("fay", "hello fay\n") == "welcome fay\nlounge 2 bob dan fay\n"
+    for name in ["bob", "dan"] {
+      expect receive(name) == "moved 1 2 split\nlounge 2 bob dan fay\n"
+    }
+
+    for name in ["ann", "cat", "eve"] { expect receive(name) == "went 2 bob dan\n" }
+  })
+}
+
+test "a split cuts a busy exchange that has faded before a slight one that's fresh" {
+  (half_life, expected) = each(("1m", "ann bob"), ("10h", "bob cat"))
+  with_server(["--limit", "4", "--half-life", half_life], () => {
+    connect(["ann", "bob", "cat", "dan"])
+    exchange_replies([("bob", "cat"), ("cat", "bob"), ("bob", "cat")])
+    wait(3m)
+    exchange_replies([("ann", "bob"), ("cat", "dan")])
+    connect(["eve"])
+    discard_output(["bob"])
+    lounge = send("bob", "who\n")
+    expect lounge.contains(expected) and lounge.contains("cat") == (half_life == "10h")
+  })
+}
+
+test "somebody who reconnects rejoins their conversation, and a stranger the emptiest lounge" {
+  with_server(["--limit", "5"], () => {
+    connect(["ann", "bob", "cat", "dan", "eve"])
+    exchange_replies([("ann", "bob"), ("cat", "bob"), ("cat", "dan")])
+    connect(["fay"])
+    _ = send("dan", "quit\n")
+    expect send("dan-2", "hello dan\n") == "welcome dan\nlounge 1 ann bob cat dan\n"
+    expect send("gus", "hello gus\n") == "welcome gus\nlounge 2 eve fay gus\n"
+  })
+}
+
+test "a message that races a split reaches the whole lounge before it, or one side after it" {
+  with_server(["--limit", "5"], () => {
+    names = ["ann", "bob", "cat", "dan", "eve", "fay"]
+    connect(names[..5])
+    exchange_replies([("ann", "cat"), ("eve", "cat"), ("bob", "dan")])
+    discard_output(names[..5])
+
+    lines = ["say hi\n", "say hi\n", "", "", "", "hello fay\n"]
+    heard = simulate(
+      only: [],
+      () => tasks.map_index(6, i => send(names[i], lines[i]) + receive(names[i])),
+    )
+    for (speaker, side) in [("ann", "ann cat eve"), ("bob", "bob dan fay")] {
+      var before_split = List<Str>(), after_split = List<Str>()
+      for i, text in heard {
+        (before, after) = text.cut_text(" 2 ")  // Every notice of the split names lounge 2.
+        for _ in 0..before.count("said {speaker}") { before_split.push(names[i]) }
+        for _ in 0..(after else panic("not told")).count("said {speaker}") {
+          after_split.push(names[i])
+        }
+      }
+
+      audiences = "{before_split.join(" ")}|{after_split.join(" ")}"
+      expect audiences == "ann bob cat dan eve|" or audiences == "|{side}"
+    }
+  })
+}

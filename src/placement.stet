@@ -1,14 +1,77 @@
-// Chooses the lounge that somebody joins.
-import ./seating { Lounge, Seating }
+// Chooses the lounge that somebody joins, and splits it if that would take it past its limit.
+import ./partition { Crowd, Link }
+import ./seating { Group, Lounge, Seating }
+import ./ties { Ties }
 
-// A newcomer joins the emptiest lounge, or opens one if they're all full.
-pub fn admit(edit seating: Seating, name: Str) {
-  home = seating.sizes().entry_list().min_by(entry => (entry.value, entry.key))?.key
+// A resident joins those that they've been talking to, or else the emptiest lounge.
+pub fn admit(edit seating: Seating, name: Str, ties: Ties, now: MonotonicTime) {
+  home = best_lounge(seating, Set.of([copy name]), seating.sizes(), ties, now)
   annex = seating.arrive(name)
-  if home is some(lounge) { settle(edit seating, annex, lounge) }
+  if home is some(lounge) { _ = settle(edit seating, annex, lounge, ties, now) }
 }
 
-// Brings those who are waiting in `annex` into `home`, if they fit.
-fn settle(edit seating: Seating, annex: Lounge, home: Lounge) {
-  if seating.size_of(annex) + seating.size_of(home) <= seating.limit { seating.merge(annex, home) }
+// Of the lounges whose sizes are given, returns the one that `party` talks with most. If that's a
+// tie, as it is for strangers, it returns the emptiest.
+pub fn best_lounge(
+  seating: Seating,
+  party: Set<Text>,
+  sizes: Map<Lounge, Int>,
+  ties: Ties,
+  now: MonotonicTime,
+) -> Lounge? {
+  var pulls = Map.of(sizes.keys(), lounge => (lounge, 0))
+  for name in seating.everyone().difference(party) {
+    if seating.lounge_of(name) is some(lounge) and pulls.has(lounge) {
+      for member in party { pulls[lounge] += ties.between(member, name, now) }
+    }
+  }
+
+  sizes.keys().min_by(lounge => (-pulls[lounge], sizes[lounge], lounge))
+}
+
+// Brings those who are waiting in `annex` into `home`. Returns whether that took a split.
+fn settle(
+  edit seating: Seating,
+  annex: Lounge,
+  home: Lounge,
+  ties: Ties,
+  now: MonotonicTime,
+) -> Bool {
+  claim seating.has_same_people(old seating) and seating.has_same_groups(old seating)
+
+  if seating.size_of(annex) + seating.size_of(home) <= seating.limit {
+    seating.merge(annex, home)
+    return false
+  }
+
+  seating.divide(home, annex, choose_leavers(seating, annex, home, ties, now))
+  true
+}
+
+// Divides the people of both lounges in two, and returns the groups on the smaller side.
+fn choose_leavers(
+  seating: Seating,
+  annex: Lounge,
+  home: Lounge,
+  ties: Ties,
+  now: MonotonicTime,
+) -> Set<Group> {
+  people = seating.members(home).union(seating.members(annex))
+  groups = people.keys().group_by(name => seating.group_of(name) else panic("a member has a group"))
+  var positions = Map<Text, Size>()
+  for position, names in groups.values() {
+    for name in names { positions[name] = position }
+  }
+
+  links = ties.active(people, now).filter_map(exchange => {
+    other = try positions.get(exchange.addressee)
+    Link { one: positions[exchange.speaker], other, weight: exchange.strength }
+  })
+
+  crowd = Crowd { sizes: groups.map((_, names) => Int(names.size)), links, limit: seating.limit }
+
+  // The search starts from the two lounges as they are, so it always has a division that fits.
+  sides = partition.divide(crowd, groups.map((_, names) => seating.lounge_of(names[0]) == annex))
+  smaller_side = 2 * people.count(name => sides[positions[name]]) <= people.size
+  Set.of(groups.filter((_, names) => sides[positions[names[0]]] == smaller_side).keys())
 }

@@ -26,12 +26,16 @@ pub table Goodbye | code: Str {
   shutdown        | "shutdown"
 }
 
+// Why somebody was moved.
+pub type Cause = | split
+
 pub type Notice =
   | welcome(name: Text)
   | said(speaker: Text, text: Text)
   | replied(speaker: Text, addressee: Text, text: Text)
   | lounge(lounge: Lounge, names: List<Text>)
   | lounges(sizes: List<(Lounge, Int)>)
+  | moved(from: Lounge, to: Lounge, cause: Cause)
   | joined(names: List<Text>)
   | left(names: List<Text>)
   | went(to: Lounge, names: List<Text>)
@@ -48,6 +52,7 @@ pub fn Notice.line(self) -> Text {
       entries = sizes.sorted().map(((lounge, size)) => "{Int(lounge)}:{size}")
       "lounges {entries.join(" ")}\n"
     }
+    :moved(from, to, cause) => "moved {Int(from)} {Int(to)} {cause.name}\n"
     :joined(names) => "joined {listed(names)}\n"
     :left(names) => "left {listed(names)}\n"
     :went(to, names) => "went {Int(to)} {listed(names)}\n"

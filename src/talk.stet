@@ -49,7 +49,7 @@ pub fn handle_connection(edit connection: Connection) fails EndReason {
 
 fn arrive(hello: [u8]) -> Presence fails Refusal {
   name = protocol.parse_hello(hello)
-  shared_state.change(Shared, (chat, tx) => chat.arrive(edit tx, name))
+  shared_state.change(Shared, (chat, tx) => chat.arrive(edit tx, name, Clock.monotonic()))
   Presence { name }
 }
 
