@@ -2,6 +2,7 @@
 // which runs on a draft: nobody sees it half done, and if it fails or panics it leaves no trace.
 import shared_state { SharedState, Tx, Visitor }
 import ./announce
+import ./merging { Watch }
 import ./outboxes { Outbox, Outboxes }
 import ./placement
 import ./protocol { Cause, Notice, Refusal }
@@ -10,16 +11,21 @@ import ./ties { HalfLife, Ties }
 
 pub shared port Shared = SharedState<Chat>
 
-pub data Settings { limit: Limit, half_life: HalfLife }
+pub data Settings { limit: Limit, half_life: HalfLife, merge_after: merging.Delay }
 
 pub type Chat {
   seating: Frozen<Seating>,  // Only a change that reseats people pays for a copy.
+  watch: Frozen<Watch>,
   ties: Ties,
   outboxes: Outboxes = Outboxes(),
 }
 
 fn Chat.new(settings: Settings) -> Chat {
-  Chat { seating: Frozen.of(Seating(settings.limit)), ties: Ties(settings.half_life) }
+  Chat {
+    seating: Frozen.of(Seating(settings.limit)),
+    watch: Frozen.of(Watch(settings.merge_after)),
+    ties: Ties(settings.half_life),
+  }
 }
 
 fn Chat.visit_tables(edit self, edit visitor: Visitor) {
@@ -44,11 +50,11 @@ pub fn Chat.arrive(edit self, edit tx: Tx, name: Str, now: MonotonicTime) fails 
 
   var next = copy @seating.value
   placement.admit(edit next, name, @ties, now)
-  @reseat(edit tx, next, :split)
+  @reseat(edit tx, next, :split, now)
 }
 
 // Returns what the resident had yet to be sent. It's safe to repeat, as a cleanup has to be.
-pub fn Chat.leave(edit self, edit tx: Tx, name: Str) -> Outbox {
+pub fn Chat.leave(edit self, edit tx: Tx, name: Str, now: MonotonicTime) -> Outbox {
   claim not @seating.is_present(name)
   claim every other: Text {
     other == name or @seating.lounge_of(other) == (old @seating).lounge_of(other)
@@ -57,17 +63,28 @@ pub fn Chat.leave(edit self, edit tx: Tx, name: Str) -> Outbox {
   if not @seating.is_present(name) { return Outbox {} }
   var next = copy @seating.value
   next.leave(name)
-  @reseat(edit tx, next, none)
+  @reseat(edit tx, next, none, now)
 
   unsent = @outboxes.drain(name)
   @outboxes.close(name)
   unsent
 }
 
+pub fn Chat.merge_quiet_lounges(edit self, edit tx: Tx, now: MonotonicTime) {
+  claim @seating.has_same_people((old @seating).value)
+
+  due = @watch.due(now)
+  if due.size < 2 { return }
+  var next = copy @seating.value
+  merging.merge(edit next, due, @ties, now)
+  @reseat(edit tx, next, :merge, now)
+}
+
 // Every change of seating goes through here, so that it's announced. It needs a cause unless it
 // moves nobody.
-fn Chat.reseat(edit self, edit tx: Tx, take next: Seating, cause: Cause?) {
+fn Chat.reseat(edit self, edit tx: Tx, take next: Seating, cause: Cause?, now: MonotonicTime) {
   announce.changes(edit @outboxes, edit tx, @seating.value, next, cause)
+  @watch = Frozen.of(@watch.updated(next, now))
   @seating = Frozen.of(next)
 }
 

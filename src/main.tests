@@ -199,3 +199,19 @@ test "a message that races a split reaches the whole lounge before it, or one si
     }
   })
 }
+
+test "lounges that have emptied merge after a while, and everyone is told" {
+  with_server(["--limit", "4", "--merge-after", "20s"], () => {
+    connect(["ann", "bob", "cat", "dan"])
+    exchange_replies([("ann", "bob"), ("cat", "bob")])
+    connect(["eve"])
+    for name in ["cat", "eve"] { close(name) }
+
+    wait(18s)
+    discard_output(["ann", "bob", "dan"])
+    expect send("dan", "lounges\n") == "lounges 1:2 2:1\n"
+    wait(4s)
+    expect receive("dan") == "moved 2 1 merge\nlounge 1 ann bob dan\n"
+    for name in ["ann", "bob"] { expect receive(name) == "joined dan\n" }
+  })
+}

@@ -27,7 +27,7 @@ pub table Goodbye | code: Str {
 }
 
 // Why somebody was moved.
-pub type Cause = | split
+pub type Cause = split | merge
 
 pub type Notice =
   | welcome(name: Text)

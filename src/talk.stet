@@ -20,7 +20,7 @@ pub const options: listener.Options = listener.Options {
 unique type Presence { name: Text } cleanup leave(name)
 
 fn leave(name: Str) -> Outbox {
-  shared_state.change(Shared, (chat, tx) => chat.leave(edit tx, name))
+  shared_state.change(Shared, (chat, tx) => chat.leave(edit tx, name, Clock.monotonic()))
 }
 
 pub fn handle_connection(edit connection: Connection) fails EndReason {

@@ -1,0 +1,62 @@
+// Merges lounges that have emptied.
+import ./placement
+import ./seating { Limit, Lounge, Seating }
+import ./ties { Ties }
+
+pub type Delay = Duration where it >= 0s
+
+// A merge leaves a quarter of the seats free, so that the next arrival doesn't undo it. But it may
+// take the last seat, rather than leave somebody alone.
+fn should_merge(one: Int, other: Int, limit: Limit) -> Bool {
+  one + other <= if min(one, other) == 1 { limit } else { limit - limit / 4 }
+}
+
+// Since when each lounge has been empty enough to merge with some other.
+pub type Watch { delay: Delay, since: Map<Lounge, MonotonicTime> = Map() }
+
+pub fn Watch.new(delay: Delay) -> Watch { Watch { delay } }
+
+// Call this whenever the seating changes.
+pub fn Watch.updated(self, seating: Seating, now: MonotonicTime) -> Watch {
+  by_size = seating.sizes().entry_list().sorted_by(entry => entry.value)
+  var since = Map<Lounge, MonotonicTime>()
+  for lounge in by_size {
+    emptiest_other = by_size.first_where(other => other.key != lounge.key) else continue
+    if should_merge(lounge.value, emptiest_other.value, seating.limit) {
+      since[lounge.key] = @since.get(lounge.key) else now
+    }
+  }
+
+  Watch { delay: @delay, since }
+}
+
+// Returns the lounges that have been that empty for the whole delay.
+pub fn Watch.due(self, now: MonotonicTime) -> Set<Lounge> {
+  Set.of(@since.filter((_, since) => now - since >= @delay).keys())
+}
+
+// Merges as many of the `due` lounges as it should. Each time, the emptiest moves into the one that
+// it has talked with most.
+pub fn merge(edit seating: Seating, due: Set<Lounge>, ties: Ties, now: MonotonicTime) {
+  claim seating.has_same_people(old seating) and seating.has_same_groups(old seating)
+
+  while next_merge(seating, due, ties, now) is some((from, into)) { seating.merge(from, into) }
+}
+
+fn next_merge(
+  seating: Seating,
+  due: Set<Lounge>,
+  ties: Ties,
+  now: MonotonicTime,
+) -> (Lounge, Lounge)? {
+  claim if result is some((from, into)) {
+    seating.size_of(from) + seating.size_of(into) <= seating.limit
+  }
+
+  sizes = seating.sizes().filter((lounge, _) => due.has(lounge))
+  from = try sizes.keys().min_by(lounge => (sizes[lounge], -Int(lounge)))
+  hosts = sizes.filter(
+    (lounge, size) => lounge != from and should_merge(sizes[from], size, seating.limit)
+  )
+  (from, try placement.best_lounge(seating, seating.members(from), hosts, ties, now))
+}
