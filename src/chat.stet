@@ -6,6 +6,7 @@ import ./merging { Watch }
 import ./outboxes { Outbox, Outboxes }
 import ./placement
 import ./protocol { Cause, Notice, Refusal }
+import ./requests { Requests }
 import ./seating { Limit, Lounge, Seating }
 import ./ties { HalfLife, Ties }
 
@@ -17,6 +18,7 @@ pub type Chat {
   seating: Frozen<Seating>,  // Only a change that reseats people pays for a copy.
   watch: Frozen<Watch>,
   ties: Ties,
+  requests: Requests = Requests(),
   outboxes: Outboxes = Outboxes(),
 }
 
@@ -30,6 +32,7 @@ fn Chat.new(settings: Settings) -> Chat {
 
 fn Chat.visit_tables(edit self, edit visitor: Visitor) {
   @ties.visit(edit visitor)
+  @requests.visit(edit visitor)
   @outboxes.visit(edit visitor)
 }
 
@@ -51,6 +54,7 @@ pub fn Chat.arrive(edit self, edit tx: Tx, name: Str, now: MonotonicTime) fails 
   var next = copy @seating.value
   placement.admit(edit next, name, @ties, now)
   @reseat(edit tx, next, :split, now)
+  if @seating.group_with(name).size > 1 { @show_group(edit tx, name) }
 }
 
 // Returns what the resident had yet to be sent. It's safe to repeat, as a cleanup has to be.
@@ -64,10 +68,42 @@ pub fn Chat.leave(edit self, edit tx: Tx, name: Str, now: MonotonicTime) -> Outb
   var next = copy @seating.value
   next.leave(name)
   @reseat(edit tx, next, none, now)
+  @requests.forget(name)
 
   unsent = @outboxes.drain(name)
   @outboxes.close(name)
   unsent
+}
+
+// The first of two people to ask opens a request, and the second makes their groups one.
+pub fn Chat.ask_together(edit self, edit tx: Tx, name: Str, other: Str, now: MonotonicTime)
+    fails Refusal {
+  claim @seating.has_same_people((old @seating).value)
+
+  @check_addressee(name, other)
+  if @seating.are_together(name, other) { return @show_group(edit tx, name) }
+  if not @requests.has(other, name) {
+    if @requests.add(name, other) { @tell(edit tx, other, :asked(name, other)) }
+    return @tell(edit tx, name, :asked(name, other))
+  }
+
+  var next = copy @seating.value
+  cause = placement.unite(edit next, name, other, @ties, now)
+  @requests.remove(other, name)
+  @reseat(edit tx, next, cause, now)
+  @announce_group(edit tx, name)
+}
+
+pub fn Chat.leave_group(edit self, edit tx: Tx, name: Str, now: MonotonicTime) {
+  claim every other: Text { @seating.lounge_of(other) == (old @seating).lounge_of(other) }
+
+  roommates = @seating.group_with(name).keys().filter(other => other != name)
+  var next = copy @seating.value
+  next.leave_group(name)
+  @requests.forget(name)
+  @reseat(edit tx, next, none, now)
+  @show_group(edit tx, name)
+  if roommates.first() is some(roommate) { @announce_group(edit tx, roommate) }
 }
 
 pub fn Chat.merge_quiet_lounges(edit self, edit tx: Tx, now: MonotonicTime) {
@@ -132,6 +168,16 @@ pub fn Chat.show_lounge(edit self, edit tx: Tx, name: Str) {
 
 pub fn Chat.show_lounges(edit self, edit tx: Tx, name: Str) {
   @tell(edit tx, name, :lounges(@seating.sizes().into_list()))
+}
+
+pub fn Chat.show_group(edit self, edit tx: Tx, name: Str) {
+  @tell(edit tx, name, :group(@seating.group_with(name).keys()))
+}
+
+fn Chat.announce_group(edit self, edit tx: Tx, member: Str) {
+  names = @seating.group_with(member)
+  present = names.filter(name => @seating.is_present(name))
+  @outboxes.send_to_all(edit tx, present, Frozen.of(Notice.group(names.keys()).line()))
 }
 
 fn Chat.lounge_of(self, name: Str) -> Lounge {

@@ -215,3 +215,89 @@ test "lounges that have emptied merge after a while, and everyone is told" {
     for name in ["ann", "bob"] { expect receive(name) == "joined dan\n" }
   })
 }
+
+fn pair_up(one: Str, other: Str) {
+  expect send(one, "together {other}\n").ends_with("asked {one} {other}\n")
+  expect send(other, "together {one}\n").contains("\ngroup ")
+}
+
+test "roommates stay together through a split, though each is talking to someone else" {
+  with_server(["--limit", "4"], () => {
+    connect(["ann", "bob", "cat", "dan"])
+    pair_up("ann", "bob")
+    exchange_replies([("ann", "cat"), ("cat", "ann"), ("bob", "dan")])
+    expect send("eve", "hello eve\n") == "welcome eve\nlounge 2 dan eve\n"
+  })
+}
+
+test "roommates in different lounges meet where there's room" {
+  with_server(["--limit", "4"], () => {
+    connect(["ann", "bob", "cat", "dan"])
+    exchange_replies([("ann", "bob"), ("cat", "bob")])
+    connect(["eve"])
+    discard_output(["ann", "dan"])
+
+    expect send("eve", "together ann\ntogether ann\n") == "asked eve ann\nasked eve ann\n"
+    expect send("ann", "group\n") == "asked eve ann\ngroup ann\n"
+    expect send("ann", "together eve\n") == "joined eve\ngroup ann eve\n"
+    expect receive("eve") == "moved 2 1 together\nlounge 1 ann bob cat eve\ngroup ann eve\n"
+    expect receive("dan") == "went 1 eve\n"
+
+    // Now lounge 1 is full, so it's cat who moves.
+    pair_up("dan", "cat")
+    expect send("cat", "who\n") == "lounge 2 cat dan\n"
+  })
+}
+
+test "roommates in two full lounges cause a split, and no group outgrows a lounge" {
+  with_server(["--limit", "2"], () => {
+    connect(["ann", "bob", "cat", "dan"])
+    pair_up("ann", "cat")
+    expect receive("ann").ends_with("joined cat\ngroup ann cat\n")
+    expect receive("bob") == "moved 1 3 split\nlounge 3 bob\n"
+
+    _ = send("bob", "together ann\n")
+    expect send("ann", "together bob\n").starts_with("asked bob ann\nerror group-too-large ")
+  })
+}
+
+test "a roommate who reconnects gets into the group's lounge, even if it's full" {
+  with_server(["--limit", "2"], () => {
+    connect(["ann", "bob"])
+    pair_up("ann", "bob")
+    _ = send("bob", "quit\n")
+    connect(["cat"])
+    expect send("bob-2", "hello bob\n") == "welcome bob\nlounge 1 ann bob\ngroup ann bob\n"
+    expect receive("cat") == "moved 1 2 split\nlounge 2 cat\n"
+  })
+}
+
+test "whoever leaves a group leaves the rest of it together" {
+  with_server([], () => {
+    connect(["ann", "bob", "cat"])
+    for name in ["bob", "cat"] { pair_up(name, "ann") }
+    discard_output(["bob", "cat"])
+    expect send("ann", "alone\n") == "group ann\n"
+    for name in ["bob", "cat"] { expect receive(name) == "group bob cat\n" }
+  })
+}
+
+test "a request doesn't pass to the next holder of a name" {
+  with_server([], () => {
+    connect(["ann", "bob"])
+    _ = send("ann", "together bob\n")
+    _ = send("bob", "quit\n")
+    expect send("other", "hello bob\ntogether ann\n").ends_with("asked bob ann\n")
+  })
+}
+
+test "when two accept at once and only one fits, one is refused" {
+  with_server(["--limit", "2"], () => {
+    connect(["ann", "bob", "cat"])
+    _ = send("ann", "together bob\ntogether cat\n")
+    replies =
+      simulate(only: [], () => tasks.map(["bob", "cat"], name => send(name, "together ann\n")))
+    expect replies.count(reply => reply.contains("\ngroup ann ")) == 1
+    expect replies.count(reply => reply.contains("\nerror group-too-large ")) == 1
+  })
+}

@@ -1,13 +1,33 @@
 // Chooses the lounge that somebody joins, and splits it if that would take it past its limit.
 import ./partition { Crowd, Link }
+import ./protocol { Cause, Refusal }
 import ./seating { Group, Lounge, Seating }
 import ./ties { Ties }
 
-// A resident joins those that they've been talking to, or else the emptiest lounge.
+// A resident joins their roommates, or those that they've been talking to, or the emptiest lounge.
 pub fn admit(edit seating: Seating, name: Str, ties: Ties, now: MonotonicTime) {
-  home = best_lounge(seating, Set.of([copy name]), seating.sizes(), ties, now)
+  with_roommates = seating.group_with(name).filter_map(roommate => seating.lounge_of(roommate))
+  home = with_roommates.first()
+    else best_lounge(seating, Set.of([copy name]), seating.sizes(), ties, now)
   annex = seating.arrive(name)
   if home is some(lounge) { _ = settle(edit seating, annex, lounge, ties, now) }
+}
+
+// Makes one group of two, and brings it together in whichever of their lounges has room. If neither
+// has, one of them splits.
+pub fn unite(edit seating: Seating, one: Str, other: Str, ties: Ties, now: MonotonicTime) -> Cause
+    fails Refusal {
+  claim seating.has_same_people(old seating)
+  claim if succeeds { seating.are_together(one, other) }
+
+  origins = [one, other].map(name => seating.lounge_of(name) else panic("both are present"))
+  annex = seating.unite(one, other) else fail Refusal.group_too_large
+  party = seating.members(annex)
+  sizes = Map.of(origins, lounge => (lounge, seating.size_of(lounge)))
+  roomy = sizes.filter((_, size) => size + party.size <= seating.limit)
+  home = best_lounge(seating, party, if roomy.is_empty() { sizes } else { roomy }, ties, now)
+    else panic("they came from somewhere")
+  if settle(edit seating, annex, home, ties, now) { :split } else { :together }
 }
 
 // Of the lounges whose sizes are given, returns the one that `party` talks with most. If that's a

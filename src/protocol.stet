@@ -4,18 +4,28 @@ import ./seating { Lounge }
 pub const max_line_size = 1024
 const max_name_size = 24
 
-pub type Command = say(Text) | reply(addressee: Text, text: Text) | who | lounges | quit
+pub type Command =
+  | say(Text)
+  | reply(addressee: Text, text: Text)
+  | together(Text)
+  | alone
+  | group
+  | who
+  | lounges
+  | quit
 
-pub table Refusal | code: Str     | explanation: Str {
-  no_hello        | "no-hello"    | "begin with: hello NAME"
-  bad_name        | "bad-name"    | "a name is 1 to 24 of a-z, 0-9, _ and -"
-  name_taken      | "name-taken"  | "somebody is connected under that name"
-  bad_text        | "bad-text"    | "a line is UTF-8 with no control characters"
-  too_long        | "too-long"    | "a line is at most 1024 bytes"
-  bad_command     | "bad-command" | "try: say TEXT, reply NAME TEXT, who, lounges, quit"
-  offline         | "offline"     | "nobody is connected under that name"
-  elsewhere       | "elsewhere"   | "they are in another lounge"
-  yourself        | "yourself"    | "that is your own name"
+pub table Refusal   | code: Str           | explanation: Str {
+  no_hello          | "no-hello"          | "begin with: hello NAME"
+  bad_name          | "bad-name"          | "a name is 1 to 24 of a-z, 0-9, _ and -"
+  name_taken        | "name-taken"        | "somebody is connected under that name"
+  bad_text          | "bad-text"          | "a line is UTF-8 with no control characters"
+  too_long          | "too-long"          | "a line is at most 1024 bytes"
+  bad_command       | "bad-command"       | "try: say TEXT, reply NAME TEXT, together NAME, alone, group, who, lounges, quit"
+  offline           | "offline"           | "nobody is connected under that name"
+  elsewhere         | "elsewhere"         | "they are in another lounge"
+  yourself          | "yourself"          | "that is your own name"
+  group_too_large   | "group-too-large"   | "no lounge could hold you all"
+  too_many_requests | "too-many-requests" | "withdraw your open requests with: alone"
 }
 
 pub table Goodbye | code: Str {
@@ -27,7 +37,7 @@ pub table Goodbye | code: Str {
 }
 
 // Why somebody was moved.
-pub type Cause = split | merge
+pub type Cause = split | merge | together
 
 pub type Notice =
   | welcome(name: Text)
@@ -39,6 +49,8 @@ pub type Notice =
   | joined(names: List<Text>)
   | left(names: List<Text>)
   | went(to: Lounge, names: List<Text>)
+  | asked(asker: Text, asked: Text)
+  | group(names: List<Text>)
   | refused(Refusal)
   | bye(Goodbye)
 
@@ -56,6 +68,8 @@ pub fn Notice.line(self) -> Text {
     :joined(names) => "joined {listed(names)}\n"
     :left(names) => "left {listed(names)}\n"
     :went(to, names) => "went {Int(to)} {listed(names)}\n"
+    :asked(asker, asked) => "asked {asker} {asked}\n"
+    :group(names) => "group {listed(names)}\n"
     :refused(refusal) => "error {refusal.code} {refusal.explanation}\n"
     :bye(reason) => "bye {reason.code}\n"
   }
@@ -78,6 +92,9 @@ pub fn parse_command(line: [u8]) -> Command fails Refusal {
       if text == "" { fail Refusal.bad_command }
       :reply(parse_name(addressee), text)
     }
+    ("together", name) => :together(parse_name(name))
+    ("alone", "") => :alone
+    ("group", "") => :group
     ("who", "") => :who
     ("lounges", "") => :lounges
     ("quit", "") => :quit

@@ -88,6 +88,12 @@ pub fn Seating.group_size(self, group: Group) -> Int {
   @residents.count((_, one) => one.group == group)
 }
 
+// Returns everyone in a resident's group, present or not.
+pub fn Seating.group_with(self, name: Str) -> Set<Text> {
+  group = @group_of(name)
+  Set.of(@residents.filter((_, one) => one.group == group).keys())
+}
+
 // Returns the lowest number that no lounge has.
 fn Seating.unused_lounge(self) -> Lounge {
   claim every _, one in @residents { one.lounge != result }

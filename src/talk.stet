@@ -92,6 +92,9 @@ fn run(name: Str, command: Command) fails Refusal {
   shared_state.change(Shared, (chat, tx) => match command {
     :say(text) => chat.say(edit tx, name, text)
     :reply(addressee, text) => chat.reply(edit tx, name, addressee, text, Clock.monotonic())
+    :together(other) => chat.ask_together(edit tx, name, other, Clock.monotonic())
+    :alone => chat.leave_group(edit tx, name, Clock.monotonic())
+    :group => chat.show_group(edit tx, name)
     :who => chat.show_lounge(edit tx, name)
     :lounges => chat.show_lounges(edit tx, name)
     :quit => {}

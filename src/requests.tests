@@ -1,0 +1,9 @@
+test "an asker's quota counts only the requests that are open" {
+  var requests = Requests()
+  for i in 0..max_open_per_asker { expect requests.add("eve", "r{i}") }
+  expect not requests.add("eve", "r0")
+  expect requests.add("eve", "ann") fails :too_many_requests
+
+  requests.forget("r0")
+  expect requests.add("eve", "ann")
+}
