@@ -1,7 +1,7 @@
 // These tests run the real main on a simulated network and clock, so a wait takes no time and a
 // race can be repeated.
 import tasks
-import server/scenarios { checkpoint, close, send_sigterm, wait, write_bytes }
+import server/scenarios { checkpoint, close, send_sigterm, wait, write_bytes, write_bytes_until }
 
 with scenarios
 
@@ -299,5 +299,28 @@ test "when two accept at once and only one fits, one is refused" {
       simulate(only: [], () => tasks.map(["bob", "cat"], name => send(name, "together ann\n")))
     expect replies.count(reply => reply.contains("\ngroup ann ")) == 1
     expect replies.count(reply => reply.contains("\nerror group-too-large ")) == 1
+  })
+}
+
+test "a flood is slowed to five lines a second, and none of it is lost" {
+  with_server([], () => {
+    connect(["eve"])
+    since = checkpoint()
+    flood = "say a\n".repeat(69) + "say z\n"
+    reply = write_bytes_until("eve", flood, 20s, so_far => so_far.bytes().ends_with("z\n"))
+    expect reply.bytes() == "said eve a\n".repeat(69) + "said eve z\n"
+    expect 10_000 <= checkpoint().at - since.at <= 10_500
+  })
+}
+
+test "somebody who stops reading holds nobody up, and is dropped" {
+  with_server([], () => {
+    connect(["ann", "bob"])
+    flood = "say {"a".repeat(1000)}\n".repeat(100)
+    heard = write_bytes_until("ann", flood[..50_250], 8s, _ => false).bytes()
+      + write_bytes_until("ann", flood[50_250..], 11s, _ => false).bytes()
+    expect heard == "said ann {"a".repeat(1000)}\n".repeat(100)
+    wait(3m)
+    expect receive("ann") == "left bob\n"
   })
 }

@@ -1,5 +1,6 @@
 // Handles one connection: it reads the resident's commands, and sends them their outbox.
 import net
+import rate_limit
 import shared_state
 import tasks
 import server/listener { Connection, EndReason }
@@ -15,6 +16,9 @@ pub const options: listener.Options = listener.Options {
   shutdown_timeout: 4s,
   limits: tasks.Limits { cpu: :per_slice(10s), memory: 16 << 20 },
 }
+
+// Without a pace, one flooder could overflow the outboxes of everyone on a slower network.
+const pace = rate_limit.BucketLimit { n: 5, per: 1s, burst: 20 }
 
 // However the connection ends, even in a panic, dropping this takes the resident out of the chat.
 unique type Presence { name: Text } cleanup leave(name)
@@ -55,13 +59,20 @@ fn arrive(hello: [u8]) -> Presence fails Refusal {
 
 // Returns when the resident quits or their outbox overflows.
 fn converse(edit connection: Connection, name: Str) fails EndReason {
+  var allowance = rate_limit.Bucket.full(pace, Clock.monotonic())
   loop {
     outbox = shared_state.change(Shared, (chat, _) => chat.take_output(name))
     connection.send(outbox.text())
     if outbox.has_overflowed { return }
     connection.mark_idle()
 
+    if allowance.remaining(pace, Clock.monotonic()) == 0 {
+      pause(edit connection, name, allowance.time_until_refill(pace, Clock.monotonic()))
+      continue
+    }
+
     line = next_line(edit connection, name) else continue
+    _ = allowance.try_take(pace, Clock.monotonic())
     if line.trim().is_empty() { continue }
     {
       command = protocol.parse_command(line)
@@ -71,6 +82,14 @@ fn converse(edit connection: Connection, name: Str) fails EndReason {
       refuse(name, refusal)
     }
   }
+}
+
+// Reads nothing for a while, but returns early if there's something to send.
+fn pause(edit connection: Connection, name: Str, delay: Duration) fails EndReason {
+  connection.flush()
+  _ = outboxes.signal_for(name).wait_until(delay, () => has_output(name))
+  if listener.is_draining() { fail EndReason.draining }
+  if tasks.is_canceled() { fail EndReason.aborted }
 }
 
 // Returns none if there's something to send first.
