@@ -15,11 +15,11 @@ pub fn changes(
   after: Seating,
   cause: Cause?,
 ) {
-  moves = moves_between(before, after)
-  if moves.any(move => move.from is not none and move.to is not none) {
-    tell_movers(edit outboxes, edit tx, before, after, cause else panic("a move has a cause"))
-  }
+  proved require cause is not none or after.moved_nobody(before)
 
+  if cause is some(why) { tell_movers(edit outboxes, edit tx, before, after, why) }
+
+  moves = moves_between(before, after)
   var changed = Set<Lounge>()
   for move in moves {
     if move.from is some(lounge) { changed.add(lounge) }

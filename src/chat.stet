@@ -21,6 +21,8 @@ pub type Chat {
   requests: Requests = Requests(),
   outboxes: Outboxes = Outboxes(),
 }
+  // Nothing parts roommates but their own wish. `reseat` is private, and its callers are covered.
+  claim every method except [leave_group, reseat] { @seating.kept_roommates((old @seating).value) }
 
 fn Chat.new(settings: Settings) -> Chat {
   Chat {
@@ -119,12 +121,17 @@ pub fn Chat.merge_quiet_lounges(edit self, edit tx: Tx, now: MonotonicTime) {
 // Every change of seating goes through here, so that it's announced. It needs a cause unless it
 // moves nobody.
 fn Chat.reseat(edit self, edit tx: Tx, take next: Seating, cause: Cause?, now: MonotonicTime) {
+  proved require cause is not none or next.moved_nobody(@seating.value)
+  claim identical(@seating.value, next)
+
   announce.changes(edit @outboxes, edit tx, @seating.value, next, cause)
   @watch = Frozen.of(@watch.updated(next, now))
   @seating = Frozen.of(next)
 }
 
 pub fn Chat.say(edit self, edit tx: Tx, speaker: Str, text: Str) {
+  claim @has_posted(old self, speaker, "said {speaker} {text}\n")
+
   @post(edit tx, speaker, Notice.said(speaker, text).line())
 }
 
@@ -137,6 +144,15 @@ pub fn Chat.reply(
   text: Str,
   now: MonotonicTime,
 ) fails Refusal {
+  claim if succeeds {
+    @has_posted(old self, speaker, "replied {speaker} {addressee} {text}\n")
+  }
+
+  claim succeeds
+    == (addressee != speaker
+      and @seating.is_present(addressee)
+      and @seating.lounge_of(addressee) == @seating.lounge_of(speaker))
+
   @check_addressee(speaker, addressee)
   if @lounge_of(addressee) != @lounge_of(speaker) { fail Refusal.elsewhere }
   @ties.record_reply(speaker, addressee, now)
@@ -148,16 +164,19 @@ fn Chat.check_addressee(self, speaker: Str, addressee: Str) fails Refusal {
   if not @seating.is_present(addressee) { fail Refusal.offline }
 }
 
-fn Chat.post(edit self, edit tx: Tx, speaker: Str, line: Str) {
-  // The line is queued once for everyone in the speaker's lounge, and for nobody else.
-  claim every name: Text {
-    if @seating.lounge_of(name) == @seating.lounge_of(speaker) {
-      @outboxes.was_sent(old @outboxes, name, line)
+// Since `before`, the line was queued once for everyone who was then in the speaker's lounge, and
+// nothing was queued for anyone else.
+spec fn Chat.has_posted(self, before: Chat, speaker: Str, line: Str) -> Bool {
+  before.seating.is_present(speaker) and every name: Text {
+    if before.seating.lounge_of(name) == before.seating.lounge_of(speaker) {
+      @outboxes.was_sent(before.outboxes, name, line)
     } else {
-      @outboxes.is_untouched(old @outboxes, name)
+      @outboxes.is_untouched(before.outboxes, name)
     }
   }
+}
 
+fn Chat.post(edit self, edit tx: Tx, speaker: Str, line: Str) {
   @outboxes.send_to_all(edit tx, @seating.members(@lounge_of(speaker)), Frozen.of(copy line))
 }
 

@@ -39,6 +39,8 @@ pub fn best_lounge(
   ties: Ties,
   now: MonotonicTime,
 ) -> Lounge? {
+  claim if result is some(lounge) { sizes.has(lounge) } else { sizes.is_empty() }
+
   var pulls = Map.of(sizes.keys(), lounge => (lounge, 0))
   for name in seating.everyone().difference(party) {
     if seating.lounge_of(name) is some(lounge) and pulls.has(lounge) {

@@ -75,8 +75,15 @@ pub fn Seating.everyone(self) -> Set<Text> {
 
 // Returns how many people are in each lounge.
 pub fn Seating.sizes(self) -> Map<Lounge, Int> {
+  claim every lounge: Lounge { (result.get(lounge) else 0) == @size_of(lounge) }
+
+  residents = @residents.values()
   var sizes = Map<Lounge, Int>()
-  for _, resident in @residents {
+  for at, resident in residents {
+    invariant every lounge: Lounge {
+      (sizes.get(lounge) else 0) == residents[..at].count(one => one.lounge == lounge)
+    }
+
     if resident.lounge is some(lounge) { sizes.increment(lounge) }
   }
 
@@ -110,6 +117,24 @@ pub spec fn Seating.has_same_people(self, before: Seating) -> Bool {
 
 pub spec fn Seating.has_same_groups(self, before: Seating) -> Bool {
   every name: Text { @group_of(name) == before.group_of(name) }
+}
+
+pub spec fn Seating.moved_nobody(self, before: Seating) -> Bool {
+  every name: Text {
+    if before.is_present(name) and @is_present(name) { @lounge_of(name) == before.lounge_of(name) }
+  }
+}
+
+// Any two who were roommates `before`, and are connected now, are still roommates and share a
+// lounge.
+pub spec fn Seating.kept_roommates(self, before: Seating) -> Bool {
+  every one: Text {
+    every other: Text {
+      if before.are_together(one, other) and @is_present(one) and @is_present(other) {
+        @are_together(one, other) and @lounge_of(one) == @lounge_of(other)
+      }
+    }
+  }
 }
 
 // Seats a resident, and any roommates who are present, in a new lounge. That can't break a rule, so
