@@ -1,0 +1,189 @@
+// Plays many residents against the chat, and checks the rules after each step. The checks use only
+// the lines that residents are sent, and a plain model of who has agreed to stay with whom.
+import random
+
+type Person = Int where 0 <= it <= 59
+
+type Step =
+  | arrive(Person)
+  | leave(Person)
+  | say(Person)
+  | reply(Person, Person)
+  | ask(Person, Person)
+  | agree(Person, Person)
+  | alone(Person)
+  | pass(seconds: u8)
+
+// What a client believes, from what it has been told.
+data View { lounge: Text = "", members: Set<Text> = Set(), heard: List<Text> = [] }
+
+fn View.learn(edit self, line: Str) {
+  words: List<Text> = line.words().map(word => copy word)
+  match words {
+    ["moved", from, to, _] => {
+      expect from == @lounge and to != from
+      @lounge = to
+      @members.clear()
+    }
+    ["lounge", lounge, ..] => {
+      expect @lounge == "" or @lounge == lounge
+      @lounge = lounge
+      @members = Set.of(words[2..])
+    }
+    ["joined", ..] => {
+      for name in words[1..] { expect @members.add(name) }
+    }
+    ["left", ..] => {
+      for name in words[1..] { expect @members.swap_remove(name) }
+    }
+    ["went", _, ..] => {
+      for name in words[2..] { expect @members.swap_remove(name) }
+    }
+    ["said", ..] | ["replied", ..] => @heard.push(line)
+    else => { expect words[0] is "welcome" | "asked" | "group" }
+  }
+}
+
+type World {
+  chat: Chat,
+  limit: Int,
+  now: MonotonicTime,
+  views: Map<Text, View> = Map(),
+  asked: Set<(Text, Text)> = Set(),
+  groups: List<Set<Text>> = [],
+}
+
+fn World.new(limit: Limit) -> World {
+  chat = Chat(Settings { limit, half_life: 5m, merge_after: 30s })
+  World { chat, limit, now: Clock.monotonic() }
+}
+
+fn World.group_of(self, name: Str) -> Set<Text> {
+  @groups.first_where(group => group.has(name)) else Set.of([copy name])
+}
+
+fn World.take_step(edit self, step: Step) {
+  var tx = Tx.for_test()
+  match step {
+    :arrive(person) if not @views.has("r{person}") => {
+      @chat.arrive(edit tx, "r{person}", @now)
+      @views["r{person}"] = View {}
+    }
+    :leave(person) if @views.has("r{person}") => {
+      expect @chat.leave(edit tx, "r{person}", @now) == Outbox {}
+      @views.swap_remove("r{person}")
+      @drop_requests("r{person}")
+    }
+    :alone(person) if @views.has("r{person}") => {
+      @chat.leave_group(edit tx, "r{person}", @now)
+      for edit group in @groups { group.swap_remove("r{person}") }
+      @drop_requests("r{person}")
+    }
+    :say(person) if @views.has("r{person}") => {
+      @chat.say(edit tx, "r{person}", "hi")
+      @expect_heard_around("r{person}", "said r{person} hi")
+    }
+    :reply(one, other)
+        if one != other and @views.get("r{one}") is some(view) and view.members.has("r{other}") => {
+      @chat.reply(edit tx, "r{one}", "r{other}", "hi", @now)
+      @expect_heard_around("r{one}", "replied r{one} r{other} hi")
+    }
+    :ask(one, other) => @ask("r{one}", "r{other}")
+    :agree(one, other) => {
+      @ask("r{one}", "r{other}")
+      @ask("r{other}", "r{one}")
+    }
+    :pass(seconds) => {
+      @now += 1s * Int(seconds)
+      @chat.merge_quiet_lounges(edit tx, @now)
+    }
+    else => return  // That person is in no position to take the step.
+  }
+
+  @deliver()
+  @expect_rules()
+  if step is :pass(seconds) and seconds >= 30 { @expect_nothing_to_merge() }
+}
+
+fn World.drop_requests(edit self, name: Str) {
+  @asked.retain(((one, other)) => one != name and other != name)
+}
+
+fn World.ask(edit self, one: Text, other: Text) {
+  if not @views.has(one) or not @views.has(other) or @group_of(one).has(other) { return }
+  var tx = Tx.for_test()
+  united = @group_of(one).union(@group_of(other))
+  is_answer = @asked.has((other, one))
+  if is_answer and united.size > @limit {
+    expect @chat.ask_together(edit tx, one, other, @now) fails :group_too_large
+    return
+  }
+
+  @chat.ask_together(edit tx, one, other, @now)
+  @asked.add((one, other))
+  if is_answer {
+    @groups = @groups.filter(group => not group.has_any(united)) + [united]
+  }
+}
+
+fn World.deliver(edit self) {
+  for name, edit view in @views {
+    output = @chat.take_output(name).text()
+    for line in output.lines() { view.learn(line) }
+  }
+}
+
+fn World.expect_heard_around(edit self, speaker: Str, line: Str) {
+  audience = copy @views[speaker].members
+  @deliver()
+  for name, edit view in @views {
+    if audience.has(name) { expect view.heard.pop() == line }
+  }
+}
+
+fn World.expect_rules(self) {
+  for name, view in @views {
+    expect view.members == Set.of(@views.filter((_, other) => other.lounge == view.lounge).keys())
+    expect view.members.size <= @limit
+    expect @chat.seating.group_with(name) == @group_of(name)
+    expect @group_of(name).all(roommate => view.members.has(roommate) or not @views.has(roommate))
+    expect view.heard.is_empty()
+  }
+}
+
+fn World.expect_nothing_to_merge(self) {
+  sizes =
+    @views.values().group_by(view => copy view.lounge).map((_, views) => Int(views.size)).sorted()
+  if sizes is [smallest, next, ..] {
+    expect 4 * (smallest + next) > 3 * @limit and (smallest > 1 or next == @limit)
+  }
+}
+
+type SmallLimit = Int where 2 <= it <= 6
+
+test "the rules hold after any steps" (limit: SmallLimit, steps: List<Step>) {
+  var world = World(limit)
+  for person in 0..8 { world.take_step(:arrive(person)) }
+  for step in steps { world.take_step(step) }
+}
+
+test "the rules hold through rushes and lulls" {
+  set_time_limit(120s)
+  limit: Limit = each(2, 3, 5, 8, 24)
+  var world = World(limit), rng = random.new(u64(limit))
+  for turn in 0..3000 {
+    one = rng.below(60)
+    other = rng.below(60)
+    is_rush = turn % 1000 < 500
+    world.take_step(match rng.below(20) {
+      0..=5 => if is_rush { :arrive(one) } else { :leave(one) }
+      6 => if is_rush { :leave(one) } else { :arrive(one) }
+      7 => :say(one)
+      8 => :ask(one, other)
+      9 | 10 => :agree(one, other)
+      11 => :alone(one)
+      12 => :pass(u8(rng.below(40)))
+      else => :reply(one, other)
+    })
+  }
+}
