@@ -324,3 +324,20 @@ test "somebody who stops reading holds nobody up, and is dropped" {
     expect receive("ann") == "left bob\n"
   })
 }
+
+test "somebody who falls a megabyte behind gets an unbroken run of messages, and then a goodbye" {
+  with_server([], () => {
+    connect(["bob"])
+    text = "a".repeat(1000)
+    var posted = ""
+    for i in 0..70 {
+      _ = send("r{i}", "hello r{i}\n{"say {text}\n".repeat(19)}quit\n")
+      posted.add("joined r{i}\n{"said r{i} {text}\n".repeat(19)}left r{i}\n")
+    }
+
+    reply = write_bytes_until("bob", "", 5s, _ => false)
+    received = reply.bytes()
+    heard = received.strip_suffix("bye too-slow\n") else panic("no goodbye")
+    expect reply.is_closed() and heard.size > 1 << 20 and posted.bytes.starts_with(heard)
+  })
+}

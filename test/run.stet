@@ -1,24 +1,102 @@
-// Checks that the built server starts, greets a resident and stops.
+// Move-in day on the built server: as many residents as it allows connect and talk at once, so
+// their messages race the splits. Each message has to reach just those whom its speaker saw in the
+// lounge.
 import exec
 import net
 import settings
+import tasks
 import unix
+
+const resident_count = 2000
+
+// A resident's name is their number.
+type Client {
+  socket: net.Conn,
+  unread: List<u8> = [],
+  members: Set<Int> = Set(),
+  audience: Set<Int> = Set(),  // The members when this client's own message came back.
+  heard: List<Int> = [],
+  has_ended: Bool = false,
+}
+
+fn number(name: Str) -> Int { name.to_int() else panic("a name that nobody gave") }
+
+fn Client.learn(edit self, me: Int, line: Str) {
+  words = line.words().list()
+  match words[0] {
+    "welcome" | "moved" => {}
+    "lounge" => @members = Set.of(words[2..].map(number))
+    "joined" => @members.extend(words[1..].map(number))
+    "left" => @members.remove_all(Set.of(words[1..].map(number)))
+    "went" => @members.remove_all(Set.of(words[2..].map(number)))
+    "said" => {
+      @heard.push(number(words[1]))
+      if number(words[1]) == me { @audience = @members }
+    }
+    "bye" if words[1] == "quit" => @has_ended = true
+    else => panic("an unexpected line")
+  }
+}
+
+fn Client.read_more(edit self, me: Int, limit: Int) {
+  @unread.extend(@socket.next() else panic("the server hung up"))
+  end = @unread.find_last('\n') else return
+  text = @unread[..end].utf8_lossy()
+  @unread.remove_range(0, end + 1)
+  for line in text.lines() {
+    @learn(me, line)
+    if @members.size > limit { panic("a lounge is over its limit") }
+  }
+}
+
+fn move_in(port: net.Port, limit: Int) {
+  var clients =
+    List.filled_by(resident_count, _ => Client { socket: net.connect("127.0.0.1", port) })
+  tasks.each(edit clients, (me, client) => {
+    text = "x".repeat(if me % 10 == 0 { 1020 } else { 20 })
+    client.socket.add("hello {me}\nsay {text}\n".bytes)
+    while client.audience.is_empty() { client.read_more(me, limit) }
+  })
+
+  tasks.each(edit clients, (me, client) => {
+    client.socket.add("quit\n".bytes)
+    while not client.has_ended { client.read_more(me, limit) }
+  })
+
+  var listeners = List.filled(resident_count, List<Int>())
+  for me, client in clients {
+    for speaker in client.heard { listeners[speaker].push(me) }
+  }
+
+  for me, client in clients {
+    if listeners[me] != client.audience.keys().sorted() { panic("a message went astray") }
+  }
+}
 
 fn main() {
   program = Env.get("PROGRAM") else panic("PROGRAM isn't set")
   port = settings.port("PORT") else panic("PORT isn't set")
-  command = exec.any_program(program, ["--listen", "127.0.0.1:{port}"])
-  :started(server) = exec.start(command, exec.Start { output: :pipe, error: :inherit })
-    else panic("the server didn't start")
-  if Exec.stream(server, :output)?.next() is none { panic("the server didn't start") }
+  for limit in [2, 20, 500] {
+    command = exec.any_program(program, [
+      "--listen",
+      "127.0.0.1:{port}",
+      "--limit",
+      "{limit}",
+      "--merge-after",
+      "0s",
+    ])
+    :started(server) = exec.start(command, exec.Start { output: :pipe, error: :inherit })
+      else panic("the server didn't start")
+    if Exec.stream(server, :output)?.next() is none { panic("the server didn't start") }
 
-  client = net.connect("127.0.0.1", port)
-  client.add("hello ann\n".bytes)
-  if not (client.next() else []).starts_with("welcome ann\n") { panic("no welcome") }
+    started = Clock.monotonic()
+    move_in(port, limit)
+    Log.line("limit {limit}: {Clock.monotonic() - started}")
 
-  // On Windows, :term is a kill.
-  stopped = exec.stop(server, :term, 10s)
-  if stopped is not :exited(0) and Process.system() is not :windows {
-    panic("the server didn't stop cleanly")
+    // On Windows, :term is a kill.
+    stopped = exec.stop(server, :term, 10s)
+    if stopped is not :exited(0) and Process.system() is not :windows {
+      panic("the server didn't stop cleanly")
+    }
   }
 }
