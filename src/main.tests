@@ -341,3 +341,13 @@ test "somebody who falls a megabyte behind gets an unbroken run of messages, and
     expect reply.is_closed() and heard.size > 1 << 20 and posted.bytes.starts_with(heard)
   })
 }
+
+test "messages reach somebody who is partway through a line that's too long" {
+  with_server([], () => {
+    connect(["ann", "bob"])
+    expect send("bob", "a".repeat(3072)) == "error too-long a line is at most 1024 bytes\n"
+    _ = send("ann", "say hi\n")
+    expect receive("bob") == "said ann hi\n"
+    expect send("bob", "quit\nsay hi\n") == "said bob hi\n"
+  })
+}

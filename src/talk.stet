@@ -59,7 +59,7 @@ fn arrive(hello: [u8]) -> Presence fails Refusal {
 
 // Returns when the resident quits or their outbox overflows.
 fn converse(edit connection: Connection, name: Str) fails EndReason {
-  var allowance = rate_limit.Bucket.full(pace, Clock.monotonic())
+  var allowance = rate_limit.Bucket.full(pace, Clock.monotonic()), is_skipping = false
   loop {
     outbox = shared_state.change(Shared, (chat, _) => chat.take_output(name))
     connection.send(outbox.text())
@@ -71,7 +71,7 @@ fn converse(edit connection: Connection, name: Str) fails EndReason {
       continue
     }
 
-    line = next_line(edit connection, name) else continue
+    line = next_line(edit connection, name, edit is_skipping) else continue
     _ = allowance.try_take(pace, Clock.monotonic())
     if line.trim().is_empty() { continue }
     {
@@ -92,17 +92,21 @@ fn pause(edit connection: Connection, name: Str, delay: Duration) fails EndReaso
   if tasks.is_canceled() { fail EndReason.aborted }
 }
 
-// Returns none if there's something to send first.
-fn next_line(edit connection: Connection, name: Str) -> List<u8>? fails EndReason {
-  connection.read_line_or(
-    max_line_size,
-    outboxes.signal_for(name),
-    () => has_output(name),
-  ) catch :too_long {
-    connection.skip_line()
-    refuse(name, :too_long)
-    none
+// Returns none if there may be something to send first. A line that's too long is dropped a piece
+// at a time, since `skip_line` would hold up the resident's messages until its end arrived.
+fn next_line(edit connection: Connection, name: Str, edit is_skipping: Bool) -> List<u8>?
+    fails EndReason {
+  signal = outboxes.signal_for(name)
+  line = connection.read_line_or(max_line_size, signal, () => has_output(name)) catch :too_long {
+    if not is_skipping { refuse(name, :too_long) }
+    is_skipping = true
+    connection.skip(max_line_size)
+    return none
   }
+
+  if line is none or not is_skipping { return line }
+  is_skipping = false
+  none
 }
 
 fn has_output(name: Str) -> Bool { shared_state.read(Shared, chat => chat.has_output(name)) }
