@@ -41,8 +41,8 @@ pub fn handle_connection(edit connection: Connection) fails EndReason {
   if interruption is some(:aborted) { fail EndReason.aborted }
 
   // Whatever was accepted while the resident was in the lounge is still theirs.
-  presence.cancel_cleanup()
   unsent = leave(name)
+  presence.cancel_cleanup()  // By the end of the next wait, the name may be somebody else's.
   connection.send(unsent.text())
   if unsent.has_overflowed { return connection.send(Notice.bye(:too_slow).line()) }
   reason = interruption else return connection.send(Notice.bye(:quit).line())
