@@ -1,14 +1,29 @@
 # Notes
 
 ## Open questions
-- **Who may use a name?** SPEC.md has no accounts, so a name belongs to whoever is connected under it.
+- **Who may use a name?** SPEC.md has no accounts, so a name belongs to whoever is connected under it. Somebody who takes an absent resident's name also gets their group and their reply record.
 - **How uneven may a split be?** The cheapest cut would nearly always send the newcomer, who has talked to nobody, to an empty lounge. So each side gets at least a quarter of the people, where groups allow that, and the cut is the smallest found among those splits.
-- **Should anything survive a restart?** SPEC.md doesn't ask for it, so nothing does.
+- **Should anything survive a restart?** SPEC.md doesn't ask for it, so nothing does, not even groups.
+- **Must a whole group agree to a new member?** For now, one member of each group is enough. The rest are told, and may leave.
 
 ## Rules that always hold
 1. While I'm connected, I'm in exactly one lounge.
 2. My lounge never has more people than its limit.
 3. I'm never separated from the roommates that I agreed to stay with.
-4. A message reaches exactly those who were in the lounge when it was accepted, once each and in the same order, even during a split.
+4. A message reaches exactly those who were in the lounge when it was accepted, once each and in the same order, even during a split. If my connection is lost or dropped I may miss the last ones, but I never see a gap.
 5. Whenever I'm moved I'm told, before I hear anything from the new lounge.
 6. A split cuts as few active exchanges as the server can find.
+
+## Other rules
+- A group can't be larger than a lounge, counting its absent members. The request that would make it so is refused.
+- A group outlasts its members' connections. Beyond 10,000 absent roommates, the longest absent is forgotten.
+- A request to stay together needs both people to be connected, and lapses when either leaves. A resident may have 32 open.
+- A reply to somebody who is in another lounge, even one who has only just been moved, is refused.
+- Each reply closes half of the gap between its tie's weight and the maximum, in that direction. A tie counts for nothing after ten half-lives.
+- The reply record keeps 64 ties for each of the 10,000 latest repliers, and drops the weakest.
+- An emptied lounge joins the one that it has talked with most, or else the emptiest. Lounge numbers are used again.
+- Capitals in a name are read as lower case.
+- A client's line has at most 1,024 bytes, and no control characters. A bad first line closes the connection. After that a bad line is only refused, and a blank one is ignored.
+- After a burst of 20 lines, a resident's lines are read at five a second.
+- A resident is dropped if they fall 1 MiB behind, take nothing that's waiting for a minute, or stop for a minute in the middle of a line. They may listen in silence for as long as they like, but a new connection has a minute to say hello.
+- At most 2,000 connections are open at once.
