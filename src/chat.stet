@@ -3,7 +3,7 @@
 import shared_state { SharedState, Tx, Visitor }
 import ./announce
 import ./merging { Watch }
-import ./outboxes { Outbox, Outboxes }
+import ./outboxes { Outboxes, Output }
 import ./placement
 import ./protocol { Cause, Notice, Refusal }
 import ./requests { Requests }
@@ -60,13 +60,13 @@ pub fn Chat.arrive(edit self, edit tx: Tx, name: Str, now: MonotonicTime) fails 
 }
 
 // Returns what the resident had yet to be sent. It's safe to repeat, as a cleanup has to be.
-pub fn Chat.leave(edit self, edit tx: Tx, name: Str, now: MonotonicTime) -> Outbox {
+pub fn Chat.leave(edit self, edit tx: Tx, name: Str, now: MonotonicTime) -> Output {
   claim not @seating.is_present(name)
   claim every other: Text {
     other == name or @seating.lounge_of(other) == (old @seating).lounge_of(other)
   }
 
-  if not @seating.is_present(name) { return Outbox {} }
+  if not @seating.is_present(name) { return Output {} }
   var next = copy @seating.value
   next.leave(name)
   @reseat(edit tx, next, none, now)
@@ -205,7 +205,7 @@ fn Chat.lounge_of(self, name: Str) -> Lounge {
 
 pub fn Chat.has_output(self, name: Str) -> Bool { @outboxes.has_output(name) }
 
-pub fn Chat.take_output(edit self, name: Str) -> Outbox { @outboxes.drain(name) }
+pub fn Chat.take_output(edit self, name: Str) -> Output { @outboxes.drain(name) }
 
 pub fn Chat.refuse(edit self, edit tx: Tx, name: Str, refusal: Refusal) {
   @tell(edit tx, name, :refused(refusal))

@@ -70,7 +70,7 @@ fn World.take_step(edit self, step: Step) {
       @views["r{person}"] = View {}
     }
     :leave(person) if @views.has("r{person}") => {
-      expect @chat.leave(edit tx, "r{person}", @now) == Outbox {}
+      expect @chat.leave(edit tx, "r{person}", @now) == Output {}
       @views.swap_remove("r{person}")
       @drop_requests("r{person}")
     }
@@ -128,7 +128,7 @@ fn World.ask(edit self, one: Text, other: Text) {
 
 fn World.deliver(edit self) {
   for name, edit view in @views {
-    output = @chat.take_output(name).text()
+    output = @chat.take_output(name).text
     for line in output.lines() { view.learn(line) }
   }
 }

@@ -7,19 +7,26 @@ const max_backlog_bytes = 1 << 20
 const output_added = tasks.Notify.new()
 
 // An outbox that has overflowed takes no more lines, so that its reader never sees a gap.
-pub data Outbox { lines: List<Frozen<Text>> = [], bytes: Size = 0, has_overflowed: Bool = false }
-
-pub fn Outbox.text(self) -> Text {
-  var text = ""
-  for line in @lines { text.add(line.value) }
-  text
+data Outbox {
+  // By position. A List would be copied for each new line, so a stalled reader would slow everyone.
+  lines: Table<Int, Frozen<Text>> = Table(),
+  count: Size = 0,
+  bytes: Size = 0,
+  has_overflowed: Bool = false,
 }
+
+fn Outbox.visit(edit self, edit visitor: Visitor) { @lines.visit(edit visitor) }
+
+// What was taken from an outbox.
+pub data Output { text: Text = "", has_overflowed: Bool = false }
 
 pub type Outboxes { by_name: Table<Text, Outbox> }
 
 pub fn Outboxes.new() -> Outboxes { Outboxes { by_name: Table() } }
 
-pub fn Outboxes.visit(edit self, edit visitor: Visitor) { @by_name.visit(edit visitor) }
+pub fn Outboxes.visit(edit self, edit visitor: Visitor) {
+  @by_name.visit_with_rows(edit visitor, Outbox.visit)
+}
 
 // What a resident's task waits on to learn that their outbox has changed.
 pub fn signal_for(name: Str) -> tasks.Notify { output_added.derive_from_text(name) }
@@ -30,18 +37,20 @@ pub fn Outboxes.close(edit self, name: Str) { @by_name.remove(name) }
 
 pub fn Outboxes.has_output(self, name: Str) -> Bool {
   outbox = @by_name.at(name)
-  outbox.has_overflowed or not outbox.lines.is_empty()
+  outbox.has_overflowed or outbox.count > 0
 }
 
 // Empties an outbox, and returns what was in it.
-pub fn Outboxes.drain(edit self, name: Str) -> Outbox {
-  edit outbox = @by_name.at_to_edit(name)
-  emptied = Outbox { has_overflowed: outbox.has_overflowed }
-  replace(edit outbox, emptied)
+pub fn Outboxes.drain(edit self, name: Str) -> Output {
+  outbox = @by_name.at(name)
+  var output = Output { has_overflowed: outbox.has_overflowed }
+  for at in 0..outbox.count { output.text.add(outbox.lines.at(at).value) }
+  @by_name.put(name, Outbox { has_overflowed: output.has_overflowed })
+  output
 }
 
 pub spec fn Outboxes.is_untouched(self, before: Outboxes, name: Str) -> Bool {
-  @by_name.get(name) == before.by_name.get(name)
+  identical(@by_name.get(name), before.by_name.get(name))
 }
 
 // Since `before`, `line` alone was added to the end of this outbox, unless it had no room.
@@ -49,13 +58,15 @@ pub spec fn Outboxes.was_sent(self, before: Outboxes, name: Str, line: Str) -> B
   was = before.by_name.get(name) else return false
   now = @by_name.get(name) else return false
   if was.has_overflowed or was.bytes + line.size > 1_048_576 {
-    return now.has_overflowed and now.lines == was.lines
+    return now.has_overflowed and now.count == was.count and identical(now.lines, was.lines)
   }
 
   not now.has_overflowed
-    and now.lines.size == was.lines.size + 1
-    and now.lines[..was.lines.size] == was.lines
-    and now.lines[was.lines.size].value == line
+    and now.count == was.count + 1
+    and now.bytes == was.bytes + line.size
+    and (every at in 0..was.count { now.lines.get(at) == was.lines.get(at) })
+    and now.lines.get(was.count) is some(last)
+    and last.value == line
 }
 
 pub fn Outboxes.send(edit self, edit tx: Tx, name: Str, line: Frozen<Text>) {
@@ -66,7 +77,8 @@ pub fn Outboxes.send(edit self, edit tx: Tx, name: Str, line: Frozen<Text>) {
   if outbox.has_overflowed or outbox.bytes + line.value.size > max_backlog_bytes {
     outbox.has_overflowed = true
   } else {
-    outbox.lines.push(line)
+    outbox.lines.put(outbox.count, line)
+    outbox.count += 1
     outbox.bytes += line.value.size
   }
 

@@ -5,9 +5,9 @@ test "an outbox that overflows keeps what it had, and takes nothing after the ga
     outboxes.send(edit tx, "ann", Frozen.of(line))
   }
 
-  outbox = outboxes.drain("ann")
-  expect outbox.has_overflowed and outbox.lines.size == 1
+  output = outboxes.drain("ann")
+  expect output.has_overflowed and output.text.size == max_backlog_bytes - 1
 
   outboxes.send(edit tx, "ann", Frozen.of("d"))
-  expect outboxes.drain("ann") == Outbox { has_overflowed: true }
+  expect outboxes.drain("ann") == Output { has_overflowed: true }
 }

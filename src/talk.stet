@@ -5,7 +5,7 @@ import shared_state
 import tasks
 import server/listener { Connection, EndReason }
 import ./chat { Shared }
-import ./outboxes { Outbox }
+import ./outboxes { Output }
 import ./protocol { Command, Goodbye, Notice, Refusal, max_line_size }
 
 pub const options: listener.Options = listener.Options {
@@ -23,7 +23,7 @@ const pace = rate_limit.BucketLimit { n: 5, per: 1s, burst: 20 }
 // However the connection ends, even in a panic, dropping this takes the resident out of the chat.
 unique type Presence { name: Text } cleanup leave(name)
 
-fn leave(name: Str) -> Outbox {
+fn leave(name: Str) -> Output {
   shared_state.change(Shared, (chat, tx) => chat.leave(edit tx, name, Clock.monotonic()))
 }
 
@@ -43,7 +43,7 @@ pub fn handle_connection(edit connection: Connection) fails EndReason {
   // Whatever was accepted while the resident was in the lounge is still theirs.
   unsent = leave(name)
   presence.cancel_cleanup()  // By the end of the next wait, the name may be somebody else's.
-  connection.send(unsent.text())
+  connection.send(unsent.text)
   if unsent.has_overflowed { return connection.send(Notice.bye(:too_slow).line()) }
   reason = interruption else return connection.send(Notice.bye(:quit).line())
   connection.flush()
@@ -61,9 +61,9 @@ fn arrive(hello: [u8]) -> Presence fails Refusal {
 fn converse(edit connection: Connection, name: Str) fails EndReason {
   var allowance = rate_limit.Bucket.full(pace, Clock.monotonic()), is_skipping = false
   loop {
-    outbox = shared_state.change(Shared, (chat, _) => chat.take_output(name))
-    connection.send(outbox.text())
-    if outbox.has_overflowed { return }
+    output = shared_state.change(Shared, (chat, _) => chat.take_output(name))
+    connection.send(output.text)
+    if output.has_overflowed { return }
     connection.mark_idle()
 
     if allowance.remaining(pace, Clock.monotonic()) == 0 {
