@@ -5,10 +5,21 @@ import ./ties { Ties }
 
 pub type Delay = Duration where it >= 0s
 
-// A merge leaves a quarter of the seats free, so that the next arrival doesn't undo it. But it may
-// take the last seat, rather than leave somebody alone.
+// A merge leaves at least a quarter of the seats free, so that the next arrival doesn't undo it.
+// But it may take the last seat, rather than leave somebody alone.
 fn should_merge(one: Int, other: Int, limit: Limit) -> Bool {
-  one + other <= if min(one, other) == 1 { limit } else { limit - limit / 4 }
+  one + other <= if min(one, other) == 1 { limit } else { 3 * limit / 4 }
+}
+
+// README.md's rule, for the claims.
+spec fn can_merge(seating: Seating, due: Set<Lounge>, one: Lounge, other: Lounge) -> Bool {
+  smaller = min(seating.size_of(one), seating.size_of(other))
+  people = seating.size_of(one) + seating.size_of(other)
+  one != other
+    and due.has(one)
+    and due.has(other)
+    and smaller > 0
+    and (4 * people <= 3 * seating.limit or (smaller == 1 and people <= seating.limit))
 }
 
 // Since when each lounge has been empty enough to merge with some other.
@@ -39,6 +50,10 @@ pub fn Watch.due(self, now: MonotonicTime) -> Set<Lounge> {
 // it has talked with most.
 pub fn merge(edit seating: Seating, due: Set<Lounge>, ties: Ties, now: MonotonicTime) {
   claim seating.has_same_people(old seating) and seating.has_same_groups(old seating)
+  claim before Seating.merge(so_far, from, into) { can_merge(so_far, due, from, into) }
+  claim every one: Lounge {
+    every other: Lounge { not can_merge(seating, due, one, other) }
+  }
 
   while next_merge(seating, due, ties, now) is some((from, into)) { seating.merge(from, into) }
 }
@@ -51,6 +66,13 @@ fn next_merge(
 ) -> (Lounge, Lounge)? {
   claim if result is some((from, into)) {
     seating.size_of(from) + seating.size_of(into) <= seating.limit
+  }
+
+  claim if result is some((from, into)) { can_merge(seating, due, from, into) }
+  claim if result is none {
+    every one: Lounge {
+      every other: Lounge { not can_merge(seating, due, one, other) }
+    }
   }
 
   sizes = seating.sizes().filter((lounge, _) => due.has(lounge))

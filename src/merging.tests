@@ -1,5 +1,7 @@
 // Lounge 1 has "1-0", "1-1" and so on.
 fn lounges_of(limit: Limit, sizes: [Int]) -> Seating {
+  require every size in sizes { 1 <= size <= limit }
+
   var seating = Seating(limit)
   for at, size in sizes {
     home = seating.arrive("{at + 1}-0")
@@ -24,6 +26,25 @@ test "lounges merge up to three quarters full, and the smaller one moves" {
   expect after_merging(20, [8, 8], Ties(5m)) == [8, 8]
   expect after_merging(20, [3, 3, 3, 3], Ties(5m)) == [12, 0, 0, 0]
   expect after_merging(20, [3], Ties(5m)) == [3]
+}
+
+test "three quarters is rounded down, at a limit that isn't a multiple of four" {
+  limit: Limit = each(7, 9, 10, 11, 499)
+  most = Map.of_pairs([(7, 5), (9, 6), (10, 7), (11, 8), (499, 374)])[limit]
+  expect after_merging(limit, [most - 2, 2], Ties(5m)) == [most, 0]
+  expect after_merging(limit, [most - 1, 2], Ties(5m)) == [most - 1, 2]
+}
+
+test "any two small lounges merge just when README.md says" {
+  limit: Limit = each(2..14)
+  for one in 1..=limit {
+    for other in 1..=one {
+      is_roomy = F64(one + other) <= 0.75 * F64(limit)
+      has_seat_for_one = other == 1 and one < limit
+      expect after_merging(limit, [one, other], Ties(5m))
+        == if is_roomy or has_seat_for_one { [one + other, 0] } else { [one, other] }
+    }
+  }
 }
 
 test "nobody stays alone while there's a seat" {

@@ -76,6 +76,7 @@ pub fn Seating.everyone(self) -> Set<Text> {
 // Returns how many people are in each lounge.
 pub fn Seating.sizes(self) -> Map<Lounge, Int> {
   claim every lounge: Lounge { (result.get(lounge) else 0) == @size_of(lounge) }
+  claim every _, size in result { size > 0 }
 
   residents = @residents.values()
   var sizes = Map<Lounge, Int>()
