@@ -1,6 +1,7 @@
 // Plays many residents against the chat, and checks the rules after each step. The checks use only
 // the lines that residents are sent, and a plain model of who has agreed to stay with whom.
 import random
+import tasks
 
 type Person = Int where 0 <= it <= 59
 
@@ -185,5 +186,26 @@ test "the rules hold through rushes and lulls" {
       12 => :pass(u8(rng.below(40)))
       else => :reply(one, other)
     })
+  }
+}
+
+// Work takes no time in a test, but a copy of the backlog shows as memory: it would take about 400
+// KB.
+test "a new line doesn't copy a stalled reader's backlog" {
+  with Shared = new(Settings { limit: 20, half_life: 5m, merge_after: 30s }) {
+    shared_state.change(Shared, (chat, tx) => {
+      chat.arrive(edit tx, "ann", Clock.monotonic())
+      _ = chat.take_output("ann")
+      for _ in 0..50_000 { chat.say(edit tx, "ann", "a") }
+    })
+
+    tasks.isolated(limits: tasks.Limits { memory: 50_000 }, () => {
+      for _ in 0..10 {
+        shared_state.change(Shared, (chat, tx) => chat.say(edit tx, "ann", "b"))
+      }
+    })
+
+    output = shared_state.change(Shared, (chat, _) => chat.take_output("ann"))
+    expect output == Output { text: "said ann a\n".repeat(50_000) + "said ann b\n".repeat(10) }
   }
 }
