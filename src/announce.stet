@@ -16,6 +16,7 @@ pub fn changes(
   cause: Cause?,
 ) {
   proved require cause is not none or after.moved_nobody(before)
+  claim every name: Text { outboxes.only_grew(old outboxes, name) }
 
   if cause is some(why) { tell_movers(edit outboxes, edit tx, before, after, why) }
 
@@ -27,6 +28,8 @@ pub fn changes(
   }
 
   for lounge in changed {
+    invariant every name: Text { outboxes.only_grew(old outboxes, name) }
+
     tell_lounge(edit outboxes, edit tx, lounge, after.members(lounge), moves)
   }
 }
@@ -70,6 +73,8 @@ fn tell_lounge(
   members: Set<Text>,
   moves: [Move],
 ) {
+  claim every name: Text { outboxes.only_grew(old outboxes, name) }
+
   came = Set.of(moves.filter(move => move.to == lounge).map(move => copy move.name))
   outboxes.send_to_all(edit tx, came, Frozen.of(Notice.lounge(lounge, members.keys()).line()))
 

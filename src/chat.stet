@@ -23,6 +23,16 @@ pub type Chat {
 }
   // Nothing parts roommates but their own wish. `reseat` is private, and its callers are covered.
   claim every method except [leave_group, reseat] { @seating.kept_roommates((old @seating).value) }
+  // What's queued for somebody stays there, in order, until they take it or leave.
+  claim every pub method except [take_output] { @kept_output(old self) }
+
+spec fn Chat.kept_output(self, before: Chat) -> Bool {
+  every name: Text {
+    if before.seating.is_present(name) and @seating.is_present(name) {
+      @outboxes.only_grew(before.outboxes, name)
+    }
+  }
+}
 
 fn Chat.new(settings: Settings) -> Chat {
   Chat {
@@ -64,6 +74,10 @@ pub fn Chat.leave(edit self, edit tx: Tx, name: Str, now: MonotonicTime) -> Outp
   claim not @seating.is_present(name)
   claim every other: Text {
     other == name or @seating.lounge_of(other) == (old @seating).lounge_of(other)
+  }
+
+  claim if (old @seating).is_present(name) {
+    (old @outboxes).waiting(name).is_prefix_of(result.text.bytes)
   }
 
   if not @seating.is_present(name) { return Output {} }
@@ -123,6 +137,7 @@ pub fn Chat.merge_quiet_lounges(edit self, edit tx: Tx, now: MonotonicTime) {
 fn Chat.reseat(edit self, edit tx: Tx, take next: Seating, cause: Cause?, now: MonotonicTime) {
   proved require cause is not none or next.moved_nobody(@seating.value)
   claim identical(@seating.value, next)
+  claim every name: Text { @outboxes.only_grew(old @outboxes, name) }
 
   announce.changes(edit @outboxes, edit tx, @seating.value, next, cause)
   @watch = Frozen.of(@watch.updated(next, now))
@@ -205,7 +220,17 @@ fn Chat.lounge_of(self, name: Str) -> Lounge {
 
 pub fn Chat.has_output(self, name: Str) -> Bool { @outboxes.has_output(name) }
 
-pub fn Chat.take_output(edit self, name: Str) -> Output { @outboxes.drain(name) }
+pub fn Chat.take_output(edit self, name: Str) -> Output {
+  // It gives all that was queued, in order, and leaves none of it to be given again.
+  claim result.text == (old @outboxes).waiting(name) and @outboxes.waiting(name).size == 0
+  claim result.has_overflowed == (old @outboxes).has_overflowed(name)
+  claim @outboxes.has_overflowed(name) == result.has_overflowed
+  claim every other: Text {
+    other == name or @outboxes.is_untouched(old @outboxes, other)
+  }
+
+  @outboxes.drain(name)
+}
 
 pub fn Chat.refuse(edit self, edit tx: Tx, name: Str, refusal: Refusal) {
   @tell(edit tx, name, :refused(refusal))

@@ -7,12 +7,22 @@ const max_backlog_bytes = 1 << 20
 const output_added = tasks.Notify.new()
 
 // An outbox that has overflowed takes no more lines, so that its reader never sees a gap.
-data Outbox {
+type Outbox {
   // By position. A List would be copied for each new line, so a stalled reader would slow everyone.
   lines: Table<Int, Frozen<Text>> = Table(),
   count: Size = 0,
   bytes: Size = 0,
   has_overflowed: Bool = false,
+  text: ProofOnly<List<u8>> = proof_only([]),  // All that has been sent since it was drained.
+}
+  claim @text == joined(@lines, @count)
+  claim @bytes == @text.size
+
+// The first `count` lines, one after another.
+spec fn joined(lines: Table<Int, Frozen<Text>>, count: Int) -> [u8] {
+  if count <= 0 { return [] }
+  line = lines.get(count - 1) else return []
+  joined(lines, count - 1) + line.value.bytes
 }
 
 fn Outbox.visit(edit self, edit visitor: Visitor) { @lines.visit(edit visitor) }
@@ -36,37 +46,65 @@ pub fn Outboxes.open(edit self, name: Str) { @by_name.put(name, Outbox {}) }
 pub fn Outboxes.close(edit self, name: Str) { @by_name.remove(name) }
 
 pub fn Outboxes.has_output(self, name: Str) -> Bool {
+  claim if @has_overflowed(name) or @waiting(name).size > 0 { result }
+
   outbox = @by_name.at(name)
   outbox.has_overflowed or outbox.count > 0
 }
 
 // Empties an outbox, and returns what was in it.
 pub fn Outboxes.drain(edit self, name: Str) -> Output {
+  claim result.text == (old self).waiting(name) and @waiting(name).size == 0
+  claim result.has_overflowed == (old self).has_overflowed(name)
+  claim @has_overflowed(name) == (old self).has_overflowed(name)
+  claim every other: Text { other == name or @is_untouched(old self, other) }
+
   outbox = @by_name.at(name)
   var output = Output { has_overflowed: outbox.has_overflowed }
-  for at in 0..outbox.count { output.text.add(outbox.lines.at(at).value) }
+  for at in 0..outbox.count {
+    invariant output.text == joined(outbox.lines, at)
+
+    output.text.add(outbox.lines.at(at).value)
+  }
+
   @by_name.put(name, Outbox { has_overflowed: output.has_overflowed })
   output
+}
+
+// What's in a resident's outbox, as they would read it.
+pub spec fn Outboxes.waiting(self, name: Str) -> [u8] {
+  outbox = @by_name.get(name) else return []
+  outbox.text
+}
+
+pub spec fn Outboxes.has_overflowed(self, name: Str) -> Bool {
+  @by_name.get(name) is some(outbox) and outbox.has_overflowed
+}
+
+pub spec fn Outboxes.has_room(self, name: Str, line: [u8]) -> Bool {
+  not @has_overflowed(name) and @waiting(name).size + line.size <= 1_048_576
 }
 
 pub spec fn Outboxes.is_untouched(self, before: Outboxes, name: Str) -> Bool {
   identical(@by_name.get(name), before.by_name.get(name))
 }
 
+// Since `before`, this outbox has lost nothing, and if it had overflowed it has taken nothing.
+pub spec fn Outboxes.only_grew(self, before: Outboxes, name: Str) -> Bool {
+  if before.has_overflowed(name) {
+    @has_overflowed(name) and @waiting(name) == before.waiting(name)
+  } else {
+    before.waiting(name).is_prefix_of(@waiting(name))
+  }
+}
+
 // Since `before`, `line` alone was added to the end of this outbox, unless it had no room.
 pub spec fn Outboxes.was_sent(self, before: Outboxes, name: Str, line: Str) -> Bool {
-  was = before.by_name.get(name) else return false
-  now = @by_name.get(name) else return false
-  if was.has_overflowed or was.bytes + line.size > 1_048_576 {
-    return now.has_overflowed and now.count == was.count and identical(now.lines, was.lines)
+  if before.has_room(name, line.bytes) {
+    not @has_overflowed(name) and @waiting(name) == before.waiting(name) + line.bytes
+  } else {
+    @has_overflowed(name) and @waiting(name) == before.waiting(name)
   }
-
-  not now.has_overflowed
-    and now.count == was.count + 1
-    and now.bytes == was.bytes + line.size
-    and (every at in 0..was.count { now.lines.get(at) == was.lines.get(at) })
-    and now.lines.get(was.count) is some(last)
-    and last.value == line
 }
 
 pub fn Outboxes.send(edit self, edit tx: Tx, name: Str, line: Frozen<Text>) {
@@ -80,6 +118,7 @@ pub fn Outboxes.send(edit self, edit tx: Tx, name: Str, line: Frozen<Text>) {
     outbox.lines.put(outbox.count, line)
     outbox.count += 1
     outbox.bytes += line.value.size
+    outbox.text = proof_only(outbox.text + line.value.bytes)
   }
 
   tx.wake_all(signal_for(name))

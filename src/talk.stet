@@ -59,9 +59,22 @@ fn arrive(hello: [u8]) -> Presence fails Refusal {
 
 // Returns when the resident quits or their outbox overflows.
 fn converse(edit connection: Connection, name: Str) fails EndReason {
+  // Each piece that's taken from the outbox is handed to the connection once, before the next.
+  claim before take_output(owner) {
+    owner == name and take_output.calls.size == Connection.send.calls.size
+  }
+
+  claim before Connection.send(_, bytes) {
+    take_output.calls.size == Connection.send.calls.size + 1
+      and last take_output returned output
+      and bytes == output.text
+  }
+
+  claim take_output.calls.size == Connection.send.calls.size
+
   var allowance = rate_limit.Bucket.full(pace, Clock.monotonic()), is_skipping = false
   loop {
-    output = shared_state.change(Shared, (chat, _) => chat.take_output(name))
+    output = take_output(name)
     connection.send(output.text)
     if output.has_overflowed { return }
     connection.mark_idle()
@@ -107,6 +120,10 @@ fn next_line(edit connection: Connection, name: Str, edit is_skipping: Bool) -> 
   if line is none or not is_skipping { return line }
   is_skipping = false
   none
+}
+
+fn take_output(name: Str) -> Output {
+  shared_state.change(Shared, (chat, _) => chat.take_output(name))
 }
 
 fn has_output(name: Str) -> Bool { shared_state.read(Shared, chat => chat.has_output(name)) }
