@@ -8,6 +8,21 @@ import ./seating { Lounge, Seating }
 // `from` is none for somebody who has just connected, and `to` for somebody who has gone.
 data Move { name: Text, from: Lounge?, to: Lounge? }
 
+// Between `earlier` and `later`, everyone whose lounge changed was told so before anything else.
+pub spec fn told_movers_first(
+  earlier: Outboxes,
+  later: Outboxes,
+  before: Seating,
+  after: Seating,
+  cause: Cause,
+) -> Bool {
+  every name: Text {
+    if before.lounge_of(name) is some(from) and after.lounge_of(name) is some(to) and from != to {
+      later.was_sent_first(earlier, name, "moved {Int(from)} {Int(to)} {cause.name}\n")
+    }
+  }
+}
+
 pub fn changes(
   edit outboxes: Outboxes,
   edit tx: Tx,
@@ -17,9 +32,13 @@ pub fn changes(
 ) {
   proved require cause is not none or after.moved_nobody(before)
   claim every name: Text { outboxes.only_grew(old outboxes, name) }
+  claim if cause is some(why) {
+    told_movers_first(old outboxes, outboxes, before, after, why)
+  }
 
   if cause is some(why) { tell_movers(edit outboxes, edit tx, before, after, why) }
 
+  spec told = outboxes
   moves = moves_between(before, after)
   var changed = Set<Lounge>()
   for move in moves {
@@ -28,7 +47,7 @@ pub fn changes(
   }
 
   for lounge in changed {
-    invariant every name: Text { outboxes.only_grew(old outboxes, name) }
+    invariant every name: Text { outboxes.only_grew(told, name) }
 
     tell_lounge(edit outboxes, edit tx, lounge, after.members(lounge), moves)
   }
@@ -44,7 +63,7 @@ fn tell_movers(
   // Everyone whose lounge changed is told from where to where, and nobody else is told that.
   claim every name: Text {
     if before.lounge_of(name) is some(from) and after.lounge_of(name) is some(to) and from != to {
-      outboxes.was_sent(old outboxes, name, Notice.moved(from, to, cause).line())
+      outboxes.was_sent(old outboxes, name, "moved {Int(from)} {Int(to)} {cause.name}\n")
     } else {
       outboxes.is_untouched(old outboxes, name)
     }

@@ -25,6 +25,10 @@ pub type Chat {
   claim every method except [leave_group, reseat] { @seating.kept_roommates((old @seating).value) }
   // What's queued for somebody stays there, in order, until they take it or leave.
   claim every pub method except [take_output] { @kept_output(old self) }
+  // Whichever command moves somebody, the first line that it queues for them says so.
+  claim every pub method {
+    any cause: Cause { @told_movers_first(old self, cause) }
+  }
 
 spec fn Chat.kept_output(self, before: Chat) -> Bool {
   every name: Text {
@@ -32,6 +36,12 @@ spec fn Chat.kept_output(self, before: Chat) -> Bool {
       @outboxes.only_grew(before.outboxes, name)
     }
   }
+}
+
+spec fn Chat.told_movers_first(self, before: Chat, cause: Cause) -> Bool {
+  announce.told_movers_first(
+    before.outboxes, @outboxes, before.seating.value, @seating.value, cause,
+  )
 }
 
 fn Chat.new(settings: Settings) -> Chat {
@@ -55,6 +65,7 @@ pub fn new(settings: Settings) -> SharedState<Chat> {
 pub fn Chat.arrive(edit self, edit tx: Tx, name: Str, now: MonotonicTime) fails Refusal {
   claim fails == (old @seating).is_present(name)
   claim @seating.is_present(name)
+  claim @told_movers_first(old self, :split)
   claim every other: Text {
     other == name or @seating.is_present(other) == (old @seating).is_present(other)
   }
@@ -95,6 +106,7 @@ pub fn Chat.leave(edit self, edit tx: Tx, name: Str, now: MonotonicTime) -> Outp
 pub fn Chat.ask_together(edit self, edit tx: Tx, name: Str, other: Str, now: MonotonicTime)
     fails Refusal {
   claim @seating.has_same_people((old @seating).value)
+  claim @told_movers_first(old self, :together) or @told_movers_first(old self, :split)
 
   @check_addressee(name, other)
   if @seating.are_together(name, other) { return @show_group(edit tx, name) }
@@ -124,6 +136,7 @@ pub fn Chat.leave_group(edit self, edit tx: Tx, name: Str, now: MonotonicTime) {
 
 pub fn Chat.merge_quiet_lounges(edit self, edit tx: Tx, now: MonotonicTime) {
   claim @seating.has_same_people((old @seating).value)
+  claim @told_movers_first(old self, :merge)
 
   due = @watch.due(now)
   if due.size < 2 { return }
@@ -138,6 +151,7 @@ fn Chat.reseat(edit self, edit tx: Tx, take next: Seating, cause: Cause?, now: M
   proved require cause is not none or next.moved_nobody(@seating.value)
   claim identical(@seating.value, next)
   claim every name: Text { @outboxes.only_grew(old @outboxes, name) }
+  claim if cause is some(why) { @told_movers_first(old self, why) }
 
   announce.changes(edit @outboxes, edit tx, @seating.value, next, cause)
   @watch = Frozen.of(@watch.updated(next, now))
@@ -209,6 +223,8 @@ pub fn Chat.show_group(edit self, edit tx: Tx, name: Str) {
 }
 
 fn Chat.announce_group(edit self, edit tx: Tx, member: Str) {
+  claim every name: Text { @outboxes.only_grew(old @outboxes, name) }
+
   names = @seating.group_with(member)
   present = names.filter(name => @seating.is_present(name))
   @outboxes.send_to_all(edit tx, present, Frozen.of(Notice.group(names.keys()).line()))

@@ -107,6 +107,16 @@ pub spec fn Outboxes.was_sent(self, before: Outboxes, name: Str, line: Str) -> B
   }
 }
 
+// Since `before`, `line` was the first to be added to this outbox. If there was no room for it,
+// nothing was added.
+pub spec fn Outboxes.was_sent_first(self, before: Outboxes, name: Str, line: Str) -> Bool {
+  if before.has_room(name, line.bytes) {
+    (before.waiting(name) + line.bytes).is_prefix_of(@waiting(name))
+  } else {
+    @has_overflowed(name) and @waiting(name) == before.waiting(name)
+  }
+}
+
 pub fn Outboxes.send(edit self, edit tx: Tx, name: Str, line: Frozen<Text>) {
   claim @was_sent(old self, name, line.value)
   claim every other: Text { other == name or @is_untouched(old self, other) }
