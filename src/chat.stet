@@ -23,6 +23,9 @@ pub type Chat {
 }
   // Nothing parts roommates but their own wish. `reseat` is private, and its callers are covered.
   claim every method except [leave_group, reseat] { @seating.kept_roommates((old @seating).value) }
+  claim every method except [leave_group, reseat] {
+    @seating.remembered_roommates((old @seating).value, quota: 10_000)
+  }
   // What's queued for somebody stays there, in order, until they take it or leave.
   claim every pub method except [take_output] { @kept_output(old self) }
   // Whichever command moves somebody, the first line that it queues for them says so.
@@ -124,6 +127,11 @@ pub fn Chat.ask_together(edit self, edit tx: Tx, name: Str, other: Str, now: Mon
 
 pub fn Chat.leave_group(edit self, edit tx: Tx, name: Str, now: MonotonicTime) {
   claim every other: Text { @seating.lounge_of(other) == (old @seating).lounge_of(other) }
+  claim every other: Text {
+    other == name
+      or (@seating.group_of(other) == (old @seating).group_of(other)
+        and not @seating.are_together(name, other))
+  }
 
   roommates = @seating.group_with(name).keys().filter(other => other != name)
   var next = copy @seating.value

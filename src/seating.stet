@@ -138,6 +138,29 @@ pub spec fn Seating.kept_roommates(self, before: Seating) -> Bool {
   }
 }
 
+// The same for those who aren't connected: they're still roommates, unless there were too many
+// absent to remember.
+pub spec fn Seating.remembered_roommates(self, before: Seating, quota: Int) -> Bool {
+  every one: Text {
+    every other: Text {
+      if one != other and before.are_together(one, other) {
+        @are_together(one, other)
+          or before.is_next_to_forget(one, quota)
+          or before.is_next_to_forget(other, quota)
+      }
+    }
+  }
+}
+
+spec fn Seating.is_next_to_forget(self, name: Str, quota: Int) -> Bool {
+  @absent().size >= quota and @absent().first() is some(longest) and longest.key == name
+}
+
+// Longest absent first.
+spec fn Seating.absent(self) -> [MapEntry<Text, Resident>] {
+  @residents.entry_list().filter(entry => entry.value.lounge is none)
+}
+
 // Seats a resident, and any roommates who are present, in a new lounge. That can't break a rule, so
 // the caller is free to work out afterward which lounge they should join.
 pub fn Seating.arrive(edit self, name: Str) -> Lounge {
@@ -201,12 +224,18 @@ pub fn Seating.leave(edit self, name: Str, absent_quota: Size = max_absent) {
     if @is_present(other) { @group_of(other) == (old self).group_of(other) }
   }
 
+  claim if absent_quota > 0 { @remembered_roommates(old self, absent_quota) }
+
   group = @residents[name].group
   has_roommates = @group_size(group) > 1
   @forget(name)
   if has_roommates { @residents[name] = Resident { group, lounge: none } }
+  prove @absent().size <= (old self).absent().size + 1
+  prove (old self).absent().is_prefix_of(@absent())
 
   absent = @residents.filter_map((other, one) => if one.lounge is none { copy other } else { none })
+  prove absent.size == @absent().size
+  prove if absent.size > 0 { absent[0] == @absent()[0].key }
   if absent.size > absent_quota { @forget(absent[0]) }
 }
 
@@ -220,7 +249,16 @@ fn Seating.forget(edit self, name: Str) {
     other == name or @residents.get(other) == (old @residents).get(other)
   }
 
+  claim if (old self).is_present(name) { @absent() == (old self).absent() }
+
+  proof if @is_present(name) { absent_without(@residents.entry_list(), name) }
   @residents.retain((other, _) => other != name)
+}
+
+proof fn absent_without(entries: [MapEntry<Text, Resident>], name: Str) {
+  require every entry in entries { entry.key != name or entry.value.lounge is not none }
+  claim entries.filter(entry => entry.key != name).filter(entry => entry.value.lounge is none)
+    == entries.filter(entry => entry.value.lounge is none)
 }
 
 // Moves everyone in `from` to `into`.
