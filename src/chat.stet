@@ -26,6 +26,10 @@ pub type Chat {
   claim every method except [leave_group, reseat] {
     @seating.remembered_roommates((old @seating).value, quota: 10_000)
   }
+  // Only `together` makes a request or a roommate. Its own claims say when.
+  claim every pub method except [ask_together] {
+    @requests.opened_none(old @requests) and @seating.joined_nobody((old @seating).value)
+  }
   // What's queued for somebody stays there, in order, until they take it or leave.
   claim every pub method except [take_output] { @kept_output(old self) }
   // Whichever command moves somebody, the first line that it queues for them says so.
@@ -90,6 +94,7 @@ pub fn Chat.leave(edit self, edit tx: Tx, name: Str, now: MonotonicTime) -> Outp
     other == name or @seating.lounge_of(other) == (old @seating).lounge_of(other)
   }
 
+  claim if (old @seating).is_present(name) { @requests.has_none_about(name) }
   claim if (old @seating).is_present(name) {
     (old @outboxes).waiting(name).is_prefix_of(result.text.bytes)
   }
@@ -110,6 +115,32 @@ pub fn Chat.ask_together(edit self, edit tx: Tx, name: Str, other: Str, now: Mon
     fails Refusal {
   claim @seating.has_same_people((old @seating).value)
   claim @told_movers_first(old self, :together) or @told_movers_first(old self, :split)
+  claim @requests.opened_only(old @requests, name, other)
+
+  // It takes both people's consent, and joins no groups but theirs.
+  spec before = (old @seating).value
+  spec was_asked = (old @requests).has(other, name)
+  claim if not was_asked { @seating.has_same_groups(before) }
+  claim every one: Text {
+    before.are_together(one, other) or @seating.group_of(one) == before.group_of(one)
+  }
+
+  claim every one: Text {
+    @seating.group_of(one) == before.group_of(one)
+      or @seating.group_of(one) == before.group_of(name)
+  }
+
+  // And their consent is enough, if a lounge could hold them all.
+  claim if succeeds {
+    @seating.are_together(name, other) or (not was_asked and @requests.has(name, other))
+  }
+
+  claim if was_asked
+      and other != name
+      and before.is_present(other)
+      and before.fit_together(name, other) {
+    succeeds
+  }
 
   @check_addressee(name, other)
   if @seating.are_together(name, other) { return @show_group(edit tx, name) }
@@ -132,6 +163,8 @@ pub fn Chat.leave_group(edit self, edit tx: Tx, name: Str, now: MonotonicTime) {
       or (@seating.group_of(other) == (old @seating).group_of(other)
         and not @seating.are_together(name, other))
   }
+
+  claim @requests.has_none_about(name)
 
   roommates = @seating.group_with(name).keys().filter(other => other != name)
   var next = copy @seating.value

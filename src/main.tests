@@ -291,6 +291,18 @@ test "a request doesn't pass to the next holder of a name" {
   })
 }
 
+test "asking a roommate again leaves no consent behind, and `alone` withdraws a request" {
+  with_server([], () => {
+    connect(["ann", "bob"])
+    pair_up("ann", "bob")
+    discard_output(["ann"])
+    expect send("ann", "together bob\n") == "group ann bob\n"
+    expect send("bob", "alone\ntogether ann\n") == "group bob\nasked bob ann\n"
+    expect send("bob", "alone\n") == "group bob\n"
+    expect send("ann", "together bob\n") == "group ann\nasked bob ann\nasked ann bob\n"
+  })
+}
+
 test "when two accept at once and only one fits, one is refused" {
   with_server(["--limit", "2"], () => {
     connect(["ann", "bob", "cat"])

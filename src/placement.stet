@@ -19,6 +19,12 @@ pub fn unite(edit seating: Seating, one: Str, other: Str, ties: Ties, now: Monot
     fails Refusal {
   claim seating.has_same_people(old seating)
   claim if succeeds { seating.are_together(one, other) }
+  claim succeeds == (old seating).fit_together(one, other)
+  claim every name: Text {
+    seating.group_of(name) == (old seating).group_of(
+      if succeeds and (old seating).are_together(name, other) { one } else { name }
+    )
+  }
 
   origins = [one, other].map(name => seating.lounge_of(name) else panic("both are present"))
   annex = seating.unite(one, other) else fail Refusal.group_too_large

@@ -15,8 +15,31 @@ pub fn Requests.has(self, asker: Str, asked: Str) -> Bool {
   @by_asker.get(asker) is some(open) and open.has(asked)
 }
 
+pub spec fn Requests.opened_none(self, before: Requests) -> Bool {
+  every asker: Text {
+    every asked: Text {
+      if @has(asker, asked) { before.has(asker, asked) }
+    }
+  }
+}
+
+pub spec fn Requests.opened_only(self, before: Requests, asker: Str, asked: Str) -> Bool {
+  every one: Text {
+    every other: Text {
+      if @has(one, other) { before.has(one, other) or (one == asker and other == asked) }
+    }
+  }
+}
+
+pub spec fn Requests.has_none_about(self, name: Str) -> Bool {
+  every other: Text { not @has(name, other) and not @has(other, name) }
+}
+
 // Returns false if that request was already open.
 pub fn Requests.add(edit self, asker: Str, asked: Str) -> Bool fails Refusal {
+  claim @opened_only(old self, asker, asked)
+  claim if succeeds { @has(asker, asked) }
+
   if @has(asker, asked) { return false }
   edit open = @by_asker.get_or_insert(asker, Set())
   if open.size >= max_open_per_asker { fail Refusal.too_many_requests }
@@ -24,11 +47,29 @@ pub fn Requests.add(edit self, asker: Str, asked: Str) -> Bool fails Refusal {
 }
 
 pub fn Requests.remove(edit self, asker: Str, asked: Str) {
+  claim @opened_none(old self) and not @has(asker, asked)
+
   if edit @by_asker.get_to_edit(asker) is some(open) { open.swap_remove(asked) }
 }
 
 // Drops every request from or to `name`.
 pub fn Requests.forget(edit self, name: Str) {
+  claim @opened_none(old self)
+  claim @has_none_about(name)
+
   @by_asker.remove(name)
-  for asker in @by_asker.keys_where((_, open) => open.has(name)) { @remove(asker, name) }
+  askers = @by_asker.keys_where((_, open) => open.has(name))
+  prove every asker: Text {
+    if @has(asker, name) { askers.has(asker) }
+  }
+
+  for at, asker in askers {
+    invariant @opened_none(old self)
+    invariant every other: Text { not @has(name, other) }
+    invariant every other: Text {
+      if @has(other, name) { askers[at..].has(other) }
+    }
+
+    @remove(asker, name)
+  }
 }

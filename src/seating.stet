@@ -161,6 +161,22 @@ spec fn Seating.absent(self) -> [MapEntry<Text, Resident>] {
   @residents.entry_list().filter(entry => entry.value.lounge is none)
 }
 
+// Whether a lounge could hold both of their groups, counting those who are absent.
+pub spec fn Seating.fit_together(self, one: Str, other: Str) -> Bool {
+  @residents.values().count(r => r.group == @group_of(one))
+      + @residents.values().count(r => r.group == @group_of(other))
+    <= @limit
+}
+
+// Any two who are roommates were roommates `before`.
+pub spec fn Seating.joined_nobody(self, before: Seating) -> Bool {
+  every one: Text {
+    every other: Text {
+      if one != other and @are_together(one, other) { before.are_together(one, other) }
+    }
+  }
+}
+
 // Seats a resident, and any roommates who are present, in a new lounge. That can't break a rule, so
 // the caller is free to work out afterward which lounge they should join.
 pub fn Seating.arrive(edit self, name: Str) -> Lounge {
@@ -172,6 +188,8 @@ pub fn Seating.arrive(edit self, name: Str) -> Lounge {
   claim every known: Text {
     (old self).group_of(known) is none or @group_of(known) == (old self).group_of(known)
   }
+
+  claim @joined_nobody(old self)
 
   group = @enroll(name)
   lounge = @set_aside(group)
@@ -205,6 +223,8 @@ fn Seating.enroll(edit self, name: Str) -> Group {
     (old self).group_of(known) is none or @group_of(known) == (old self).group_of(known)
   }
 
+  claim @joined_nobody(old self)
+
   if @group_of(name) is some(known) { return known }
   group = Group(@groups_made)
   @groups_made += 1
@@ -225,6 +245,7 @@ pub fn Seating.leave(edit self, name: Str, absent_quota: Size = max_absent) {
   }
 
   claim if absent_quota > 0 { @remembered_roommates(old self, absent_quota) }
+  claim @joined_nobody(old self)
 
   group = @residents[name].group
   has_roommates = @group_size(group) > 1
@@ -301,6 +322,7 @@ pub fn Seating.divide(edit self, home: Lounge, annex: Lounge, leaving: Set<Group
 pub fn Seating.unite(edit self, one: Str, other: Str) -> Lounge? {
   require @is_present(one), @is_present(other), not @are_together(one, other)
   claim @has_same_people(old self)
+  claim (result is not none) == (old self).fit_together(one, other)
   claim if result is none { identical(self, old self) }
   claim if result is not none { @lounge_of(one) == result and @lounge_of(other) == result }
   claim every name: Text {
