@@ -1,0 +1,51 @@
+type SmallLimit = Int where 2 <= it <= 8
+type Person = Int where 0 <= it <= 8
+
+// How far the smaller side is from a quarter of the people, and then how much talk is cut.
+fn rank(names: [Text], leavers: Set<Text>, ties: Ties, now: MonotonicTime) -> (Int, Int) {
+  var cut = 0
+  for leaver in leavers {
+    for name in names {
+      if not leavers.has(name) { cut += ties.between(leaver, name, now) }
+    }
+  }
+
+  smaller = min(leavers.size, names.size - leavers.size)
+  (max(names.size - 4 * smaller, 0), cut)
+}
+
+// Every way to send some people off, and not all, that parts no roommates.
+fn fair_divisions(seating: Seating, names: [Text]) -> List<Set<Text>> {
+  all = List.filled_by(1 << names.size, bits => {
+    Set.of(names.filter(name => ((bits >> (names.find(name) else panic("it's listed"))) & 1) == 1))
+  })
+
+  all[1..all.size - 1].filter(
+    leavers => leavers.all(name => leavers.has_all(seating.group_with(name)))
+  )
+}
+
+test "an arrival splits a full lounge where a search of every division would" (
+  limit: SmallLimit,
+  roommates: List<(Person, Person)>,
+  replies: List<(Person, Person, u8)>,
+) {
+  names = List.filled_by(limit + 1, person => "r{person}")
+  var seating = Seating(limit), ties = Ties(5m), now = Clock.monotonic()
+  for name in names[..limit] { admit(edit seating, name, ties, now) }
+  for (first, second) in roommates.first_items(3) {
+    (one, other) = (names[first % limit], names[second % limit])
+    if not seating.are_together(one, other) { _ = unite(edit seating, one, other, ties, now) }
+  }
+
+  for (speaker, addressee, seconds) in replies {
+    now += 1s * Int(seconds)
+    ties.record_reply(names[speaker % names.size], names[addressee % names.size], now)
+  }
+
+  admit(edit seating, names[limit], ties, now)
+  leavers = Set.of(names).difference(seating.members(Lounge(1)))
+  expect seating.sizes().size == 2 and 2 * leavers.size <= names.size
+  expect rank(names, leavers, ties, now)
+    == fair_divisions(seating, names).map(division => rank(names, division, ties, now)).min()
+}
