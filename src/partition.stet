@@ -10,6 +10,18 @@ pub data Link { one: Size, other: Size, weight: Int }
 
 pub data Crowd { sizes: List<Int>, links: List<Link>, limit: Int }
 
+// How many people are in the groups that are leaving.
+pub spec fn leavers_among(sizes: [Int], is_leaving: [Bool]) -> Int {
+  range_list(0, sizes.size)
+    .sum(group => if is_leaving.get(group) == true { sizes[group] } else { 0 })
+}
+
+// Whether both sides are within the limit.
+pub spec fn Crowd.fits(self, is_leaving: [Bool]) -> Bool {
+  leavers = leavers_among(@sizes, is_leaving)
+  leavers <= @limit and @sizes.sum() - leavers <= @limit
+}
+
 // Lower is better, and an earlier field outranks the later ones.
 data Score {
   shortfall: Int,  // How many more people the smaller side should have.
@@ -23,6 +35,9 @@ Score is Ordered
 type Search { sizes: List<Int>, neighbors: List<List<(Size, Int)>>, people: Int, least_side: Int }
 
 fn Search.new(crowd: Crowd) -> Search {
+  claim result.sizes == crowd.sizes and result.people == crowd.sizes.sum()
+  claim result.least_side >= result.people - crowd.limit
+
   var weights = List.filled(crowd.sizes.size, Map<Size, Int>())
   for link in crowd.links {
     if link.one == link.other { continue }  // Talk within a group is never cut.
@@ -41,13 +56,32 @@ fn Search.new(crowd: Crowd) -> Search {
 // `gains` has how much the cut would fall if each group changed sides.
 data Division { is_leaving: List<Bool>, leavers: Int = 0, cut: Int = 0, gains: List<Int> }
 
+// Whether a division's running count of leavers is right.
+spec fn Search.is_counted(self, division: Division) -> Bool {
+  division.is_leaving.size == @sizes.size
+    and division.leavers == leavers_among(@sizes, division.is_leaving)
+}
+
+spec fn Search.shortfall(self, is_leaving: [Bool]) -> Int {
+  leavers = leavers_among(@sizes, is_leaving)
+  max(@least_side - min(leavers, @people - leavers), 0)
+}
+
 fn Search.division(self, is_leaving: [Bool]) -> Division {
+  proved require is_leaving.size == @sizes.size
+  claim @is_counted(result) and result.is_leaving == is_leaving
+
   var division = Division {
     is_leaving: List.filled(@sizes.size, false),
     gains: @neighbors.map(row => -row.sum(((_, weight)) => weight)),
   }
 
   for group, leaves in is_leaving {
+    invariant @is_counted(division)
+    invariant every at in 0..@sizes.size {
+      division.is_leaving[at] == (at < group and is_leaving[at])
+    }
+
     if leaves { @flip(edit division, group) }
   }
 
@@ -55,6 +89,12 @@ fn Search.division(self, is_leaving: [Bool]) -> Division {
 }
 
 fn Search.flip(self, edit division: Division, group: Int) {
+  proved require @is_counted(division)
+  claim @is_counted(division)
+  claim 0 <= group < @sizes.size
+    and division.is_leaving
+      == (old division.is_leaving).with_item_at(group, not (old division.is_leaving)[group])
+
   leaves = not division.is_leaving[group]
   division.is_leaving[group] = leaves
   division.leavers += if leaves { @sizes[group] } else { -@sizes[group] }
@@ -78,10 +118,11 @@ fn Search.score_after_flip(self, division: Division, group: Int) -> Score {
   @score_of(division.leavers + change, division.cut - division.gains[group])
 }
 
-// Returns a side for each group. It never scores worse than `start`, so if both sides of `start`
-// are within the limit, so are the result's.
+// Returns a side for each group. It never scores worse than `start`.
 pub fn divide(crowd: Crowd, start: [Bool]) -> List<Bool> {
   require start.size == crowd.sizes.size, start.size >= 2
+  claim result.size == start.size
+  claim if crowd.fits(start) { crowd.fits(result) }
 
   search = Search(crowd)
   if start.size <= max_groups_searched_in_full {
@@ -94,8 +135,14 @@ pub fn divide(crowd: Crowd, start: [Bool]) -> List<Bool> {
 // Visits every division in Gray-code order, so each costs one flip. The last group stays put, since
 // a mirror image scores the same.
 fn Search.in_full(self, start: [Bool]) -> List<Bool> {
+  proved require start.size == @sizes.size
+  claim result.size == start.size and @shortfall(result) <= @shortfall(start)
+
   var division = @division(start), best = copy start, best_score = @score(division)
   for step in 1..(1 << (start.size - 1)) {
+    invariant @is_counted(division) and best.size == start.size
+    invariant best_score.shortfall == @shortfall(best) <= @shortfall(start)
+
     @flip(edit division, u64(step).trailing_zeros())
     score = @score(division)
     if score < best_score {
@@ -109,9 +156,16 @@ fn Search.in_full(self, start: [Bool]) -> List<Bool> {
 
 // Improves `start`, and sides of two sizes grown from several seeds, and returns the best result.
 fn Search.locally(self, start: [Bool]) -> List<Bool> {
+  proved require start.size == @sizes.size
+  claim result.size == start.size and @shortfall(result) <= @shortfall(start)
+
   var best = @improved(@division(start))
   for seed in 0..seed_count {
+    invariant @is_counted(best) and @shortfall(best.is_leaving) <= @shortfall(start)
+
     for target in [@least_side, @people / 2] {
+      invariant @is_counted(best) and @shortfall(best.is_leaving) <= @shortfall(start)
+
       candidate = @improved(@grown(seed * start.size / seed_count, target))
       if @score(candidate) < @score(best) { best = candidate }
     }
@@ -122,6 +176,8 @@ fn Search.locally(self, start: [Bool]) -> List<Bool> {
 
 // Starts a side with `seed`, and adds whoever cuts least until it has `target` people.
 fn Search.grown(self, seed: Int, target: Int) -> Division {
+  claim @is_counted(result)
+
   var division = @division(List.filled_by(@sizes.size, group => group == seed))
   var staying = List.filled_by(@sizes.size, group => group).filter(group => group != seed)
   while division.leavers < target
@@ -133,10 +189,13 @@ fn Search.grown(self, seed: Int, target: Int) -> Division {
 }
 
 fn Search.improved(self, take start: Division) -> Division {
+  proved require @is_counted(start)
+  claim @is_counted(result) and @shortfall(result.is_leaving) <= @shortfall(start.is_leaving)
+
   var best = start
   for _ in 0..max_passes {
     next = @after_pass(best)
-    if @score(next) == @score(best) { break }
+    if @score(next) >= @score(best) { break }
     best = next
   }
 
@@ -146,6 +205,9 @@ fn Search.improved(self, take start: Division) -> Division {
 // Flips every group once, best first, and goes back to the best point on the way. Taking bad flips
 // too lets a whole conversation cross over, where any one of its members would make things worse.
 fn Search.after_pass(self, take start: Division) -> Division {
+  proved require @is_counted(start)
+  claim @is_counted(result)
+
   var division = start, best_score = @score(division), since_best = List<Int>()
   var unflipped = List.filled_by(@sizes.size, group => group)
   while unflipped.find_min_by(group => @score_after_flip(division, group)) is some(at) {
