@@ -16,6 +16,17 @@ pub spec fn leavers_among(sizes: [Int], is_leaving: [Bool]) -> Int {
     .sum(group => if is_leaving.get(group) == true { sizes[group] } else { 0 })
 }
 
+pub proof fn last_groups_leave(sizes: [Int], is_leaving: [Bool], first: Int) {
+  require 0 <= first <= sizes.size, is_leaving.size == sizes.size
+  require every group, leaves in is_leaving { leaves == (group >= first) }
+  claim leavers_among(sizes, is_leaving) == sizes[first..].sum()
+
+  prove every n in 0..=sizes.size {
+    range_list(0, n).sum(group => if is_leaving.get(group) == true { sizes[group] } else { 0 })
+      == sizes[min(first, n)..n].sum()
+  }
+}
+
 // Whether both sides are within the limit.
 pub spec fn Crowd.fits(self, is_leaving: [Bool]) -> Bool {
   leavers = leavers_among(@sizes, is_leaving)

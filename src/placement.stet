@@ -1,7 +1,7 @@
 // Chooses the lounge that somebody joins, and splits it if that would take it past its limit.
 import ./partition { Crowd, Link }
 import ./protocol { Cause, Refusal }
-import ./seating { Group, Lounge, Seating }
+import ./seating { Group, Lounge, Seating, people_in }
 import ./ties { Ties }
 
 // A resident joins their roommates, or those that they've been talking to, or the emptiest lounge.
@@ -65,6 +65,7 @@ fn settle(
   ties: Ties,
   now: MonotonicTime,
 ) -> Bool {
+  proved require annex != home
   claim seating.has_same_people(old seating) and seating.has_same_groups(old seating)
 
   if seating.size_of(annex) + seating.size_of(home) <= seating.limit {
@@ -84,22 +85,78 @@ fn choose_leavers(
   ties: Ties,
   now: MonotonicTime,
 ) -> Set<Group> {
+  proved require annex != home
+  claim seating.can_divide(home, annex, result)
+
+  at_home = seating.groups_in(home).entry_list()
+  in_annex = seating.groups_in(annex).entry_list()
+  groups = at_home + in_annex
   people = seating.members(home).union(seating.members(annex))
-  groups = people.keys().group_by(name => seating.group_of(name) else panic("a member has a group"))
-  var positions = Map<Text, Size>()
-  for position, names in groups.values() {
-    for name in names { positions[name] = position }
+  crowd = Crowd {
+    sizes: groups.map(group => group.value),
+    links: links_among(seating, people, groups.map(group => group.key), ties, now),
+    limit: seating.limit,
   }
 
-  links = ties.active(people, now).filter_map(exchange => {
+  // The search starts from the two lounges as they are, so it always has a division that fits.
+  start = List.filled_by(groups.size, at => at >= at_home.size)
+  proof partition.last_groups_leave(crowd.sizes, start, at_home.size)
+  prove crowd.sizes[at_home.size..]
+    == seating.groups_in(annex).entry_list().map(group => group.value)
+  prove partition.leavers_among(crowd.sizes, start) == seating.size_of(annex)
+  prove crowd.sizes.sum() == seating.size_of(home) + seating.size_of(annex)
+  prove crowd.fits(start)
+  sides = partition.divide(crowd, start)
+  prove every i in 0..groups.size {
+    every j in 0..i { groups[i].key != groups[j].key }
+  }
+
+  one = groups_on(groups, sides, true)
+  smaller_side =
+    2 * groups.sum(group => if one.has(group.key) { group.value } else { 0 }) <= people.size
+  if smaller_side { one } else { groups_on(groups, sides, false) }
+}
+
+fn groups_on(groups: [MapEntry<Group, Int>], sides: [Bool], side: Bool) -> Set<Group> {
+  proved require sides.size == groups.size
+  proved require every i in 0..groups.size {
+    every j in 0..i { groups[i].key != groups[j].key }
+  }
+
+  spec leavers = partition.leavers_among(groups.map(group => group.value), sides)
+  claim people_in(groups, result)
+    == if side { leavers } else { groups.sum(group => group.value) - leavers }
+
+  var chosen = Set<Group>()
+  for at, group in groups {
+    invariant every i in 0..groups.size {
+      chosen.has(groups[i].key) == (i < at and sides[i] == side)
+    }
+
+    if sides[at] == side { chosen.add(group.key) }
+  }
+
+  chosen
+}
+
+// Returns the active exchanges among `people`, by the positions of their groups.
+fn links_among(
+  seating: Seating,
+  people: Set<Text>,
+  groups: [Group],
+  ties: Ties,
+  now: MonotonicTime,
+) -> List<Link> {
+  positions = Map.of(people.keys(), name => {
+    (
+      copy name,
+      groups.find_where(group => group == seating.group_of(name))
+        else panic("their group is listed"),
+    )
+  })
+
+  ties.active(people, now).filter_map(exchange => {
     other = try positions.get(exchange.addressee)
     Link { one: positions[exchange.speaker], other, weight: exchange.strength }
   })
-
-  crowd = Crowd { sizes: groups.map((_, names) => Int(names.size)), links, limit: seating.limit }
-
-  // The search starts from the two lounges as they are, so it always has a division that fits.
-  sides = partition.divide(crowd, groups.map((_, names) => seating.lounge_of(names[0]) == annex))
-  smaller_side = 2 * people.count(name => sides[positions[name]]) <= people.size
-  Set.of(groups.filter((_, names) => sides[positions[names[0]]] == smaller_side).keys())
 }

@@ -91,6 +91,47 @@ pub fn Seating.sizes(self) -> Map<Lounge, Int> {
   sizes
 }
 
+// Returns how many of each group are in a lounge.
+pub fn Seating.groups_in(self, lounge: Lounge) -> Map<Group, Int> {
+  claim result.entry_list().sum(entry => entry.value) == @size_of(lounge)
+  claim every groups: Set<Group> {
+    people_in(result.entry_list(), groups) == @count_in(lounge, groups)
+  }
+
+  claim every group, _ in result { @has_group_in(lounge, group) }
+
+  residents = @residents.values()
+  var sizes = Map<Group, Int>()
+  for at, resident in residents {
+    invariant every _, size in sizes { size <= at }
+    invariant every group, _ in sizes { @has_group_in(lounge, group) }
+    invariant sizes.entry_list().sum(entry => entry.value)
+      == residents[..at].count(one => one.lounge == lounge)
+    invariant every groups: Set<Group> {
+      people_in(sizes.entry_list(), groups)
+        == residents[..at].count(one => one.lounge == lounge and groups.has(one.group))
+    }
+
+    if resident.lounge == lounge { sizes.increment(resident.group) }
+  }
+
+  sizes
+}
+
+pub spec fn Seating.has_group_in(self, lounge: Lounge, group: Group) -> Bool {
+  any _, one in @residents { one.lounge == lounge and one.group == group }
+}
+
+// Adds up the sizes of some of the groups.
+pub spec fn people_in(sizes: [MapEntry<Group, Int>], groups: Set<Group>) -> Int {
+  sizes.sum(entry => if groups.has(entry.key) { entry.value } else { 0 })
+}
+
+// How many people in a lounge belong to these groups.
+pub spec fn Seating.count_in(self, lounge: Lounge, groups: Set<Group>) -> Int {
+  @residents.values().count(one => one.lounge == lounge and groups.has(one.group))
+}
+
 // Counts absent members too.
 pub fn Seating.group_size(self, group: Group) -> Int {
   @residents.count((_, one) => one.group == group)
@@ -180,7 +221,7 @@ pub spec fn Seating.joined_nobody(self, before: Seating) -> Bool {
 // Seats a resident, and any roommates who are present, in a new lounge. That can't break a rule, so
 // the caller is free to work out afterward which lounge they should join.
 pub fn Seating.arrive(edit self, name: Str) -> Lounge {
-  claim @lounge_of(name) == result
+  claim @lounge_of(name) == result and (old self).size_of(result) == 0
   claim every other: Text {
     other == name or @is_present(other) == (old self).is_present(other)
   }
@@ -202,6 +243,7 @@ pub fn Seating.arrive(edit self, name: Str) -> Lounge {
 // Moves a group to a lounge of its own.
 fn Seating.set_aside(edit self, group: Group) -> Lounge {
   claim @has_same_people(old self) and @has_same_groups(old self)
+  claim (old self).size_of(result) == 0
   claim every _, one in @residents {
     (one.lounge == result) == (one.group == group and one.lounge is not none)
   }
@@ -219,6 +261,7 @@ fn Seating.set_aside(edit self, group: Group) -> Lounge {
 // Returns a resident's group, after giving them one of their own if they're new.
 fn Seating.enroll(edit self, name: Str) -> Group {
   claim @group_of(name) == result and @has_same_people(old self)
+  claim every lounge: Lounge { @size_of(lounge) == (old self).size_of(lounge) }
   claim every known: Text {
     (old self).group_of(known) is none or @group_of(known) == (old self).group_of(known)
   }
@@ -296,25 +339,62 @@ pub fn Seating.merge(edit self, from: Lounge, into: Lounge) {
   }
 }
 
-fn Seating.count_in(self, one: Lounge, other: Lounge, groups: Set<Group>, is_listed: Bool) -> Int {
-  @residents.count(
-    (_, r) => (r.lounge == one or r.lounge == other) and groups.has(r.group) == is_listed
-  )
+// Whether the `leaving` groups of two lounges would fit in one, and the rest in the other.
+pub spec fn Seating.can_divide(self, home: Lounge, annex: Lounge, leaving: Set<Group>) -> Bool {
+  leavers = @count_in(home, leaving) + @count_in(annex, leaving)
+  leavers <= @limit and @size_of(home) + @size_of(annex) - leavers <= @limit
 }
 
 // Shares out the people of two lounges anew: the `leaving` groups go to `annex`, the rest to
 // `home`.
 pub fn Seating.divide(edit self, home: Lounge, annex: Lounge, leaving: Set<Group>) {
-  require home != annex
-  require @count_in(home, annex, leaving, is_listed: true) <= @limit
-  require @count_in(home, annex, leaving, is_listed: false) <= @limit
+  proved require home != annex and @can_divide(home, annex, leaving)
   claim @has_same_people(old self) and @has_same_groups(old self)
 
+  spec before = (old @residents).values()
   for _, edit resident in @residents {
     if resident.lounge == home or resident.lounge == annex {
       resident.lounge = if leaving.has(resident.group) { annex } else { home }
     }
   }
+
+  prove every lounge: Lounge {
+    @residents.values().count(one => one.lounge == lounge) <= @limit
+  } by {
+    count_after_dividing(before, @residents.values(), home, annex, leaving, lounge)
+  }
+}
+
+proof fn count_after_dividing(
+  before: [Resident],
+  after: [Resident],
+  home: Lounge,
+  annex: Lounge,
+  leaving: Set<Group>,
+  lounge: Lounge,
+) {
+  require home != annex, after.size == before.size
+  require every at, one in before {
+    after[at].lounge
+      == if one.lounge != home and one.lounge != annex {
+        one.lounge
+      } else if leaving.has(one.group) {
+        some(annex)
+      } else {
+        some(home)
+      }
+  }
+
+  spec leavers = before.count(one => one.lounge == home and leaving.has(one.group))
+    + before.count(one => one.lounge == annex and leaving.has(one.group))
+  claim after.count(one => one.lounge == lounge)
+    == if lounge == annex {
+      leavers
+    } else if lounge == home {
+      before.count(one => one.lounge == home) + before.count(one => one.lounge == annex) - leavers
+    } else {
+      before.count(one => one.lounge == lounge)
+    }
 }
 
 // Makes one group of two residents' groups, and seats it in a new lounge, as `arrive` does. Returns
@@ -323,6 +403,7 @@ pub fn Seating.unite(edit self, one: Str, other: Str) -> Lounge? {
   require @is_present(one), @is_present(other), not @are_together(one, other)
   claim @has_same_people(old self)
   claim (result is not none) == (old self).fit_together(one, other)
+  claim if result is some(lounge) { (old self).size_of(lounge) == 0 }
   claim if result is none { identical(self, old self) }
   claim if result is not none { @lounge_of(one) == result and @lounge_of(other) == result }
   claim every name: Text {
