@@ -21,6 +21,8 @@ pub type Chat {
   requests: Requests = Requests(),
   outboxes: Outboxes = Outboxes(),
 }
+  // Only connecting and disconnecting change who has a lounge.
+  claim every pub method except [arrive, leave] { @seating.has_same_people((old @seating).value) }
   // Nothing parts roommates but their own wish. `reseat` is private, and its callers are covered.
   claim every method except [leave_group, reseat] { @seating.kept_roommates((old @seating).value) }
   claim every method except [leave_group, reseat] {
@@ -94,6 +96,7 @@ pub fn Chat.leave(edit self, edit tx: Tx, name: Str, now: MonotonicTime) -> Outp
     other == name or @seating.lounge_of(other) == (old @seating).lounge_of(other)
   }
 
+  claim if not (old @seating).is_present(name) { identical(self, old self) }
   claim if (old @seating).is_present(name) { @requests.has_none_about(name) }
   claim if (old @seating).is_present(name) {
     (old @outboxes).waiting(name).is_prefix_of(result.text.bytes)
@@ -113,7 +116,6 @@ pub fn Chat.leave(edit self, edit tx: Tx, name: Str, now: MonotonicTime) -> Outp
 // The first of two people to ask opens a request, and the second makes their groups one.
 pub fn Chat.ask_together(edit self, edit tx: Tx, name: Str, other: Str, now: MonotonicTime)
     fails Refusal {
-  claim @seating.has_same_people((old @seating).value)
   claim @told_movers_first(old self, :together) or @told_movers_first(old self, :split)
   claim @requests.opened_only(old @requests, name, other)
 
@@ -176,7 +178,6 @@ pub fn Chat.leave_group(edit self, edit tx: Tx, name: Str, now: MonotonicTime) {
 }
 
 pub fn Chat.merge_quiet_lounges(edit self, edit tx: Tx, now: MonotonicTime) {
-  claim @seating.has_same_people((old @seating).value)
   claim @told_movers_first(old self, :merge)
 
   due = @watch.due(now)

@@ -81,6 +81,41 @@ test "a resident may listen in silence, but a stranger may not" {
   })
 }
 
+test "a first line that's too long is refused, and closes the connection" {
+  with_server([], () => {
+    reply = write_bytes("stranger", "hello {"a".repeat(1019)}\n", 1s)
+    expect reply.bytes() == "error too-long a line is at most 1024 bytes\n" and reply.is_closed()
+  })
+}
+
+test "somebody who stops for a minute in the middle of a line is dropped, though they're sent things" {
+  with_server([], () => {
+    connect(["ann", "bob"])
+    expect send("bob", "say never fini") == ""
+    wait(50s)
+    expect send("ann", "say hi\n") == "said ann hi\n"
+    wait(15s)
+    expect receive("ann") == "left bob\n"
+    expect receive("bob") == "said ann hi\nbye idle\n"
+  })
+}
+
+test "a shutdown during a flood gives everyone the same messages, and doesn't wait for the rest" {
+  with_server([], () => {
+    connect(["ann", "eve"])
+    early = write_bytes("eve", "say a\n".repeat(100), 1s).bytes().utf8_lossy()
+    since = checkpoint()
+    send_sigterm()
+    expect since.exit_codes() == [0]
+    expect checkpoint().at - since.at < 1000
+    heard = receive("ann")
+    said = early + receive("eve")
+    expect heard.ends_with("bye shutdown\n") and said.ends_with("bye shutdown\n")
+    expect 20 <= heard.count("said eve a\n") < 100
+      and heard.count("said eve a\n") == said.count("said eve a\n")
+  })
+}
+
 test "a shutdown delivers what was accepted, and doesn't wait for idle residents" {
   with_server([], () => {
     connect(["ann", "bob"])

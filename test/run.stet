@@ -49,6 +49,12 @@ fn Client.read_more(edit self, me: Int, limit: Int) {
   }
 }
 
+fn expect_turned_away(port: net.Port) {
+  socket = net.connect("127.0.0.1", port)
+  reply = socket.next() else panic("the server hung up with no goodbye")
+  if reply != "bye full\n".bytes { panic("one connection too many wasn't turned away") }
+}
+
 fn move_in(port: net.Port, limit: Int) {
   var clients =
     List.filled_by(resident_count, _ => Client { socket: net.connect("127.0.0.1", port) })
@@ -57,6 +63,8 @@ fn move_in(port: net.Port, limit: Int) {
     client.socket.add("hello {me}\nsay {text}\n".bytes)
     while client.audience.is_empty() { client.read_more(me, limit) }
   })
+
+  expect_turned_away(port)
 
   tasks.each(edit clients, (me, client) => {
     client.socket.add("quit\n".bytes)
