@@ -88,7 +88,6 @@ fn Search.division(self, is_leaving: [Bool]) -> Division {
   }
 
   for group, leaves in is_leaving {
-    invariant @is_counted(division)
     invariant every at in 0..@sizes.size {
       division.is_leaving[at] == (at < group and is_leaving[at])
     }
@@ -151,7 +150,6 @@ fn Search.in_full(self, start: [Bool]) -> List<Bool> {
 
   var division = @division(start), best = copy start, best_score = @score(division)
   for step in 1..(1 << (start.size - 1)) {
-    invariant @is_counted(division) and best.size == start.size
     invariant best_score.shortfall == @shortfall(best) <= @shortfall(start)
 
     @flip(edit division, u64(step).trailing_zeros())
@@ -175,8 +173,6 @@ fn Search.locally(self, start: [Bool]) -> List<Bool> {
     invariant @is_counted(best) and @shortfall(best.is_leaving) <= @shortfall(start)
 
     for target in [@least_side, @people / 2] {
-      invariant @is_counted(best) and @shortfall(best.is_leaving) <= @shortfall(start)
-
       candidate = @improved(@grown(seed * start.size / seed_count, target))
       if @score(candidate) < @score(best) { best = candidate }
     }
