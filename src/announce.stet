@@ -32,6 +32,10 @@ pub fn changes(
 ) {
   proved require cause is not none or after.moved_nobody(before)
   claim every name: Text { outboxes.only_grew(old outboxes, name) }
+  claim every name: Text {
+    after.is_present(name) or outboxes.is_untouched(old outboxes, name)
+  }
+
   claim if cause is some(why) {
     told_movers_first(old outboxes, outboxes, before, after, why)
   }
@@ -48,6 +52,7 @@ pub fn changes(
 
   for lounge in changed {
     invariant every name: Text { outboxes.only_grew(told, name) }
+    invariant every name: Text { after.is_present(name) or outboxes.is_untouched(told, name) }
 
     tell_lounge(edit outboxes, edit tx, lounge, after.members(lounge), moves)
   }
@@ -77,6 +82,8 @@ fn tell_movers(
 }
 
 fn moves_between(before: Seating, after: Seating) -> List<Move> {
+  claim every move in result { move.to == after.lounge_of(move.name) }
+
   before.everyone().union(after.everyone()).filter_map(name => {
     from = before.lounge_of(name)
     to = after.lounge_of(name)
@@ -92,6 +99,11 @@ fn tell_lounge(
   members: Set<Text>,
   moves: [Move],
 ) {
+  proved require every move in moves { move.to != lounge or members.has(move.name) }
+  claim every name: Text {
+    members.has(name) or outboxes.is_untouched(old outboxes, name)
+  }
+
   claim every name: Text { outboxes.only_grew(old outboxes, name) }
 
   came = Set.of(moves.filter(move => move.to == lounge).map(move => copy move.name))

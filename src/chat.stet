@@ -99,7 +99,8 @@ pub fn Chat.leave(edit self, edit tx: Tx, name: Str, now: MonotonicTime) -> Outp
   claim if not (old @seating).is_present(name) { identical(self, old self) }
   claim if (old @seating).is_present(name) { @requests.has_none_about(name) }
   claim if (old @seating).is_present(name) {
-    (old @outboxes).waiting(name).is_prefix_of(result.text.bytes)
+    result.text == (old @outboxes).waiting(name)
+      and result.has_overflowed == (old @outboxes).has_overflowed(name)
   }
 
   if not @seating.is_present(name) { return Output {} }
@@ -193,6 +194,10 @@ fn Chat.reseat(edit self, edit tx: Tx, take next: Seating, cause: Cause?, now: M
   proved require cause is not none or next.moved_nobody(@seating.value)
   claim identical(@seating.value, next)
   claim every name: Text { @outboxes.only_grew(old @outboxes, name) }
+  claim every name: Text {
+    next.is_present(name) or @outboxes.is_untouched(old @outboxes, name)
+  }
+
   claim if cause is some(why) { @told_movers_first(old self, why) }
 
   announce.changes(edit @outboxes, edit tx, @seating.value, next, cause)
