@@ -16,6 +16,7 @@ pub spec fn leavers_among(sizes: [Int], is_leaving: [Bool]) -> Int {
     .sum(group => if is_leaving.get(group) == true { sizes[group] } else { 0 })
 }
 
+// If the groups from `first` on are leaving, the leavers are the sum of their sizes.
 pub proof fn last_groups_leave(sizes: [Int], is_leaving: [Bool], first: Int) {
   require 0 <= first <= sizes.size, is_leaving.size == sizes.size
   require every group, leaves in is_leaving { leaves == (group >= first) }

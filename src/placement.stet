@@ -100,23 +100,27 @@ fn choose_leavers(
 
   // The search starts from the two lounges as they are, so it always has a division that fits.
   start = List.filled_by(groups.size, at => at >= at_home.size)
-  proof partition.last_groups_leave(crowd.sizes, start, at_home.size)
-  prove crowd.sizes[at_home.size..]
-    == seating.groups_in(annex).entry_list().map(group => group.value)
-  prove partition.leavers_among(crowd.sizes, start) == seating.size_of(annex)
-  prove crowd.sizes.sum() == seating.size_of(home) + seating.size_of(annex)
-  prove crowd.fits(start)
+  prove crowd.fits(start) by {
+    partition.last_groups_leave(crowd.sizes, start, at_home.size)
+    prove crowd.sizes[at_home.size..]
+      == seating.groups_in(annex).entry_list().map(group => group.value)
+    prove partition.leavers_among(crowd.sizes, start) == seating.size_of(annex)
+    prove crowd.sizes.sum() == seating.size_of(home) + seating.size_of(annex)
+  }
+
   sides = partition.divide(crowd, start)
+
+  // No group is in both lounges.
   prove every i in 0..groups.size {
     every j in 0..i { groups[i].key != groups[j].key }
   }
 
-  one = groups_on(groups, sides, true)
-  smaller_side =
-    2 * groups.sum(group => if one.has(group.key) { group.value } else { 0 }) <= people.size
-  if smaller_side { one } else { groups_on(groups, sides, false) }
+  leaving = groups_on(groups, sides, true)
+  leavers = groups.sum(group => if leaving.has(group.key) { group.value } else { 0 })
+  if 2 * leavers <= people.size { leaving } else { groups_on(groups, sides, false) }
 }
 
+// Returns the groups that the search put on one side.
 fn groups_on(groups: [MapEntry<Group, Int>], sides: [Bool], side: Bool) -> Set<Group> {
   proved require sides.size == groups.size
   proved require every i in 0..groups.size {
@@ -148,11 +152,8 @@ fn links_among(
   now: MonotonicTime,
 ) -> List<Link> {
   positions = Map.of(people.keys(), name => {
-    (
-      copy name,
-      groups.find_where(group => group == seating.group_of(name))
-        else panic("their group is listed"),
-    )
+    group = seating.group_of(name) else panic("a member has a group")
+    (copy name, groups.find(group) else panic("a member's group is listed"))
   })
 
   ties.active(people, now).filter_map(exchange => {

@@ -1,5 +1,6 @@
 // Who is in which lounge, and who has to stay with whom. This module keeps the rules, and others
 // choose the moves.
+part proofs/seating
 
 pub type Limit = Int where 2 <= it <= 500
 pub type Lounge = distinct Int
@@ -319,12 +320,6 @@ fn Seating.forget(edit self, name: Str) {
   @residents.retain((other, _) => other != name)
 }
 
-proof fn absent_without(entries: [MapEntry<Text, Resident>], name: Str) {
-  require every entry in entries { entry.key != name or entry.value.lounge is not none }
-  claim entries.filter(entry => entry.key != name).filter(entry => entry.value.lounge is none)
-    == entries.filter(entry => entry.value.lounge is none)
-}
-
 // Moves everyone in `from` to `into`.
 pub fn Seating.merge(edit self, from: Lounge, into: Lounge) {
   proved require @size_of(from) + @size_of(into) <= @limit
@@ -363,38 +358,6 @@ pub fn Seating.divide(edit self, home: Lounge, annex: Lounge, leaving: Set<Group
   } by {
     count_after_dividing(before, @residents.values(), home, annex, leaving, lounge)
   }
-}
-
-proof fn count_after_dividing(
-  before: [Resident],
-  after: [Resident],
-  home: Lounge,
-  annex: Lounge,
-  leaving: Set<Group>,
-  lounge: Lounge,
-) {
-  require home != annex, after.size == before.size
-  require every at, one in before {
-    after[at].lounge
-      == if one.lounge != home and one.lounge != annex {
-        one.lounge
-      } else if leaving.has(one.group) {
-        some(annex)
-      } else {
-        some(home)
-      }
-  }
-
-  spec leavers = before.count(one => one.lounge == home and leaving.has(one.group))
-    + before.count(one => one.lounge == annex and leaving.has(one.group))
-  claim after.count(one => one.lounge == lounge)
-    == if lounge == annex {
-      leavers
-    } else if lounge == home {
-      before.count(one => one.lounge == home) + before.count(one => one.lounge == annex) - leavers
-    } else {
-      before.count(one => one.lounge == lounge)
-    }
 }
 
 // Makes one group of two residents' groups, and seats it in a new lounge, as `arrive` does. Returns
