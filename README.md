@@ -55,14 +55,21 @@ Lines are UTF-8, and end with LF or CR LF.
 ## Who goes where
 - **Arriving.** You join your roommates, or else those you've been talking to, or else the emptiest lounge.
 - **Splitting.** A lounge splits in the same step that would take it past its limit. Groups stay whole, and each side gets at least a quarter of the people where groups allow. Within that, the server cuts as little recent conversation as it can find, and the smaller side moves. With up to 21 groups and single people it tries every split, and with more it uses a local search.
-- **Merging.** Two lounges merge if together they'd be at most three quarters full, or if one has a single person and the other has a seat. Each must have been empty enough to merge for `--merge-after`.
+- **Merging.** Two lounges merge if together they'd be at most three quarters full (7 people at a limit of 10), or if one has a single person and the other has a seat. Each must have been empty enough to merge for `--merge-after`.
 
 ## What's proved, and what's tested
-Proved:
-- The seating never has a lounge over its limit, or a group too large for one. For a split this rests on a check: the sizes that the search proposes are checked on every call, and a bad answer would end that one connection and move nobody.
-- Arriving puts you in exactly one lounge. No split, merge or grouping, and nobody else's coming or going, leaves you without one.
-- Roommates who are connected share a lounge, and no command but `alone` takes them out of each other's group.
-- An accepted message is queued once, at the end, for everyone then in the speaker's lounge, and for nobody else. The exception is somebody who would be over 1 MiB behind, whose queue takes no more.
-- The step that announces moves queues a `moved` line for just those whose lounge changed, with the same exception.
+Proved, and where each proof stops:
+- **Limits.** No lounge is ever over its limit, and no group is too large for one. Both sides of a split fit, whichever search finds it. How little it cuts, and that each side gets a quarter, are only tested.
+- **One lounge each.** Arriving puts you in exactly one lounge, and nothing but your own leaving takes you out of them all. That a lost connection counts as leaving is only tested.
+- **Roommates.** Those who are connected share a lounge. Connected or not, they stay in each other's group until one of them sends `alone`. The exception is that with 10,000 absent already, the first on the list of the absent may be forgotten. That the list is in the order they left is only tested.
+- **Consent.** Two groups become one only when a member of one sends `together` to a member of the other whose own request to them is open. That's enough, if both are connected and a lounge could hold everyone. Nobody can open a request for somebody else, and leaving or `alone` drops those from and to you.
+- **Messages.** An accepted message is queued once, at the end, for everyone then in the speaker's lounge, and for nobody else.
+- **Queues.** No command removes or reorders what's queued for you. Taking from your queue, or leaving, gives all of it once and in order. While you're in the chat, each piece that's taken is handed to your connection before the next is taken. Waking your connection, sending the last piece when you leave, and the way from there to the socket are only tested.
+- **Moves.** Whichever command moves you, the first line that it queues for you is `moved`, with your old and new lounges. So it comes after all that you were sent in the old lounge, and before anything from the new one. That it names the right cause is proved for an arrival and a merge, and only tested for a grouping.
+- **Merging.** Among the lounges that have waited long enough, just the pairs that the rule above allows are merged, until no such pair is left. Which have waited long enough, that the merge is run every second, and which partner is chosen are only tested.
 
-Only tested: that queues reach the sockets in order; that a move is announced before anything from the new lounge; the other notices; that grouping takes both people's consent; that absent roommates are remembered; how small a split's cut is; fading; when lounges merge; and parsing. The tests include races on a simulated network, random histories checked against what residents were told, and 2,000 residents arriving at once on the built server.
+The proofs about messages and moves have one exception: a line that would put you over 1 MiB behind isn't queued, and nor is any later one, so you never see a gap.
+
+The proofs are about commands that finish. Overflows, indexes and a few lookups are checked at run time, and a failed check would undo that command and end its connection, or skip that round of merges. The proofs also rely on Stet's `shared_state` to commit each command whole, one at a time.
+
+Also only tested: that each command runs under its sender's name; that `moved` goes to nobody who stayed, beyond the step that sends it; the other notices; which lounge you arrive in; fading; pacing and timeouts; parsing; and that a new line doesn't copy a stalled reader's backlog. The tests include races on a simulated network, random histories checked against what residents were told, splits checked against a search of every division, and 2,000 residents arriving at once on the built server.
