@@ -6,6 +6,16 @@ import ./ties { Ties }
 
 // A resident joins their roommates, or those that they've been talking to, or the emptiest lounge.
 pub fn admit(edit seating: Seating, name: Str, ties: Ties, now: MonotonicTime) {
+  claim seating.is_present(name) and seating.joined_nobody(old seating)
+  claim every other: Text {
+    other == name or seating.is_present(other) == (old seating).is_present(other)
+  }
+
+  claim every known: Text {
+    (old seating).group_of(known) is none
+      or seating.group_of(known) == (old seating).group_of(known)
+  }
+
   with_roommates = seating.group_with(name).filter_map(roommate => seating.lounge_of(roommate))
   home = with_roommates.first()
     else best_lounge(seating, Set.of([copy name]), seating.sizes(), ties, now)
@@ -101,6 +111,9 @@ fn choose_leavers(
   // The search starts from the two lounges as they are, so it always has a division that fits.
   start = List.filled_by(groups.size, at => at >= at_home.size)
   prove crowd.fits(start) by {
+    // These two follow from the seating's own claim, which is slow to find unaided.
+    prove seating.size_of(home) <= seating.limit
+    prove seating.size_of(annex) <= seating.limit
     partition.last_groups_leave(crowd.sizes, start, at_home.size)
     prove crowd.sizes[at_home.size..]
       == seating.groups_in(annex).entry_list().map(group => group.value)
