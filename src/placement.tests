@@ -1,3 +1,5 @@
+import random
+
 type SmallLimit = Int where 2 <= it <= 8
 type Person = Int where 0 <= it <= 8
 
@@ -48,4 +50,23 @@ test "an arrival splits a full lounge where a search of every division would" (
   expect seating.sizes().size == 2 and 2 * leavers.size <= names.size
   expect rank(names, leavers, ties, now)
     == fair_divisions(seating, names).map(division => rank(names, division, ties, now)).min()
+}
+
+test "a lounge of 200 in twenty separate conversations is split between them" {
+  var seating = Seating(200), ties = Ties(5m), rng = random.new(1)
+  var names = List.filled_by(200, person => "r{person}")
+  now = Clock.monotonic()
+  for name in names { admit(edit seating, name, ties, now) }
+
+  rng.shuffle(edit names)
+  for circle in names.chunks(10) {
+    for at in 1..10 {
+      addressee = circle[rng.below(at)]
+      for _ in 0..=rng.below(3) { ties.record_reply(circle[at], addressee, now) }
+      for _ in 0..rng.below(3) { ties.record_reply(addressee, circle[at], now) }
+    }
+  }
+
+  admit(edit seating, "newcomer", ties, now)
+  expect rank(names + ["newcomer"], seating.members(Lounge(2)), ties, now) == (0, 0)
 }
