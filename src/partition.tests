@@ -94,6 +94,59 @@ test "the largest lounge is divided between its conversations, despite stray rep
   expect cut_of(crowd, sides) < 1000 and smaller_side(crowd, sides) >= 126
 }
 
+type Many = Int where 22 <= it <= 300
+
+// Shares the groups out among conversations of any size, whose ties are uneven and at least 100.
+fn conversations_among(groups: [Int], edit rng: random.Rng) -> List<Link> {
+  var links = List<Link>()
+  for circle in groups.chunks(1 + rng.below(if rng.below(4) == 0 { groups.size } else { 30 })) {
+    for at in 1..circle.size {
+      for _ in 0..=Int(rng.below(4) == 0) {
+        weight = 100 + rng.below(924)
+        links.push(Link { one: circle[at], other: circle[rng.below(at)], weight })
+      }
+    }
+  }
+
+  links
+}
+
+// A crowd that has two sides with no talk between them, each with a quarter of the people or more.
+// Its limit is the larger side's size, as when roommates bring two full lounges together.
+fn separable_crowd(count: Many, edit rng: random.Rng) -> Crowd {
+  sizes = List.filled_by(count, _ => if rng.below(5) == 0 { 2 + rng.below(3) } else { 1 })
+  var groups = List.filled_by(count, group => group)
+  rng.shuffle(edit groups)
+
+  people = sizes.sum()
+  people_before = List.filled_by(count, at => groups[..at].sum(group => sizes[group]))
+  edges =
+    List.filled_by(count, at => at).filter(at => people <= 4 * people_before[at] <= 3 * people)
+  edge = edges[rng.below(edges.size)]
+  links =
+    conversations_among(groups[..edge], edit rng) + conversations_among(groups[edge..], edit rng)
+  Crowd { sizes, links, limit: max(people_before[edge], people - people_before[edge]) }
+}
+
+test "no conversation is cut if none has to be" (count: Many, seed: u64, is_tight: Bool) {
+  var rng = random.new(seed), crowd = separable_crowd(count, edit rng)
+  if not is_tight { crowd.limit = crowd.sizes.sum() - 1 }
+
+  (is_over_limit, shortfall, cut, _) = rank(crowd, divide(crowd, first_group_apart(crowd)))
+  expect not is_over_limit and shortfall == 0 and cut == 0
+}
+
+test "faded replies are cut in place of live conversations" (count: Many, seed: u64) {
+  var rng = random.new(seed), crowd = separable_crowd(count, edit rng)
+  crowd.limit = crowd.sizes.sum() - 1
+  for _ in 0..99 {
+    crowd.links.push(Link { one: rng.below(count), other: rng.below(count), weight: 1 })
+  }
+
+  (_, shortfall, cut, _) = rank(crowd, divide(crowd, first_group_apart(crowd)))
+  expect shortfall == 0 and cut < 100
+}
+
 test "a silent crowd is halved" {
   people = each(9, 41)
   crowd = Crowd { sizes: List.filled(people, 1), links: [], limit: people - 1 }
