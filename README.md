@@ -54,7 +54,7 @@ Lines are UTF-8, and end with LF or CR LF.
 
 ## Who goes where
 - **Arriving.** You join your roommates, or else those you've been talking to, or else the emptiest lounge.
-- **Splitting.** A lounge splits in the same step that would take it past its limit. Groups stay whole, and each side gets at least a quarter of the people where groups allow. Within that, the server cuts as little recent conversation as it can find, and the smaller side moves. With up to 21 groups and single people it tries every split, and with more it uses a local search.
+- **Splitting.** A lounge splits in the same step that would take it past its limit. Groups stay whole, and each side gets at least a quarter of the people where groups allow. Within that, the server cuts as little recent conversation as it can find, and the smaller side moves. With up to 21 groups and single people it tries every split, and with more it uses a local search, which may miss the best. But if an allowed split would cut no conversation at all, it finds one.
 - **Merging.** Two lounges merge if together they'd be at most three quarters full (7 people at a limit of 10), or if one has a single person and the other has a seat. Each must have been empty enough to merge for `--merge-after`.
 
 ## What's proved, and what's tested

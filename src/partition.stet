@@ -1,5 +1,6 @@
 // Divides groups of people in two, cutting as little conversation as it can. That's NP-hard, so a
 // small crowd is searched in full, and a large one by Fiduccia and Mattheyses's local search.
+import graph
 
 const max_groups_searched_in_full = 21  // A lounge of the default limit, and one newcomer.
 const seed_count = 12
@@ -164,12 +165,15 @@ fn Search.in_full(self, start: [Bool]) -> List<Bool> {
   best
 }
 
-// Improves `start`, and sides of two sizes grown from several seeds, and returns the best result.
+// Improves `start`, a division between conversations, and sides of two sizes grown from several
+// seeds, and returns the best result.
 fn Search.locally(self, start: [Bool]) -> List<Bool> {
   proved require start.size == @sizes.size
   claim result.size == start.size and @shortfall(result) <= @shortfall(start)
 
   var best = @improved(@division(start))
+  between = @improved(@division(@between_conversations()))
+  if @score(between) < @score(best) { best = between }
   for seed in 0..seed_count {
     invariant @is_counted(best) and @shortfall(best.is_leaving) <= @shortfall(start)
 
@@ -180,6 +184,61 @@ fn Search.locally(self, start: [Bool]) -> List<Bool> {
   }
 
   best.is_leaving
+}
+
+// Returns the most even division that keeps each conversation whole. Flipping one group at a time
+// seldom finds it in a large crowd, where many conversations would have to be put right at once.
+fn Search.between_conversations(self) -> List<Bool> {
+  claim result.size == @sizes.size
+
+  conversation_of = @conversations()
+  var sizes = Map<Size, Int>()
+  for group, conversation in conversation_of {
+    sizes.get_or_insert(conversation, 0) += @sizes[group]
+  }
+
+  leaving = nearest_half(sizes)
+  List.filled_by(@sizes.size, group => leaving.has(conversation_of[group]))
+}
+
+// Numbers each group's conversation. Links join them, strongest first, unless that would make one
+// too large for a side.
+fn Search.conversations(self) -> List<Size> {
+  var links = List<Link>()
+  for one, row in @neighbors {
+    for (other, weight) in row {
+      if one < other { links.push(Link { one, other, weight }) }
+    }
+  }
+
+  var joined = graph.UnionFind(), sizes = copy @sizes
+  for link in links.sorted_by(link => -link.weight) {
+    one = joined.find(link.one)
+    other = joined.find(link.other)
+    size = sizes[one] + sizes[other]
+    if size <= @people - @least_side and joined.union(one, other) { sizes[joined.find(one)] = size }
+  }
+
+  List.filled_by(@sizes.size, group => joined.find(group))
+}
+
+// Returns the keys whose sizes come nearest to half of the total.
+fn nearest_half(sizes: Map<Size, Int>) -> Set<Size> {
+  // Each sum that the sizes can make, and the key that first completed it.
+  var completed_by = Map<Int, Size>()
+  for key, size in sizes {
+    for sum in [0] + completed_by.keys() { _ = completed_by.get_or_insert(sum + size, key) }
+  }
+
+  total = sizes.values().sum()
+  var rest = completed_by.keys().min_by(sum => (2 * sum - total).abs()) else panic("it has sizes")
+  var keys = Set<Size>()
+  while rest > 0 {
+    keys.add(completed_by[rest])
+    rest -= sizes[completed_by[rest]]
+  }
+
+  keys
 }
 
 // Starts a side with `seed`, and adds whoever cuts least until it has `target` people.
