@@ -189,6 +189,17 @@ test "the rules hold through rushes and lulls" {
   }
 }
 
+test "somebody whose absent roommate is forgotten is told" {
+  var world = World(4), tx = Tx.for_test()
+  for person in 0..4 { world.take_step(:arrive(person)) }
+  for step in [Step.agree(0, 1), :agree(2, 3), :leave(1)] { world.take_step(step) }
+  world.chat.seating = Frozen.of(seating.nearly_full(world.chat.seating.value, room: 0))
+
+  _ = world.chat.leave(edit tx, "r3", world.now)
+  expect world.chat.take_output("r0").text == "left r3\ngroup r0\n"
+  expect world.chat.take_output("r2").text == "left r3\n"
+}
+
 // Work takes no time in a test, but a copy of the backlog shows as memory: it would take about 400
 // KB.
 test "a new line doesn't copy a stalled reader's backlog" {

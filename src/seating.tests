@@ -4,6 +4,17 @@ fn seated(limit: Limit, names: [Str]) -> Seating {
   seating
 }
 
+// Leaves room for just `room` more absent roommates, by remembering pairs who left after the rest.
+pub fn nearly_full(seating: Seating, room: Int) -> Seating {
+  var filled = copy seating
+  for i in 0..max_absent - room - seating.residents.count((_, one) => one.lounge is none) {
+    if i % 2 == 0 { filled.groups_made += 1 }
+    filled.residents["absent-{i}"] = Resident { group: Group(filled.groups_made - 1), lounge: none }
+  }
+
+  filled
+}
+
 test "a newcomer gets the lowest lounge number that's free" {
   var seating = seated(3, ["ann", "bob", "cat"])
   seating.merge(Lounge(2), Lounge(3))
