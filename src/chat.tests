@@ -16,7 +16,12 @@ type Step =
   | pass(seconds: u8)
 
 // What a client believes, from what it has been told.
-data View { lounge: Text = "", members: Set<Text> = Set(), heard: List<Text> = [] }
+data View {
+  group: Set<Text>,
+  lounge: Text = "",
+  members: Set<Text> = Set(),
+  heard: List<Text> = [],
+}
 
 fn View.learn(edit self, line: Str) {
   words: List<Text> = line.words().map(word => copy word)
@@ -41,7 +46,8 @@ fn View.learn(edit self, line: Str) {
       for name in words[2..] { expect @members.swap_remove(name) }
     }
     ["said", ..] | ["replied", ..] => @heard.push(line)
-    else => { expect words[0] is "welcome" | "asked" | "group" }
+    ["group", ..] => @group = Set.of(words[1..])
+    else => { expect words[0] is "welcome" | "asked" }
   }
 }
 
@@ -52,6 +58,7 @@ type World {
   views: Map<Text, View> = Map(),
   asked: Set<(Text, Text)> = Set(),
   groups: List<Set<Text>> = [],
+  absent: List<Text> = [],  // Those who left as roommates, longest absent first.
 }
 
 fn World.new(limit: Limit) -> World {
@@ -68,11 +75,13 @@ fn World.take_step(edit self, step: Step) {
   match step {
     :arrive(person) if not @views.has("r{person}") => {
       @chat.arrive(edit tx, "r{person}", @now)
-      @views["r{person}"] = View {}
+      @views["r{person}"] = View { group: Set.of([Text("r{person}")]) }
+      @absent.retain(name => name != "r{person}")
     }
     :leave(person) if @views.has("r{person}") => {
       expect @chat.leave(edit tx, "r{person}", @now) == Output {}
       @views.swap_remove("r{person}")
+      @remember("r{person}")
       @drop_requests("r{person}")
     }
     :alone(person) if @views.has("r{person}") => {
@@ -104,6 +113,20 @@ fn World.take_step(edit self, step: Step) {
   @deliver()
   @expect_rules()
   if step is :pass(seconds) and seconds >= 30 { @expect_nothing_to_merge() }
+}
+
+fn World.remember(edit self, name: Str) {
+  if @group_of(name).size > 1 { @absent.push(name) }
+  if @absent.size > 10_000 {
+    forgotten = @absent.remove(0)
+    for edit group in @groups { group.swap_remove(forgotten) }
+  }
+}
+
+// Fills the quota of absent roommates with strangers, so those who have left are next to go.
+fn World.fill_absent_quota(edit self) {
+  @chat.seating = Frozen.of(seating.with_absent_quota_full(@chat.seating.value))
+  @absent.grow_to(10_000, "a stranger")
 }
 
 fn World.drop_requests(edit self, name: Str) {
@@ -147,6 +170,7 @@ fn World.expect_rules(self) {
     expect view.members == Set.of(@views.filter((_, other) => other.lounge == view.lounge).keys())
     expect view.members.size <= @limit
     expect @chat.seating.group_with(name) == @group_of(name)
+    expect view.group == @group_of(name)
     expect @group_of(name).all(roommate => view.members.has(roommate) or not @views.has(roommate))
     expect view.heard.is_empty()
   }
@@ -189,11 +213,30 @@ test "the rules hold through rushes and lulls" {
   }
 }
 
+test "the rules hold while absent roommates are being forgotten" (seed: u64) {
+  set_time_limit(120s)
+  var world = World(4), rng = random.new(seed)
+  for person in 0..12 { world.take_step(:arrive(person)) }
+  for _ in 0..10 { world.take_step(:agree(rng.below(12), rng.below(12))) }
+  for _ in 0..5 { world.take_step(:leave(rng.below(12))) }
+
+  world.fill_absent_quota()
+  for _ in 0..20 {
+    one = rng.below(12)
+    world.take_step(match rng.below(8) {
+      0 | 1 => :arrive(one)
+      2 => :agree(one, rng.below(12))
+      3 => :alone(one)
+      else => :leave(one)
+    })
+  }
+}
+
 test "somebody whose absent roommate is forgotten is told" {
   var world = World(4), tx = Tx.for_test()
   for person in 0..4 { world.take_step(:arrive(person)) }
   for step in [Step.agree(0, 1), :agree(2, 3), :leave(1)] { world.take_step(step) }
-  world.chat.seating = Frozen.of(seating.nearly_full(world.chat.seating.value, room: 0))
+  world.fill_absent_quota()
 
   _ = world.chat.leave(edit tx, "r3", world.now)
   expect world.chat.take_output("r0").text == "left r3\ngroup r0\n"

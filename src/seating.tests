@@ -4,10 +4,10 @@ fn seated(limit: Limit, names: [Str]) -> Seating {
   seating
 }
 
-// Leaves room for just `room` more absent roommates, by remembering pairs who left after the rest.
-pub fn nearly_full(seating: Seating, room: Int) -> Seating {
+// Adds as many absent roommates as the quota has room for, as if they were the last to leave.
+pub fn with_absent_quota_full(seating: Seating) -> Seating {
   var filled = copy seating
-  for i in 0..max_absent - room - seating.residents.count((_, one) => one.lounge is none) {
+  for i in 0..max_absent - seating.residents.count((_, one) => one.lounge is none) {
     if i % 2 == 0 { filled.groups_made += 1 }
     filled.residents["absent-{i}"] = Resident { group: Group(filled.groups_made - 1), lounge: none }
   }
