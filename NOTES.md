@@ -16,7 +16,7 @@
 
 ## Other rules
 - A group can't be larger than a lounge, counting its absent members. The request that would make it so is refused.
-- A group outlasts its members' connections. Beyond 10,000 absent roommates, the longest absent is forgotten. Somebody who left as a roommate counts toward that until they return, even if the rest of their group has since broken up.
+- A group outlasts its members' connections. Beyond 10,000 absent roommates, the longest absent is forgotten, and those of their group who are connected are told. Somebody who left as a roommate counts toward that until they return, even if the rest of their group has since broken up.
 - A request to stay together needs both people to be connected, and lapses when either leaves. A resident may have 32 open.
 - A reply to somebody who is in another lounge, even one who has only just been moved, is refused.
 - Each reply closes half of the gap between its tie's weight and the maximum, in that direction. A tie counts for nothing after ten half-lives.

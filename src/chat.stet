@@ -105,8 +105,10 @@ pub fn Chat.leave(edit self, edit tx: Tx, name: Str, now: MonotonicTime) -> Outp
 
   if not @seating.is_present(name) { return Output {} }
   var next = copy @seating.value
-  next.leave(name)
+  forgotten = next.leave(name)
+  left_behind = forgotten.map(absent => @seating.roommates_of(absent)) else Set()
   @reseat(edit tx, next, none, now)
+  @announce_group(edit tx, left_behind)
   @requests.forget(name)
 
   unsent = @outboxes.drain(name)
@@ -156,7 +158,7 @@ pub fn Chat.ask_together(edit self, edit tx: Tx, name: Str, other: Str, now: Mon
   cause = placement.unite(edit next, name, other, @ties, now)
   @requests.remove(other, name)
   @reseat(edit tx, next, cause, now)
-  @announce_group(edit tx, name)
+  @announce_group(edit tx, @seating.group_with(name))
 }
 
 pub fn Chat.leave_group(edit self, edit tx: Tx, name: Str, now: MonotonicTime) {
@@ -169,13 +171,13 @@ pub fn Chat.leave_group(edit self, edit tx: Tx, name: Str, now: MonotonicTime) {
 
   claim @requests.has_none_about(name)
 
-  roommates = @seating.group_with(name).keys().filter(other => other != name)
+  roommates = @seating.roommates_of(name)
   var next = copy @seating.value
   next.leave_group(name)
   @requests.forget(name)
   @reseat(edit tx, next, none, now)
   @show_group(edit tx, name)
-  if roommates.first() is some(roommate) { @announce_group(edit tx, roommate) }
+  @announce_group(edit tx, roommates)
 }
 
 pub fn Chat.merge_quiet_lounges(edit self, edit tx: Tx, now: MonotonicTime) {
@@ -269,10 +271,12 @@ pub fn Chat.show_group(edit self, edit tx: Tx, name: Str) {
   @tell(edit tx, name, :group(@seating.group_with(name).keys()))
 }
 
-fn Chat.announce_group(edit self, edit tx: Tx, member: Str) {
+fn Chat.announce_group(edit self, edit tx: Tx, names: Set<Text>) {
   claim every name: Text { @outboxes.only_grew(old @outboxes, name) }
+  claim every name: Text {
+    @seating.is_present(name) or @outboxes.is_untouched(old @outboxes, name)
+  }
 
-  names = @seating.group_with(member)
   present = names.filter(name => @seating.is_present(name))
   @outboxes.send_to_all(edit tx, present, Frozen.of(Notice.group(names.keys()).line()))
 }

@@ -144,6 +144,10 @@ pub fn Seating.group_with(self, name: Str) -> Set<Text> {
   Set.of(@residents.filter((_, one) => one.group == group).keys())
 }
 
+pub fn Seating.roommates_of(self, name: Str) -> Set<Text> {
+  @group_with(name).difference(Set.of([copy name]))
+}
+
 // Returns the lowest number that no lounge has.
 fn Seating.unused_lounge(self) -> Lounge {
   claim every _, one in @residents { one.lounge != result }
@@ -277,7 +281,8 @@ fn Seating.enroll(edit self, name: Str) -> Group {
 }
 
 // Somebody with roommates stays in their group, so that a dropped connection doesn't separate them.
-pub fn Seating.leave(edit self, name: Str, absent_quota: Size = max_absent) {
+// Returns whoever was forgotten to make room for them.
+pub fn Seating.leave(edit self, name: Str, absent_quota: Size = max_absent) -> Text? {
   require @is_present(name)
   claim not @is_present(name)
   claim every other: Text {
@@ -301,7 +306,9 @@ pub fn Seating.leave(edit self, name: Str, absent_quota: Size = max_absent) {
   absent = @residents.filter_map((other, one) => if one.lounge is none { copy other } else { none })
   prove absent.size == @absent().size
   prove if absent.size > 0 { absent[0] == @absent()[0].key }
-  if absent.size > absent_quota { @forget(absent[0]) }
+  if absent.size <= absent_quota { return none }
+  @forget(absent[0])
+  absent[0]
 }
 
 fn Seating.forget(edit self, name: Str) {

@@ -27,7 +27,7 @@ test "a group may fill a lounge, but no more" {
   expect seating.unite("ann", "bob") is not none and seating.unite("cat", "bob") is not none
   expect seating.are_together("ann", "cat") and seating.lounge_of("ann") == seating.lounge_of("cat")
 
-  seating.leave("cat")
+  _ = seating.leave("cat")
   expect seating.unite("dan", "ann") is none
   seating.leave_group("bob")
   expect seating.unite("dan", "ann") is not none
@@ -36,7 +36,7 @@ test "a group may fill a lounge, but no more" {
 test "roommates find each other again, even after all of them have left" {
   var seating = seated(3, ["ann", "bob"])
   _ = seating.unite("ann", "bob")
-  for name in ["ann", "bob"] { seating.leave(name) }
+  for name in ["ann", "bob"] { _ = seating.leave(name) }
   for name in ["bob", "ann"] { _ = seating.arrive(name) }
   expect seating.lounge_of("ann") == seating.lounge_of("bob")
 }
@@ -44,10 +44,10 @@ test "roommates find each other again, even after all of them have left" {
 test "only roommates are remembered, and the longest absent is forgotten first" {
   var seating = seated(3, ["ann", "bob", "cat", "dan"])
   for name in ["bob", "cat"] { _ = seating.unite("ann", name) }
-  for name in ["bob", "ann", "dan"] { seating.leave(name, absent_quota: 2) }
+  for name in ["bob", "ann", "dan"] { expect seating.leave(name, absent_quota: 2) is none }
   expect seating.are_together("ann", "bob") and seating.group_of("dan") is none
 
-  seating.leave("cat", absent_quota: 2)
+  expect seating.leave("cat", absent_quota: 2) == "bob"
   expect seating.are_together("ann", "cat") and seating.group_of("bob") is none
 }
 
