@@ -360,6 +360,14 @@ test "a flood is slowed to five lines a second, and none of it is lost" {
   })
 }
 
+test "a flood of lines that are too long is slowed too" {
+  with_server([], () => {
+    connect(["eve"])
+    refusals = send("eve", "{"a".repeat(1025)}\n".repeat(40)).count("error too-long ")
+    expect 24 <= refusals <= 25
+  })
+}
+
 test "somebody who stops reading holds nobody up, and is dropped" {
   with_server([], () => {
     connect(["ann", "bob"])
