@@ -368,6 +368,31 @@ test "a flood of lines that are too long is slowed too" {
   })
 }
 
+table LineKind | line: Str {
+  spoken       | "say a"
+  asking       | "who"
+  refused      | "reply nobody hi"
+  unknown      | "dance"
+  unprintable  | "say \x1b"
+  blank        | ""
+  too_long     | too_long_line
+}
+
+const too_long_line: Text = "a".repeat(2500)
+
+test "lines of every kind are read at the same pace" (kinds: [LineKind; 29]) {
+  with_server([], () => {
+    connect(["eve"])
+    since = checkpoint()
+    flood = kinds.map(kind => "{kind.line}\n").join("") + "say z\n"
+    reply = write_bytes_until("eve", flood, 20s, so_far => so_far.bytes().ends_with("said eve z\n"))
+    expect reply.bytes().utf8_lossy().lines().size == 1 + kinds.count(kind => kind != :blank)
+
+    // Ten lines are beyond the burst. Any exchange in a scene takes about 150 ms more.
+    expect (checkpoint().at - since.at) / 200 == 10
+  })
+}
+
 test "somebody who stops reading holds nobody up, and is dropped" {
   with_server([], () => {
     connect(["ann", "bob"])
