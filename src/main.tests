@@ -363,8 +363,8 @@ test "a flood is slowed to five lines a second, and none of it is lost" {
 test "a flood of lines that are too long is slowed too" {
   with_server([], () => {
     connect(["eve"])
-    refusals = send("eve", "{"a".repeat(1025)}\n".repeat(40)).count("error too-long ")
-    expect 24 <= refusals <= 25
+    reply = write_bytes_until("eve", "{"a".repeat(1025)}\n".repeat(40), 1s, _ => false)
+    expect 24 <= reply.bytes().utf8_lossy().count("error too-long ") <= 25
   })
 }
 

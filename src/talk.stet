@@ -86,9 +86,10 @@ fn converse(edit connection: Connection, name: Str) fails EndReason {
 
     line = next_line(edit connection, name, edit is_skipping) else continue
     _ = allowance.try_take(pace, Clock.monotonic())
-    if line.trim().is_empty() { continue }
     {
-      command = protocol.parse_command(line)
+      :whole(bytes) = line else fail Refusal.too_long
+      if bytes.trim().is_empty() { continue }
+      command = protocol.parse_command(bytes)
       if command is :quit { return }
       run(name, command)
     } catch refusal {
@@ -105,21 +106,22 @@ fn pause(edit connection: Connection, name: Str, delay: Duration) fails EndReaso
   if tasks.is_canceled() { fail EndReason.aborted }
 }
 
+type Line = whole(List<u8>) | too_long
+
 // Returns none if there may be something to send first. A line that's too long is dropped a piece
 // at a time, since `skip_line` would hold up the resident's messages until its end arrived.
-fn next_line(edit connection: Connection, name: Str, edit is_skipping: Bool) -> List<u8>?
+fn next_line(edit connection: Connection, name: Str, edit is_skipping: Bool) -> Line?
     fails EndReason {
   signal = outboxes.signal_for(name)
   line = connection.read_line_or(max_line_size, signal, () => has_output(name)) catch :too_long {
-    if not is_skipping { refuse(name, :too_long) }
-    is_skipping = true
     connection.skip(max_line_size)
-    return none
+    was_skipping = replace(edit is_skipping, true)
+    return if was_skipping { none } else { :too_long }
   }
 
-  if line is none or not is_skipping { return line }
-  is_skipping = false
-  none
+  bytes = try line
+  was_skipping = replace(edit is_skipping, false)
+  if was_skipping { none } else { :whole(bytes) }
 }
 
 fn take_output(name: Str) -> Output {
