@@ -81,6 +81,18 @@ test "a resident may listen in silence, but a stranger may not" {
   })
 }
 
+test "a stranger has a minute in all to say hello, however it's spread out" {
+  with_server([], () => {
+    for stranger in ["prompt", "late"] { expect send(stranger, "hel") == "" }
+    wait(50s)
+    expect send("prompt", "lo ann\n").starts_with("welcome ann\n")
+    expect send("late", "lo") == ""
+    wait(10s)
+    expect receive("late") == "bye idle\n"
+    expect send("prompt", "say hi\n") == "said ann hi\n"
+  })
+}
+
 test "a first line that's too long is refused, and closes the connection" {
   with_server([], () => {
     reply = write_bytes("stranger", "hello {"a".repeat(1019)}\n", 1s)
