@@ -17,6 +17,9 @@ pub const options: listener.Options = listener.Options {
   limits: tasks.Limits { cpu: :per_slice(10s), memory: 16 << 20 },
 }
 
+// In all. The listener's own timeouts start again with each byte.
+const hello_timeout = 60s
+
 // Without a pace, one flooder could overflow the outboxes of everyone on a slower network.
 const pace = rate_limit.BucketLimit { n: 5, per: 1s, burst: 20 }
 
@@ -29,7 +32,7 @@ fn leave(name: Str) -> Output {
 
 pub fn handle_connection(edit connection: Connection) fails EndReason {
   connection.mark_idle()
-  hello = connection.read_line(max_line_size)
+  hello = tasks.limit_waits(hello_timeout, () => connection.read_line(max_line_size))
 
   // A bad first line closes the connection, since the client may be speaking some other protocol.
   presence = arrive(hello) catch refusal { return connection.send(Notice.refused(refusal).line()) }
