@@ -1,10 +1,13 @@
 # Notes
 
 ## Open questions
-- **Who may use a name?** SPEC.md has no accounts, so a name belongs to whoever is connected under it. Somebody who takes an absent resident's name also gets their group and their reply record.
+- **Who may use a name?** SPEC.md has no accounts, so a name belongs to whoever is connected under it. Somebody who takes an absent resident's name also gets their group and their reply record, and can send `alone` to part them from their roommates. A resident whose network drops without a word is refused their own name until TCP notices, which takes minutes.
+- **Should a flooder who reconnects be held back?** The pace is for each connection, so one client that keeps reconnecting can send over 100,000 lines a second, and get anyone in its lounge who can't keep up dropped. A pace for each name wouldn't help while names are free. One for each address would, but would also slow a whole building that shares an address.
+- **May absent roommates ever be forgotten?** SPEC.md says that groups are never separated, but only 10,000 absent roommates are remembered. A stranger can make that many in ten seconds, and so remove every absent resident from their group. Somebody who left as a roommate counts until they return, even if their group has since broken up. A larger quota would only take longer to fill, so the cure is accounts or a limit for each address.
 - **How uneven may a split be?** The cheapest cut would nearly always send the newcomer, who has talked to nobody, to an empty lounge. So each side gets at least a quarter of the people, where groups allow that, and the cut is the smallest found among those splits.
 - **Should anything survive a restart?** SPEC.md doesn't ask for it, so nothing does, not even groups.
 - **Must a whole group agree to a new member?** For now, one member of each group is enough. The rest are told, and may leave.
+- **Should there be a way to withdraw just a request?** For now only `alone` does that, and it also leaves your group. The refusal of a 33rd open request advises `alone`, and doesn't warn of this.
 
 ## Rules that always hold
 1. While I'm connected, I'm in exactly one lounge.
@@ -16,14 +19,14 @@
 
 ## Other rules
 - A group can't be larger than a lounge, counting its absent members. The request that would make it so is refused.
-- A group outlasts its members' connections. Beyond 10,000 absent roommates, the longest absent is forgotten, and those of their group who are connected are told. Somebody who left as a roommate counts toward that until they return, even if the rest of their group has since broken up.
+- A group outlasts its members' connections. Beyond 10,000 absent roommates, the longest absent is forgotten, and those of their group who are connected are told.
 - A request to stay together needs both people to be connected, and lapses when either leaves. A resident may have 32 open.
 - A reply to somebody who is in another lounge, even one who has only just been moved, is refused.
 - Each reply closes half of the gap between its tie's weight and the maximum, in that direction. A tie counts for nothing after ten half-lives.
 - The reply record keeps 64 ties for each of the 10,000 latest repliers, and drops the weakest.
 - An emptied lounge joins the one that it has talked with most, or else the emptiest. Lounge numbers are used again.
 - Capitals in a name are read as lower case.
-- A client's line has at most 1,024 bytes, and no control characters. A bad first line closes the connection. After that a bad line is only refused, and a blank one is ignored.
-- After a burst of 20 lines, a resident's lines are read at five a second.
+- A client's line has at most 1,024 bytes, and no control characters, which include tabs and the marks that set the direction of text. A bad first line closes the connection. After that a bad line is only refused, and a blank one is ignored.
+- After a burst of 20 lines, a connection's lines are read at five a second. A line that's blank or refused counts as one, however long it is.
 - A resident is dropped if they fall 1 MiB behind, take nothing that's waiting for a minute, or stop for a minute in the middle of a line. They may listen in silence for as long as they like, but a new connection has a minute to say hello.
 - At most 2,000 connections are open at once.

@@ -59,7 +59,7 @@ Lines are UTF-8, and end with LF or CR LF.
 
 ## What's proved, and what's tested
 Proved, and where each proof stops:
-- **Limits.** No lounge is ever over its limit, and no group is too large for one. Both sides of a split fit, whichever search finds it. How little it cuts, and that each side gets a quarter, are only tested.
+- **Limits.** No lounge is ever over its limit, and no group is too large for one. Both sides of a split fit, whichever search finds it. That the limit is the one given by `--limit`, how little a split cuts, and that each side gets a quarter are only tested.
 - **One lounge each.** Arriving puts you in exactly one lounge, and nothing but your own leaving takes you out of them all. That a lost connection counts as leaving is only tested.
 - **Roommates.** Those who are connected share a lounge. Connected or not, they stay in each other's group until one of them sends `alone`. The exception is that with 10,000 absent already, the first on the list of the absent may be forgotten. That the list is in the order they left is only tested.
 - **Consent.** Two groups become one only when a member of one sends `together` to a member of the other whose own request to them is open. That's enough, if both are connected and a lounge could hold everyone. Nobody can open a request for somebody else, and leaving or `alone` drops those from and to you.
@@ -72,4 +72,4 @@ The proofs about messages and moves have one exception: a line that would put yo
 
 The proofs are about commands that finish. Overflows, indexes and a few lookups are checked at run time, and a failed check would undo that command and end its connection, or skip that round of merges. The proofs also rely on Stet's `shared_state` to commit each command whole, one at a time.
 
-Also only tested: that each command runs under its sender's name; that `moved` goes to nobody who stayed, beyond the step that sends it; the other notices; which lounge you arrive in; fading; pacing and timeouts; parsing; and that a new line doesn't copy a stalled reader's backlog. The tests include races on a simulated network, random histories checked against what residents were told, splits checked against a search of every division, and 2,000 residents arriving at once on the built server.
+Also only tested: that each command runs under its sender's name; that `moved` goes to nobody who stayed, beyond the step that sends it; the other notices; which lounge you arrive in; fading; pacing and timeouts; parsing; and that a new line doesn't copy a stalled reader's backlog. The tests include races on a simulated network, random histories checked against what residents were told, small splits checked against a search of every division, large ones against crowds whose best split is known, and 2,000 residents arriving at once on the built server.

@@ -20,7 +20,7 @@ pub const options: listener.Options = listener.Options {
 // In all. The listener's own timeouts start again with each byte.
 const hello_timeout = 60s
 
-// Without a pace, one flooder could overflow the outboxes of everyone on a slower network.
+// Without a pace, one connection could overflow the outboxes of everyone on a slower network.
 const pace = rate_limit.BucketLimit { n: 5, per: 1s, burst: 20 }
 
 // However the connection ends, even in a panic, dropping this takes the resident out of the chat.
