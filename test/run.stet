@@ -1,11 +1,9 @@
 // Move-in day on the built server: as many residents as it allows connect and talk at once, so
 // their messages race the splits. Each message has to reach just those whom its speaker saw in the
 // lounge.
-import exec
 import net
-import settings
 import tasks
-import unix
+import ./server { with_server }
 
 const resident_count = 2000
 
@@ -82,29 +80,7 @@ fn move_in(port: net.Port, limit: Int) {
 }
 
 fn main() {
-  program = Env.get("PROGRAM") else panic("PROGRAM isn't set")
-  port = settings.port("PORT") else panic("PORT isn't set")
   for limit in [2, 20, 500] {
-    command = exec.any_program(program, [
-      "--listen",
-      "127.0.0.1:{port}",
-      "--limit",
-      "{limit}",
-      "--merge-after",
-      "0s",
-    ])
-    :started(server) = exec.start(command, exec.Start { output: :pipe, error: :inherit })
-      else panic("the server didn't start")
-    if Exec.stream(server, :output)?.next() is none { panic("the server didn't start") }
-
-    started = Clock.monotonic()
-    move_in(port, limit)
-    Log.line("limit {limit}: {Clock.monotonic() - started}")
-
-    // On Windows, :term is a kill.
-    stopped = exec.stop(server, :term, 10s)
-    if stopped is not :exited(0) and Process.system() is not :windows {
-      panic("the server didn't stop cleanly")
-    }
+    with_server(["--limit", "{limit}", "--merge-after", "0s"], port => move_in(port, limit))
   }
 }
