@@ -243,6 +243,16 @@ test "somebody whose absent roommate is forgotten is told" {
   expect world.chat.take_output("r2").text == "left r3\n"
 }
 
+test "roommates who have left are still a group when other groups fill the server" {
+  var world = World(4)
+  for person in 0..4 { world.take_step(:arrive(person)) }
+  for step in [Step.agree(0, 1), :agree(2, 3), :leave(0), :leave(1)] { world.take_step(step) }
+  world.fill_absent_quota()
+
+  for step in [Step.leave(2), :leave(3), :arrive(0)] { world.take_step(step) }
+  expect world.views["r0"].group == Set.of<Text>(["r0", "r1"])
+}
+
 // Work takes no time in a test, but a copy of the backlog shows as memory: it would take about 400
 // KB.
 test "a new line doesn't copy a stalled reader's backlog" {
