@@ -26,7 +26,7 @@ pub type Chat {
   // Nothing parts roommates but their own wish. `reseat` is private, and its callers are covered.
   claim every method except [leave_group, reseat] { @seating.kept_roommates((old @seating).value) }
   claim every method except [leave_group, reseat] {
-    @seating.remembered_roommates((old @seating).value, quota: 10_000)
+    @seating.remembered_roommates((old @seating).value)
   }
   // Only `together` makes a request or a roommate. Its own claims say when.
   claim every pub method except [ask_together] {

@@ -58,7 +58,6 @@ type World {
   views: Map<Text, View> = Map(),
   asked: Set<(Text, Text)> = Set(),
   groups: List<Set<Text>> = [],
-  absent: List<Text> = [],  // Those who left as roommates, longest absent first.
 }
 
 fn World.new(limit: Limit) -> World {
@@ -76,12 +75,10 @@ fn World.take_step(edit self, step: Step) {
     :arrive(person) if not @views.has("r{person}") => {
       @chat.arrive(edit tx, "r{person}", @now)
       @views["r{person}"] = View { group: Set.of([Text("r{person}")]) }
-      @absent.retain(name => name != "r{person}")
     }
     :leave(person) if @views.has("r{person}") => {
       expect @chat.leave(edit tx, "r{person}", @now) == Output {}
       @views.swap_remove("r{person}")
-      @remember("r{person}")
       @drop_requests("r{person}")
     }
     :alone(person) if @views.has("r{person}") => {
@@ -115,18 +112,9 @@ fn World.take_step(edit self, step: Step) {
   if step is :pass(seconds) and seconds >= 30 { @expect_nothing_to_merge() }
 }
 
-fn World.remember(edit self, name: Str) {
-  if @group_of(name).size > 1 { @absent.push(name) }
-  if @absent.size > 10_000 {
-    forgotten = @absent.remove(0)
-    for edit group in @groups { group.swap_remove(forgotten) }
-  }
-}
-
 // Fills the quota of absent roommates with strangers, so those who have left are next to go.
 fn World.fill_absent_quota(edit self) {
   @chat.seating = Frozen.of(seating.with_absent_quota_full(@chat.seating.value))
-  @absent.grow_to(10_000, "a stranger")
 }
 
 fn World.drop_requests(edit self, name: Str) {
@@ -213,7 +201,7 @@ test "the rules hold through rushes and lulls" {
   }
 }
 
-test "the rules hold while absent roommates are being forgotten" (seed: u64) {
+test "the rules hold when other groups fill the server" (seed: u64) {
   set_time_limit(120s)
   var world = World(4), rng = random.new(seed)
   for person in 0..12 { world.take_step(:arrive(person)) }

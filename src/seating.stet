@@ -184,22 +184,13 @@ pub spec fn Seating.kept_roommates(self, before: Seating) -> Bool {
   }
 }
 
-// The same for those who aren't connected: they're still roommates, unless there were too many
-// absent to remember.
-pub spec fn Seating.remembered_roommates(self, before: Seating, quota: Int) -> Bool {
+// Any two who were roommates `before` still are, connected or not.
+pub spec fn Seating.remembered_roommates(self, before: Seating) -> Bool {
   every one: Text {
     every other: Text {
-      if one != other and before.are_together(one, other) {
-        @are_together(one, other)
-          or before.is_next_to_forget(one, quota)
-          or before.is_next_to_forget(other, quota)
-      }
+      if one != other and before.are_together(one, other) { @are_together(one, other) }
     }
   }
-}
-
-spec fn Seating.is_next_to_forget(self, name: Str, quota: Int) -> Bool {
-  @absent().size >= quota and @absent().first() is some(longest) and longest.key == name
 }
 
 // Longest absent first.
@@ -293,7 +284,7 @@ pub fn Seating.leave(edit self, name: Str, absent_quota: Size = max_absent) -> T
     if @is_present(other) { @group_of(other) == (old self).group_of(other) }
   }
 
-  claim if absent_quota > 0 { @remembered_roommates(old self, absent_quota) }
+  claim @remembered_roommates(old self)
   claim @joined_nobody(old self)
 
   group = @residents[name].group
