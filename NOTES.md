@@ -3,7 +3,6 @@
 ## Open questions
 - **Who may use a name?** SPEC.md has no accounts, so a name belongs to whoever is connected under it. Somebody who takes an absent resident's name also gets their group and their reply record, and can send `alone` to part them from their roommates. A resident whose network drops without a word is refused their own name until TCP notices, which takes minutes.
 - **Should a flooder who reconnects be held back?** The pace is for each connection, so one client that keeps reconnecting can send over 100,000 lines a second, and get anyone in its lounge who can't keep up dropped. A pace for each name wouldn't help while names are free. One for each address would, but would also slow a whole building that shares an address.
-- **May absent roommates ever be forgotten?** SPEC.md says that groups are never separated, but only 10,000 absent roommates are remembered. A stranger can make that many in ten seconds, and so remove every absent resident from their group. Somebody who left as a roommate counts until they return, even if their group has since broken up. A larger quota would only take longer to fill, so the cure is accounts or a limit for each address.
 - **How uneven may a split be?** The cheapest cut would nearly always send the newcomer, who has talked to nobody, to an empty lounge. So each side gets at least a quarter of the people, where groups allow that, and the cut is the smallest found among those splits.
 - **Should anything survive a restart?** SPEC.md doesn't ask for it, so nothing does, not even groups.
 - **Must a whole group agree to a new member?** For now, one member of each group is enough. The rest are told, and may leave.
@@ -12,14 +11,15 @@
 ## Rules that always hold
 1. While I'm connected, I'm in exactly one lounge.
 2. My lounge never has more people than its limit.
-3. I'm never separated from the roommates that I agreed to stay with.
+3. I'm never separated from the roommates that I agreed to stay with. I stay in their group until one of us sends `alone`, with no exception, however many others come and go.
 4. A message reaches exactly those who were in the lounge when it was accepted, once each and in the same order, even during a split. If my connection is lost or dropped I may miss the last ones, but I never see a gap.
 5. Whenever I'm moved I'm told, before I hear anything from the new lounge.
 6. A split cuts as few active exchanges as the server can find.
 
 ## Other rules
 - A group can't be larger than a lounge, counting its absent members. The request that would make it so is refused.
-- A group outlasts its members' connections. Beyond 10,000 absent roommates, the longest absent is forgotten, and those of their group who are connected are told.
+- A group outlasts its members' connections.
+- At most 10,000 people may be in groups of two or more, connected or not. The `together` that would take the count past that gets `too-many-groups`, and the request that it answers stays open. Where `group-too-large` also applies, it comes first. Somebody whose group has broken up stops counting at once, even if absent.
 - A request to stay together needs both people to be connected, and lapses when either leaves. A resident may have 32 open.
 - A reply to somebody who is in another lounge, even one who has only just been moved, is refused.
 - Each reply closes half of the gap between its tie's weight and the maximum, in that direction. A tie counts for nothing after ten half-lives.

@@ -105,10 +105,8 @@ pub fn Chat.leave(edit self, edit tx: Tx, name: Str, now: MonotonicTime) -> Outp
 
   if not @seating.is_present(name) { return Output {} }
   var next = copy @seating.value
-  forgotten = next.leave(name)
-  left_behind = forgotten.map(absent => @seating.roommates_of(absent)) else Set()
+  next.leave(name)
   @reseat(edit tx, next, none, now)
-  @announce_group(edit tx, left_behind)
   @requests.forget(name)
 
   unsent = @outboxes.drain(name)
@@ -135,7 +133,7 @@ pub fn Chat.ask_together(edit self, edit tx: Tx, name: Str, other: Str, now: Mon
       or @seating.group_of(one) == before.group_of(name)
   }
 
-  // And their consent is enough, if a lounge could hold them all.
+  // And their consent is enough, if a lounge could hold them all and the server has places.
   claim if succeeds {
     @seating.are_together(name, other) or (not was_asked and @requests.has(name, other))
   }
@@ -143,7 +141,8 @@ pub fn Chat.ask_together(edit self, edit tx: Tx, name: Str, other: Str, now: Mon
   claim if was_asked
       and other != name
       and before.is_present(other)
-      and before.fit_together(name, other) {
+      and before.fit_together(name, other)
+      and before.have_places(name, other) {
     succeeds
   }
 
@@ -163,12 +162,7 @@ pub fn Chat.ask_together(edit self, edit tx: Tx, name: Str, other: Str, now: Mon
 
 pub fn Chat.leave_group(edit self, edit tx: Tx, name: Str, now: MonotonicTime) {
   claim every other: Text { @seating.lounge_of(other) == (old @seating).lounge_of(other) }
-  claim every other: Text {
-    other == name
-      or (@seating.group_of(other) == (old @seating).group_of(other)
-        and not @seating.are_together(name, other))
-  }
-
+  claim @seating.parted_only((old @seating).value, name)
   claim @requests.has_none_about(name)
 
   roommates = @seating.roommates_of(name)

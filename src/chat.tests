@@ -58,6 +58,7 @@ type World {
   views: Map<Text, View> = Map(),
   asked: Set<(Text, Text)> = Set(),
   groups: List<Set<Text>> = [],
+  strangers: Int = 0,  // Absent roommates who take no steps.
 }
 
 fn World.new(limit: Limit) -> World {
@@ -112,9 +113,14 @@ fn World.take_step(edit self, step: Step) {
   if step is :pass(seconds) and seconds >= 30 { @expect_nothing_to_merge() }
 }
 
-// Fills the quota of absent roommates with strangers, so those who have left are next to go.
-fn World.fill_absent_quota(edit self) {
-  @chat.seating = Frozen.of(seating.with_absent_quota_full(@chat.seating.value))
+// Has strangers take all but `spare` of the places for roommates.
+fn World.fill_places(edit self, spare: Int) {
+  @strangers = 10_000 - roommates_in(@groups).size - spare
+  @chat.seating = Frozen.of(seating.with_strangers(@chat.seating.value, @strangers))
+}
+
+fn roommates_in(groups: [Set<Text>]) -> Set<Text> {
+  Set.of(groups.filter(group => group.size > 1).flat_map(group => group.keys()))
 }
 
 fn World.drop_requests(edit self, name: Str) {
@@ -131,11 +137,15 @@ fn World.ask(edit self, one: Text, other: Text) {
     return
   }
 
+  regrouped = @groups.filter(group => not group.has_any(united)) + [united]
+  if is_answer and @strangers + roommates_in(regrouped).size > 10_000 {
+    expect @chat.ask_together(edit tx, one, other, @now) fails :too_many_groups
+    return
+  }
+
   @chat.ask_together(edit tx, one, other, @now)
   @asked.add((one, other))
-  if is_answer {
-    @groups = @groups.filter(group => not group.has_any(united)) + [united]
-  }
+  if is_answer { @groups = regrouped }
 }
 
 fn World.deliver(edit self) {
@@ -154,6 +164,8 @@ fn World.expect_heard_around(edit self, speaker: Str, line: Str) {
 }
 
 fn World.expect_rules(self) {
+  known = roommates_in(@groups).union(Set.of(@views.keys()))
+  expect seating.known_count(@chat.seating.value) == known.size + @strangers
   for name, view in @views {
     expect view.members == Set.of(@views.filter((_, other) => other.lounge == view.lounge).keys())
     expect view.members.size <= @limit
@@ -208,37 +220,38 @@ test "the rules hold when other groups fill the server" (seed: u64) {
   for _ in 0..10 { world.take_step(:agree(rng.below(12), rng.below(12))) }
   for _ in 0..5 { world.take_step(:leave(rng.below(12))) }
 
-  world.fill_absent_quota()
+  world.fill_places(spare: rng.below(3))
   for _ in 0..20 {
     one = rng.below(12)
     world.take_step(match rng.below(8) {
       0 | 1 => :arrive(one)
-      2 => :agree(one, rng.below(12))
-      3 => :alone(one)
+      2..=4 => :agree(one, rng.below(12))
+      5 => :alone(one)
       else => :leave(one)
     })
   }
-}
-
-test "somebody whose absent roommate is forgotten is told" {
-  var world = World(4), tx = Tx.for_test()
-  for person in 0..4 { world.take_step(:arrive(person)) }
-  for step in [Step.agree(0, 1), :agree(2, 3), :leave(1)] { world.take_step(step) }
-  world.fill_absent_quota()
-
-  _ = world.chat.leave(edit tx, "r3", world.now)
-  expect world.chat.take_output("r0").text == "left r3\ngroup r0\n"
-  expect world.chat.take_output("r2").text == "left r3\n"
 }
 
 test "roommates who have left are still a group when other groups fill the server" {
   var world = World(4)
   for person in 0..4 { world.take_step(:arrive(person)) }
   for step in [Step.agree(0, 1), :agree(2, 3), :leave(0), :leave(1)] { world.take_step(step) }
-  world.fill_absent_quota()
+  world.fill_places(spare: 0)
 
   for step in [Step.leave(2), :leave(3), :arrive(0)] { world.take_step(step) }
   expect world.views["r0"].group == Set.of<Text>(["r0", "r1"])
+}
+
+test "an absent roommate's place is free as soon as their group breaks up" {
+  var world = World(4)
+  for person in 0..4 { world.take_step(:arrive(person)) }
+  for step in [Step.agree(0, 1), :leave(1)] { world.take_step(step) }
+  world.fill_places(spare: 0)
+
+  world.take_step(:agree(2, 3))
+  expect world.views["r2"].group.size == 1
+  for step in [Step.alone(0), :ask(3, 2)] { world.take_step(step) }
+  expect world.views["r2"].group.size == 2
 }
 
 // Work takes no time in a test, but a copy of the backlog shows as memory: it would take about 400

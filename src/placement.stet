@@ -29,7 +29,8 @@ pub fn unite(edit seating: Seating, one: Str, other: Str, ties: Ties, now: Monot
     fails Refusal {
   claim seating.has_same_people(old seating)
   claim if succeeds { seating.are_together(one, other) }
-  claim succeeds == (old seating).fit_together(one, other)
+  claim succeeds
+    == ((old seating).fit_together(one, other) and (old seating).have_places(one, other))
   claim every name: Text {
     seating.group_of(name) == (old seating).group_of(
       if succeeds and (old seating).are_together(name, other) { one } else { name }
@@ -37,7 +38,7 @@ pub fn unite(edit seating: Seating, one: Str, other: Str, ties: Ties, now: Monot
   }
 
   origins = [one, other].map(name => seating.lounge_of(name) else panic("both are present"))
-  annex = seating.unite(one, other) else fail Refusal.group_too_large
+  annex = seating.unite(one, other)
   party = seating.members(annex)
   sizes = Map.of(origins, lounge => (lounge, seating.size_of(lounge)))
   roomy = sizes.filter((_, size) => size + party.size <= seating.limit)

@@ -2,11 +2,14 @@
 // choose the moves.
 part proofs/seating
 
+import ./protocol { Refusal }
+
 pub type Limit = Int where 2 <= it <= 500
 pub type Lounge = distinct Int
 pub type Group = distinct Int
 
-const max_absent = 10_000
+// The most people in groups of two or more, connected or not.
+const max_roommates = 10_000
 
 // Somebody with no roommates is a group of one. `lounge` is none while they're disconnected.
 data Resident { group: Group, lounge: Lounge? }
@@ -14,7 +17,7 @@ data Resident { group: Group, lounge: Lounge? }
 // A lounge exists for as long as somebody is in it.
 pub type Seating {
   pub readonly limit: Limit,
-  residents: Map<Text, Resident> = Map(),  // Those who are absent are in the order that they left.
+  residents: Map<Text, Resident> = Map(),
   groups_made: Int = 0,
 }
   // No lounge is over its limit.
@@ -138,6 +141,27 @@ pub fn Seating.group_size(self, group: Group) -> Int {
   @residents.count((_, one) => one.group == group)
 }
 
+pub fn Seating.has_roommates(self, name: Str) -> Bool {
+  @group_of(name) is some(group) and @group_size(group) > 1
+}
+
+// Returns how many people are in groups of two or more, connected or not.
+fn Seating.roommate_count(self) -> Size {
+  claim result == @residents.values().count(one => @group_size(one.group) > 1)
+
+  residents = @residents.values()
+  var sizes = Map<Group, Int>()
+  for at, resident in residents {
+    invariant every group: Group {
+      (sizes.get(group) else 0) == residents[..at].count(one => one.group == group)
+    }
+
+    sizes.increment(resident.group)
+  }
+
+  residents.count(one => sizes[one.group] > 1)
+}
+
 // Returns everyone in a resident's group, present or not.
 pub fn Seating.group_with(self, name: Str) -> Set<Text> {
   group = @group_of(name)
@@ -193,9 +217,16 @@ pub spec fn Seating.remembered_roommates(self, before: Seating) -> Bool {
   }
 }
 
-// Longest absent first.
-spec fn Seating.absent(self) -> [MapEntry<Text, Resident>] {
-  @residents.entry_list().filter(entry => entry.value.lounge is none)
+// `name` has no roommates now, and any two others are roommates just if they were `before`.
+pub spec fn Seating.parted_only(self, before: Seating, name: Str) -> Bool {
+  every one: Text {
+    every other: Text {
+      if one != other {
+        @are_together(one, other)
+          == (before.are_together(one, other) and one != name and other != name)
+      }
+    }
+  }
 }
 
 // Whether a lounge could hold both of their groups, counting those who are absent.
@@ -203,6 +234,11 @@ pub spec fn Seating.fit_together(self, one: Str, other: Str) -> Bool {
   @residents.values().count(r => r.group == @group_of(one))
       + @residents.values().count(r => r.group == @group_of(other))
     <= @limit
+}
+
+// Whether at most 10,000 people would be in groups of two or more, if these two's groups were one.
+pub spec fn Seating.have_places(self, one: Str, other: Str) -> Bool {
+  @roommate_count() + Int(not @has_roommates(one)) + Int(not @has_roommates(other)) <= 10_000
 }
 
 // Any two who are roommates were roommates `before`.
@@ -272,8 +308,7 @@ fn Seating.enroll(edit self, name: Str) -> Group {
 }
 
 // Somebody with roommates stays in their group, so that a dropped connection doesn't separate them.
-// Returns whoever was forgotten to make room for them.
-pub fn Seating.leave(edit self, name: Str, absent_quota: Size = max_absent) -> Text? {
+pub fn Seating.leave(edit self, name: Str) {
   require @is_present(name)
   claim not @is_present(name)
   claim every other: Text {
@@ -291,15 +326,6 @@ pub fn Seating.leave(edit self, name: Str, absent_quota: Size = max_absent) -> T
   has_roommates = @group_size(group) > 1
   @forget(name)
   if has_roommates { @residents[name] = Resident { group, lounge: none } }
-  prove @absent().size <= (old self).absent().size + 1
-  prove (old self).absent().is_prefix_of(@absent())
-
-  absent = @residents.filter_map((other, one) => if one.lounge is none { copy other } else { none })
-  prove absent.size == @absent().size
-  prove if absent.size > 0 { absent[0] == @absent()[0].key }
-  if absent.size <= absent_quota { return none }
-  @forget(absent[0])
-  absent[0]
 }
 
 fn Seating.forget(edit self, name: Str) {
@@ -312,9 +338,6 @@ fn Seating.forget(edit self, name: Str) {
     other == name or @residents.get(other) == (old @residents).get(other)
   }
 
-  claim if (old self).is_present(name) { @absent() == (old self).absent() }
-
-  proof if @is_present(name) { absent_without(@residents.entry_list(), name) }
   @residents.retain((other, _) => other != name)
 }
 
@@ -358,24 +381,26 @@ pub fn Seating.divide(edit self, home: Lounge, annex: Lounge, leaving: Set<Group
   }
 }
 
-// Makes one group of two residents' groups, and seats it in a new lounge, as `arrive` does. Returns
-// none, and changes nothing, if no lounge could hold it.
-pub fn Seating.unite(edit self, one: Str, other: Str) -> Lounge? {
+// Makes one group of two residents' groups, and seats it in a new lounge, as `arrive` does.
+pub fn Seating.unite(edit self, one: Str, other: Str) -> Lounge fails Refusal {
   require @is_present(one), @is_present(other), not @are_together(one, other)
   claim @has_same_people(old self)
-  claim (result is not none) == (old self).fit_together(one, other)
-  claim if result is some(lounge) { (old self).size_of(lounge) == 0 }
-  claim if result is none { identical(self, old self) }
-  claim if result is not none { @lounge_of(one) == result and @lounge_of(other) == result }
+  claim succeeds == ((old self).fit_together(one, other) and (old self).have_places(one, other))
+  claim (fails :group_too_large) == not (old self).fit_together(one, other)
+  claim if fails { identical(self, old self) }
+  claim if succeeds { (old self).size_of(result) == 0 }
+  claim if succeeds { @lounge_of(one) == result and @lounge_of(other) == result }
   claim every name: Text {
     @group_of(name) == (old self).group_of(
-      if result is not none and (old self).are_together(name, other) { one } else { name }
+      if succeeds and (old self).are_together(name, other) { one } else { name }
     )
   }
 
   kept = @residents[one].group
   absorbed = @residents[other].group
-  if @group_size(kept) + @group_size(absorbed) > @limit { return none }
+  if @group_size(kept) + @group_size(absorbed) > @limit { fail Refusal.group_too_large }
+  newcomers = Int(not @has_roommates(one)) + Int(not @has_roommates(other))
+  if @roommate_count() + newcomers > max_roommates { fail Refusal.too_many_groups }
 
   lounge = @unused_lounge()
   for _, edit resident in @residents {
@@ -392,11 +417,14 @@ pub fn Seating.unite(edit self, one: Str, other: Str) -> Lounge? {
 pub fn Seating.leave_group(edit self, name: Str) {
   require @is_present(name)
   claim every other: Text { @lounge_of(other) == (old self).lounge_of(other) }
-  claim every other: Text {
-    other == name
-      or (@group_of(other) == (old self).group_of(other) and not @are_together(name, other))
-  }
+  claim @parted_only(old self, name)
 
+  group = @residents[name].group
   @residents[name].group = Group(@groups_made)
   @groups_made += 1
+
+  // Somebody who is absent is only remembered while they have a roommate.
+  if @group_size(group) == 1 {
+    @residents.retain((_, one) => one.group != group or one.lounge is not none)
+  }
 }

@@ -1,13 +1,6 @@
 // The lemmas that seating.stet's proofs cite.
 part of seating
 
-// Dropping somebody who is present leaves those who are absent as they were.
-proof fn absent_without(entries: [MapEntry<Text, Resident>], name: Str) {
-  require every entry in entries { entry.key != name or entry.value.lounge is not none }
-  claim entries.filter(entry => entry.key != name).filter(entry => entry.value.lounge is none)
-    == entries.filter(entry => entry.value.lounge is none)
-}
-
 // How many are in a lounge once `home` and `annex` have been shared out anew.
 proof fn count_after_dividing(
   before: [Resident],
