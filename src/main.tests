@@ -329,6 +329,74 @@ test "whoever leaves a group leaves the rest of it together" {
   })
 }
 
+// Returns the first two words of the answer to a first line, which has to close the connection.
+fn refusal_of(hello: Str) -> Text {
+  reply = write_bytes("stranger", "{hello}\n", 1s)
+  expect reply.is_closed()
+  close("stranger")
+  reply.bytes().utf8_lossy().words().list().first_items(2).join(" ")
+}
+
+// Ann and Bob form a group, and Bob quits.
+fn pair_up_and_lose_bob(bobs_hello: Str) {
+  expect send("bob", "{bobs_hello}\n").starts_with("welcome bob\n")
+  connect(["ann"])
+  pair_up("ann", "bob")
+  expect send("bob", "quit\n") == "bye quit\n"
+  expect receive("ann") == "group ann bob\nleft bob\n"
+}
+
+test "an absent roommate's name is kept for whoever has their key" {
+  with_server([], () => {
+    pair_up_and_lose_bob("hello bob Secret-12")
+    for hello in ["hello bob", "hello bob secret-12"] {
+      expect refusal_of(hello) == "error wrong-key"
+    }
+
+    expect receive("ann") == ""
+    expect send("bob-2", "hello BOB Secret-12\n")
+      == "welcome bob\nlounge 1 ann bob\ngroup ann bob\n"
+    for hello in ["hello bob Secret-12", "hello bob wrong-one"] {
+      expect refusal_of(hello) == "error name-taken"
+    }
+
+    expect receive("ann") == "joined bob\n" and receive("bob-2") == ""
+  })
+}
+
+test "a roommate who gave no key returns with none" {
+  with_server([], () => {
+    pair_up_and_lose_bob("hello bob")
+    expect refusal_of("hello bob Secret-12") == "error wrong-key"
+    expect send("bob-2", "hello bob\n") == "welcome bob\nlounge 1 ann bob\ngroup ann bob\n"
+  })
+}
+
+test "a key is 8 to 64 printable ASCII characters without spaces" {
+  with_server([], () => {
+    for size in [8, 64] {
+      expect send("r{size}", "hello r{size} {"k".repeat(size)}\n").starts_with("welcome r{size}\n")
+    }
+
+    for key in [Text("1234567"), "k".repeat(65), "two long words", "contraseña"] {
+      expect refusal_of("hello cat {key}") == "error bad-key"
+    }
+
+    expect refusal_of("hello c@t 1234567") == "error bad-name"
+    expect refusal_of("hello r8 1234567") == "error bad-key"
+  })
+}
+
+test "a name is free once its holder is neither connected nor in a group" {
+  with_server([], () => {
+    pair_up_and_lose_bob("hello bob Secret-12")
+    expect send("ann", "alone\n") == "group ann\n"
+    expect send("bob-2", "hello bob Another-key\n") == "welcome bob\nlounge 1 ann bob\n"
+    expect send("bob-2", "quit\n") == "bye quit\n"
+    expect send("bob-3", "hello bob\n") == "welcome bob\nlounge 1 ann bob\n"
+  })
+}
+
 test "a request doesn't pass to the next holder of a name" {
   with_server([], () => {
     connect(["ann", "bob"])
