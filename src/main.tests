@@ -1,5 +1,6 @@
 // These tests run the real main on a simulated network and clock, so a wait takes no time and a
 // race can be repeated.
+import random
 import tasks
 import server/scenarios { checkpoint, close, send_sigterm, wait, write_bytes, write_bytes_until }
 
@@ -394,6 +395,73 @@ test "a name is free once its holder is neither connected nor in a group" {
     expect send("bob-2", "hello bob Another-key\n") == "welcome bob\nlounge 1 ann bob\n"
     expect send("bob-2", "quit\n") == "bye quit\n"
     expect send("bob-3", "hello bob\n") == "welcome bob\nlounge 1 ann bob\n"
+  })
+}
+
+table KeyGiven | text: Str {
+  no_key       | ""
+  secret       | "Secret-12"
+  lower_case   | "secret-12"
+  longer       | "Secret-123"
+}
+
+// Who may have a name, by the rules in README.md.
+type Register {
+  connected: Set<Text> = Set(),
+  groups: List<Set<Text>> = [],
+  keys: Map<Text, KeyGiven> = Map(),
+}
+
+fn Register.group_of(self, name: Str) -> Set<Text> {
+  @groups.first_where(group => group.has(name)) else Set.of([copy name])
+}
+
+fn Register.say_hello(edit self, name: Str, key: KeyGiven) {
+  hello = "hello {name} {key.text}"
+  group = @group_of(name).keys().sorted()
+  if @connected.has(name) {
+    expect refusal_of(hello) == "error name-taken"
+  } else if group.size > 1 and @keys[name] != key {
+    expect refusal_of(hello) == "error wrong-key"
+  } else {
+    @connected.add(name)
+    @keys[name] = key
+    expect send(name, "{hello}\n")
+      == "welcome {name}\nlounge 1 {@connected.keys().sorted().join(" ")}\n"
+        + if group.size > 1 { "group {group.join(" ")}\n" } else { "" }
+  }
+}
+
+test "a name is given to just those who may have it, after any history" (seed: u64) {
+  set_time_limit(120s)
+  names = ["ann", "bob", "cat"]
+  with_server([], () => {
+    var register = Register {}, rng = random.new(seed)
+    for _ in 0..40 {
+      name = names[rng.below(3)]
+      other = names[rng.below(3)]
+      is_connected = register.connected.has(name)
+      match rng.below(8) {
+        0 | 1 if is_connected => {
+          if rng.below(2) == 0 { expect send(name, "quit\n").ends_with("bye quit\n") }
+          close(name)
+          register.connected.swap_remove(name)
+        }
+        2 if is_connected => {
+          expect send(name, "alone\n").ends_with("group {name}\n")
+          for edit group in register.groups { group.swap_remove(name) }
+        }
+        3..=6 if is_connected and register.connected.has(other) => {
+          if register.group_of(name).has(other) { continue }
+          pair_up(name, other)
+          united = register.group_of(name).union(register.group_of(other))
+          register.groups = register.groups.filter(group => not group.has_any(united)) + [united]
+        }
+        else => register.say_hello(name, KeyGiven.all[rng.below(4)])
+      }
+
+      wait(1s)
+    }
   })
 }
 
