@@ -1,7 +1,6 @@
 # Notes
 
 ## Open questions
-- **Who may use a name?** SPEC.md has no accounts, so a name belongs to whoever is connected under it. Somebody who takes an absent resident's name also gets their group and their reply record, and can send `alone` to part them from their roommates. A resident whose network drops without a word is refused their own name until TCP notices, which takes minutes.
 - **Should a flooder who reconnects be held back?** The pace is for each connection, so one client that keeps reconnecting can send over 100,000 lines a second, and get anyone in its lounge who can't keep up dropped. A pace for each name wouldn't help while names are free. One for each address would, but would also slow a whole building that shares an address.
 - **How uneven may a split be?** The cheapest cut would nearly always send the newcomer, who has talked to nobody, to an empty lounge. So each side gets at least a quarter of the people, where groups allow that, and the cut is the smallest found among those splits.
 - **Should anything survive a restart?** SPEC.md doesn't ask for it, so nothing does, not even groups.
@@ -15,6 +14,8 @@
 4. A message reaches exactly those who were in the lounge when it was accepted, once each and in the same order, even during a split. If my connection is lost or dropped I may miss the last ones, but I never see a gap.
 5. Whenever I'm moved I'm told, before I hear anything from the new lounge.
 6. A split cuts as few active exchanges as the server can find.
+7. While I'm in a group, nobody gets in under my name without the key that I gave.
+8. A key is never sent out or logged.
 
 ## Other rules
 - A group can't be larger than a lounge, counting its absent members. The request that would make it so is refused.
@@ -26,6 +27,9 @@
 - The reply record keeps 64 ties for each of the 10,000 latest repliers, and drops the weakest.
 - An emptied lounge joins the one that it has talked with most, or else the emptiest. Lounge numbers are used again.
 - Capitals in a name are read as lower case.
+- Whatever follows a good name in a hello is judged as a key, so a control character there gets `bad-key` and not `bad-text`. Spaces around a key are ignored.
+- A resident whose network drops without a word is refused their own name, even with their key, until TCP notices, which takes minutes.
+- The reply record goes by name, so whoever takes a free name also gets its ties.
 - A client's line has at most 1,024 bytes, and no control characters, which include tabs and the marks that set the direction of text. A bad first line closes the connection. After that a bad line is only refused, and a blank one is ignored.
 - After a burst of 20 lines, a connection's lines are read at five a second. A line that's blank or refused counts as one, however long it is.
 - A resident is dropped if they fall 1 MiB behind, take nothing that's waiting for a minute, or stop for a minute in the middle of a line. They may listen in silence for as long as they like, but a new connection has a minute to say hello.

@@ -31,7 +31,7 @@ Lines are UTF-8, and end with LF or CR LF.
 
 | You send | To |
 |-|-|
-| `hello NAME` | Begin. A name is 1 to 24 of `a-z`, `0-9`, `_` and `-` |
+| `hello NAME`, `hello NAME KEY` | Begin. A name is 1 to 24 of `a-z`, `0-9`, `_` and `-`. A key is 8 to 64 printable ASCII characters without spaces, and its capitals matter |
 | `say TEXT` | Speak to your lounge |
 | `reply NAME TEXT` | Do the same in answer to somebody there, which helps to keep you with them |
 | `together NAME` | Ask to stay together. Once they ask you too, your groups become one |
@@ -52,12 +52,16 @@ Lines are UTF-8, and end with LF or CR LF.
 | `error CODE EXPLANATION` | A line was refused |
 | `bye REASON` | The connection ends: `quit`, `too-slow`, `full`, `idle` or `shutdown` |
 
+A key keeps your name for you while you're in a group. Whoever returns under an absent roommate's name must give the key that the roommate gave, or none if they gave none. A hello is refused with the first that applies of `bad-name`, `bad-key`, `name-taken` (somebody is connected under it) and `wrong-key`. That closes the connection, and nobody else hears of it. Once you're neither connected nor in a group with anybody, your key is forgotten and your name is free.
+
 ## Who goes where
 - **Arriving.** You join your roommates, or else those you've been talking to, or else the emptiest lounge.
 - **Splitting.** A lounge splits in the same step that would take it past its limit. Groups stay whole, and each side gets at least a quarter of the people where groups allow. Within that, the server cuts as little recent conversation as it can find, and the smaller side moves. With up to 21 groups and single people it tries every split, and with more it uses a local search, which may miss the best. But if an allowed split would cut no conversation at all, it finds one.
 - **Merging.** Two lounges merge if together they'd be at most three quarters full (7 people at a limit of 10), or if one has a single person and the other has a seat. Each must have been empty enough to merge for `--merge-after`.
 
 ## Limits
+- A name without a key is anybody's while its holder is away, and so is their place in their group.
+- Keys travel unencrypted.
 - At most 10,000 people may be in groups of two or more, connected or not. A group is never forgotten to make room, so somebody who fills those places blocks new groups.
 
 ## What's proved, and what's tested
@@ -65,6 +69,7 @@ Proved, and where each proof stops:
 - **Limits.** No lounge is ever over its limit, and no group is too large for one. Both sides of a split fit, whichever search finds it. That the limit is the one given by `--limit`, how little a split cuts, and that each side gets a quarter are only tested.
 - **One lounge each.** Arriving puts you in exactly one lounge, and nothing but your own leaving takes you out of them all. That a lost connection counts as leaving is only tested.
 - **Roommates.** Those who are connected share a lounge. Connected or not, they stay in each other's group until one of them sends `alone`, which takes only its sender out.
+- **Keys.** An absent roommate's name is given to just those who bring the key that the roommate came with, or none if they had none. No command changes that key meanwhile, and a refused arrival changes nothing. Reading the key from the hello, and that a name is freed and its key forgotten when its group breaks up, are only tested.
 - **Consent.** Two groups become one only when a member of one sends `together` to a member of the other whose own request to them is open. That's enough, if both are connected, a lounge could hold everyone and there are places for them among the 10,000 roommates. That the count never passes 10,000, whatever the commands, is only tested. Nobody can open a request for somebody else, and leaving or `alone` drops those from and to you.
 - **Messages.** An accepted message is queued once, at the end, for everyone then in the speaker's lounge, and for nobody else.
 - **Queues.** No command removes or reorders what's queued for you. Taking from your queue, or leaving, gives all of it once and in order. While you're in the chat, each piece that's taken is handed to your connection before the next is taken. Waking your connection, sending the last piece when you leave, and the way from there to the socket are only tested.

@@ -3,6 +3,7 @@
 import shared_state { SharedState, Tx, Visitor }
 import ./announce
 import ./merging { Watch }
+import ./name_keys { NameKey, NameKeys }
 import ./outboxes { Outboxes, Output }
 import ./placement
 import ./protocol { Cause, Notice, Refusal }
@@ -18,6 +19,7 @@ pub type Chat {
   seating: Frozen<Seating>,  // Only a change that reseats people pays for a copy.
   watch: Frozen<Watch>,
   ties: Ties,
+  keys: NameKeys = NameKeys(),
   requests: Requests = Requests(),
   outboxes: Outboxes = Outboxes(),
 }
@@ -28,6 +30,8 @@ pub type Chat {
   claim every method except [leave_group, reseat] {
     @seating.remembered_roommates((old @seating).value)
   }
+  // Nothing changes the key of somebody who is connected or has a roommate.
+  claim every pub method { @kept_keys(old self) }
   // Only `together` makes a request or a roommate. Its own claims say when.
   claim every pub method except [ask_together] {
     @requests.opened_none(old @requests) and @seating.joined_nobody((old @seating).value)
@@ -38,6 +42,14 @@ pub type Chat {
   claim every pub method {
     any cause: Cause { @told_movers_first(old self, cause) }
   }
+
+spec fn Chat.kept_keys(self, before: Chat) -> Bool {
+  every name: Text {
+    if before.seating.knows(name) and @seating.knows(name) {
+      @keys.key_of(name) == before.keys.key_of(name)
+    }
+  }
+}
 
 spec fn Chat.kept_output(self, before: Chat) -> Bool {
   every name: Text {
@@ -63,6 +75,7 @@ fn Chat.new(settings: Settings) -> Chat {
 
 fn Chat.visit_tables(edit self, edit visitor: Visitor) {
   @ties.visit(edit visitor)
+  @keys.visit(edit visitor)
   @requests.visit(edit visitor)
   @outboxes.visit(edit visitor)
 }
@@ -71,15 +84,28 @@ pub fn new(settings: Settings) -> SharedState<Chat> {
   shared_state.new(Chat(settings), Chat.visit_tables)
 }
 
-pub fn Chat.arrive(edit self, edit tx: Tx, name: Str, now: MonotonicTime) fails Refusal {
-  claim fails == (old @seating).is_present(name)
-  claim @seating.is_present(name)
+pub fn Chat.arrive(edit self, edit tx: Tx, name: Str, key: NameKey?, now: MonotonicTime)
+    fails Refusal {
+  spec before = (old @seating).value
+  spec has_their_key = key == (old @keys).key_of(name)
+  claim fails == (before.is_present(name) or (before.knows(name) and not has_their_key))
+  claim (fails :name_taken) == before.is_present(name)
+  claim if fails { identical(self, old self) }
+  claim if succeeds { @seating.is_present(name) and @keys.key_of(name) == key }
+
+  // Nobody gets into a group without the key of the roommate whose name they give.
+  claim every other: Text {
+    if succeeds and other != name and @seating.are_together(name, other) { has_their_key }
+  }
+
   claim @told_movers_first(old self, :split)
   claim every other: Text {
     other == name or @seating.is_present(other) == (old @seating).is_present(other)
   }
 
   if @seating.is_present(name) { fail Refusal.name_taken }
+  if @seating.knows(name) and not @keys.matches(name, key) { fail Refusal.wrong_key }
+  @keys.set(name, key)
   @outboxes.open(name)
   @tell(edit tx, name, :welcome(name))
 
@@ -108,6 +134,7 @@ pub fn Chat.leave(edit self, edit tx: Tx, name: Str, now: MonotonicTime) -> Outp
   next.leave(name)
   @reseat(edit tx, next, none, now)
   @requests.forget(name)
+  @release_key(name)
 
   unsent = @outboxes.drain(name)
   @outboxes.close(name)
@@ -172,6 +199,12 @@ pub fn Chat.leave_group(edit self, edit tx: Tx, name: Str, now: MonotonicTime) {
   @reseat(edit tx, next, none, now)
   @show_group(edit tx, name)
   @announce_group(edit tx, roommates)
+  for roommate in roommates { @release_key(roommate) }
+}
+
+// Forgets a key if its name is now free.
+fn Chat.release_key(edit self, name: Str) {
+  if not @seating.knows(name) { @keys.set(name, none) }
 }
 
 pub fn Chat.merge_quiet_lounges(edit self, edit tx: Tx, now: MonotonicTime) {

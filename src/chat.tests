@@ -70,11 +70,15 @@ fn World.group_of(self, name: Str) -> Set<Text> {
   @groups.first_where(group => group.has(name)) else Set.of([copy name])
 }
 
+fn key_for(name: Str) -> NameKey {
+  NameKey.parse("key-for-{name}") else panic("it's well formed")
+}
+
 fn World.take_step(edit self, step: Step) {
   var tx = Tx.for_test()
   match step {
     :arrive(person) if not @views.has("r{person}") => {
-      @chat.arrive(edit tx, "r{person}", @now)
+      @chat.arrive(edit tx, "r{person}", key_for("r{person}"), @now)
       @views["r{person}"] = View { group: Set.of([Text("r{person}")]) }
     }
     :leave(person) if @views.has("r{person}") => {
@@ -166,6 +170,7 @@ fn World.expect_heard_around(edit self, speaker: Str, line: Str) {
 fn World.expect_rules(self) {
   known = roommates_in(@groups).union(Set.of(@views.keys()))
   expect seating.known_count(@chat.seating.value) == known.size + @strangers
+  expect name_keys.holders(@chat.keys) == known
   for name, view in @views {
     expect view.members == Set.of(@views.filter((_, other) => other.lounge == view.lounge).keys())
     expect view.members.size <= @limit
@@ -259,7 +264,7 @@ test "an absent roommate's place is free as soon as their group breaks up" {
 test "a new line doesn't copy a stalled reader's backlog" {
   with Shared = new(Settings { limit: 20, half_life: 5m, merge_after: 30s }) {
     shared_state.change(Shared, (chat, tx) => {
-      chat.arrive(edit tx, "ann", Clock.monotonic())
+      chat.arrive(edit tx, "ann", none, Clock.monotonic())
       _ = chat.take_output("ann")
       for _ in 0..50_000 { chat.say(edit tx, "ann", "a") }
     })

@@ -365,6 +365,16 @@ test "an absent roommate's name is kept for whoever has their key" {
   })
 }
 
+test "a roommate who races strangers for their name is the one who gets it" {
+  with_server([], () => {
+    pair_up_and_lose_bob("hello bob Secret-12")
+    lines = ["hello bob\nalone\n", "hello bob Secret-12\n", "hello bob wrong-one\nalone\n"]
+    replies = simulate(only: [], () => tasks.map_index(3, i => send("client-{i}", lines[i])))
+    expect replies[1] == "welcome bob\nlounge 1 ann bob\ngroup ann bob\n"
+    expect send("ann", "group\n") == "joined bob\ngroup ann bob\n"
+  })
+}
+
 test "a roommate who gave no key returns with none" {
   with_server([], () => {
     pair_up_and_lose_bob("hello bob")

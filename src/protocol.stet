@@ -1,8 +1,11 @@
 // The lines that clients send, and those that they're sent. README.md describes them for users.
+import ./name_keys { NameKey }
 import ./seating { Lounge }
 
 pub const max_line_size = 1024
 const max_name_size = 24
+
+pub data Hello { name: Text, key: NameKey? }
 
 pub type Command =
   | say(Text)
@@ -17,7 +20,9 @@ pub type Command =
 pub table Refusal   | code: Str           | explanation: Str {
   no_hello          | "no-hello"          | "begin with: hello NAME"
   bad_name          | "bad-name"          | "a name is 1 to 24 of a-z, 0-9, _ and -"
+  bad_key           | "bad-key"           | "a key is 8 to 64 printable ASCII characters without spaces"
   name_taken        | "name-taken"        | "somebody is connected under that name"
+  wrong_key         | "wrong-key"         | "give the key that this name last came with, or none if it had none"
   bad_text          | "bad-text"          | "a line is UTF-8 with no control characters"
   too_long          | "too-long"          | "a line is at most 1024 bytes"
   bad_command       | "bad-command"       | "try: say TEXT, reply NAME TEXT, together NAME, alone, group, who, lounges, quit"
@@ -78,11 +83,22 @@ pub fn Notice.line(self) -> Text {
 
 fn listed(names: [Text]) -> Text { names.sorted().join(" ") }
 
-// Reads a connection's first line, and returns the name in it.
-pub fn parse_hello(line: [u8]) -> Text fails Refusal {
-  (verb, rest) = first_word(printable(line))
-  if verb != "hello" { fail Refusal.no_hello }
-  parse_name(rest)
+// Reads a connection's first line. Whatever follows a good name is judged as a key, even if it
+// isn't printable.
+pub fn parse_hello(line: [u8]) -> Hello fails Refusal {
+  text = line.utf8_lossy()
+  (verb, rest) = first_word(text)
+  (word, key) = first_word(rest)
+  name = {
+    if verb != "hello" { fail Refusal.no_hello }
+    parse_name(word)
+  } catch refusal {
+    _ = printable(line)  // Without a good name, bad text is the first thing to report.
+    fail refusal
+  }
+
+  if key == "" { return Hello { name, key: none } }
+  Hello { name, key: NameKey.parse(key) else fail Refusal.bad_key }
 }
 
 pub fn parse_command(line: [u8]) -> Command fails Refusal {
@@ -112,8 +128,8 @@ fn printable(line: [u8]) -> Str fails Refusal {
 
 // Returns the first word and what follows it, without the spaces around either.
 fn first_word(text: Str) -> (Str, Str) {
-  (word, rest) = text.trim().cut(' ')
-  (word, (rest else "").trim())
+  (word, rest) = text.trim_chars(" ").cut(' ')
+  (word, (rest else "").trim_chars(" "))
 }
 
 // Names are ASCII and lose their case, so that nobody can pose as "ann" by being "Ann".

@@ -1,8 +1,26 @@
 test "a hello gives a plain, lower-case name" {
-  expect parse_hello("hello  Ann_B-2 ") == "ann_b-2"
-  expect parse_hello("hello {"a".repeat(24)}") == "a".repeat(24)
-  expect parse_hello("hello {each("", "ann bob", "änn", "a".repeat(25))}") fails :bad_name
+  expect parse_hello("hello  Ann_B-2 ") == Hello { name: "ann_b-2", key: none }
+  expect parse_hello("hello {"a".repeat(24)}") == Hello { name: "a".repeat(24), key: none }
+  expect parse_hello("hello {each("", "änn", "a".repeat(25))}") fails :bad_name
   expect parse_hello(each("", "say hi", "helloann")) fails :no_hello
+  expect parse_hello(each("say \x1b", "hello\tann", "hello ann\t", "hello c@t \0")) fails :bad_text
+}
+
+test "a key keeps its capitals, and not the spaces around it" {
+  key = NameKey.parse("Secret-12") else panic("it's well formed")
+  expect parse_hello("hello Ann  Secret-12 ") == Hello { name: "ann", key }
+}
+
+test "whatever follows a good name is a key or a bad key" {
+  expect parse_hello("hello ann {each("bob", "\t")}") fails :bad_key
+  for byte in 0..256 {
+    line = concat(["hello ann Secret-12", [u8(byte)]])
+    if 0x20 <= byte <= 0x7e {
+      expect parse_hello(line).key is not none
+    } else {
+      expect parse_hello(line) fails :bad_key
+    }
+  }
 }
 
 test "commands are read" {

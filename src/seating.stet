@@ -45,6 +45,9 @@ pub fn Seating.lounge_of(self, name: Str) -> Lounge? { (try @residents.get(name)
 
 pub fn Seating.group_of(self, name: Str) -> Group? { @residents.get(name)?.group }
 
+// Somebody is known while they're connected or have a roommate.
+pub fn Seating.knows(self, name: Str) -> Bool { @group_of(name) is not none }
+
 pub fn Seating.is_present(self, name: Str) -> Bool { @lounge_of(name) is not none }
 
 pub fn Seating.are_together(self, one: Str, other: Str) -> Bool {

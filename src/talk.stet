@@ -6,7 +6,7 @@ import tasks
 import server/listener { Connection, EndReason }
 import ./chat { Shared }
 import ./outboxes { Output }
-import ./protocol { Command, Goodbye, Notice, Refusal, max_line_size }
+import ./protocol { Command, Goodbye, Hello, Notice, Refusal, max_line_size }
 
 pub const options: listener.Options = listener.Options {
   max_connections: 2000,
@@ -55,8 +55,8 @@ pub fn handle_connection(edit connection: Connection) fails EndReason {
 }
 
 fn arrive(hello: [u8]) -> Presence fails Refusal {
-  name = protocol.parse_hello(hello)
-  shared_state.change(Shared, (chat, tx) => chat.arrive(edit tx, name, Clock.monotonic()))
+  Hello { name, key } = protocol.parse_hello(hello)
+  shared_state.change(Shared, (chat, tx) => chat.arrive(edit tx, name, key, Clock.monotonic()))
   Presence { name }
 }
 
