@@ -551,6 +551,53 @@ test "lines of every kind are read at the same pace" (kinds: [LineKind; 29]) {
   })
 }
 
+// For two seconds, sends the same sort of lines on one connection after another, waiting for each
+// to be closed. Returns how many were answered.
+fn reconnect_for_two_seconds(lines: fn(Int) -> Text) -> Int {
+  deadline = Clock.monotonic() + 2s
+  var answered = 0, turn = 0
+  while Clock.monotonic() < deadline {
+    reply = write_bytes_until(
+      "flooder-{turn}",
+      lines(turn),
+      deadline - Clock.monotonic(),
+      so_far => so_far.is_closed(),
+    )
+    answered += reply.bytes()
+      .utf8_lossy()
+      .lines()
+      .count(line => line.cut(' ').0 is "welcome" | "error" | "bye" or line.starts_with("said r"))
+    turn += 1
+  }
+
+  answered
+}
+
+test "reconnecting doesn't escape the pace, or slow somebody who is already in" {
+  with_server([], () => {
+    connect(["ann"])
+    wait(5s)
+    (answered, heard) = tasks.all(
+      () => reconnect_for_two_seconds(turn => "hello r{turn}\n{"say a\n".repeat(18)}quit\n"),
+      () => {
+        _ = tasks.sleep(1s)
+        write_bytes_until("ann", "say z\n".repeat(20), 150ms, _ => false).bytes().utf8_lossy()
+      },
+    )
+    expect 29 <= answered <= 30
+    expect heard.count("said ann z\n") == 20
+  })
+}
+
+test "a refused hello is held to the pace too" {
+  with_server([], () => {
+    connect(["ann"])
+    wait(5s)
+    _ = send("eve", "hello eve\n{"say a\n".repeat(18)}quit\n")
+    expect 9 <= reconnect_for_two_seconds(_ => "hello ann\n") <= 10
+  })
+}
+
 test "somebody who stops reading holds nobody up, and is dropped" {
   with_server([], () => {
     connect(["ann", "bob"])
