@@ -598,6 +598,44 @@ test "a refused hello is held to the pace too" {
   })
 }
 
+// What a connection sends, and the answer after which its client hangs up.
+table Visit          | text: Str                  | last_answer: Str {
+  quits              | "hello eve\nsay a\nquit\n" | "bye quit"
+  hangs_up           | "hello eve\nsay a\n"       | "said eve a"
+  hangs_up_in_a_line | "hello eve\nsay"           | "welcome eve"
+  blank              | "\n"                       | "error no-hello"
+  bad_name           | "hello e?e\n"              | "error bad-name"
+  bad_key            | "hello eve short\n"        | "error bad-key"
+  name_taken         | "hello ann\n"              | "error name-taken"
+  wrong_key          | "hello bob wrong-one\n"    | "error wrong-key"
+  too_long           | too_long_hello             | "error too-long"
+}
+
+const too_long_hello: Text = "hello {too_long_line}\n"
+
+test "one connection after another is read at the pace of a single one" (visits: [Visit; 12]) {
+  with_server([], () => {
+    pair_up_and_lose_bob("hello bob")
+    wait(5s)
+    since = checkpoint()
+    _ = send("eve", "hello eve\n{"say a\n".repeat(18)}quit\n")
+
+    var beyond_burst = 0
+    for visit in visits {
+      close("eve")
+      reply = write_bytes_until(
+        "eve",
+        visit.text,
+        2s,
+        so_far => so_far.bytes().contains(visit.last_answer),
+      )
+      expect reply.bytes().contains(visit.last_answer)
+      beyond_burst += visit.text.count("\n")
+      expect (checkpoint().at - since.at) / 200 == beyond_burst
+    }
+  })
+}
+
 test "somebody who stops reading holds nobody up, and is dropped" {
   with_server([], () => {
     connect(["ann", "bob"])
