@@ -1,7 +1,7 @@
 # Notes
 
 ## Open questions
-- **Should a flooder who reconnects be held back?** The pace is for each connection, so one client that keeps reconnecting can send over 100,000 lines a second, and get anyone in its lounge who can't keep up dropped. A pace for each name wouldn't help while names are free. One for each address would, but would also slow a whole building that shares an address.
+- **When has a connection ended, if its client hangs up with lines still waiting their turn?** The server can't tell that from a client that has only closed its sending side, whose lines have always been read. So the connection keeps its allowance until they've been read or it's reset. A flooder who hangs up without waiting for answers therefore counts as many connections at once, and gets an allowance for each.
 - **How uneven may a split be?** The cheapest cut would nearly always send the newcomer, who has talked to nobody, to an empty lounge. So each side gets at least a quarter of the people, where groups allow that, and the cut is the smallest found among those splits.
 - **Should anything survive a restart?** SPEC.md doesn't ask for it, so nothing does, not even groups.
 - **Must a whole group agree to a new member?** For now, one member of each group is enough. The rest are told, and may leave.
@@ -16,6 +16,7 @@
 6. A split cuts as few active exchanges as the server can find.
 7. While I'm in a group, nobody gets in under my name without the key that I gave.
 8. A key is never sent out or logged.
+9. Reconnecting never refills an allowance of lines, and nobody who's already in is slowed by anyone else.
 
 ## Other rules
 - A group can't be larger than a lounge, counting its absent members. The request that would make it so is refused.
@@ -31,6 +32,6 @@
 - A resident whose network drops without a word is refused their own name, even with their key, until TCP notices, which takes minutes.
 - The reply record goes by name, so whoever takes a free name also gets its ties.
 - A client's line has at most 1,024 bytes, and no control characters, which include tabs and the marks that set the direction of text. A bad first line closes the connection. After that a bad line is only refused, and a blank one is ignored.
-- After a burst of 20 lines, a connection's lines are read at five a second. A line that's blank or refused counts as one, however long it is.
+- A line that's blank or refused counts as one toward the pace, however long it is. A connection that never finishes a first line takes no allowance.
 - A resident is dropped if they fall 1 MiB behind, take nothing that's waiting for a minute, or stop for a minute in the middle of a line. They may listen in silence for as long as they like, but a new connection has a minute to say hello.
 - At most 2,000 connections are open at once.

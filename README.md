@@ -59,10 +59,14 @@ A key keeps your name for you while you're in a group. Whoever returns under an 
 - **Splitting.** A lounge splits in the same step that would take it past its limit. Groups stay whole, and each side gets at least a quarter of the people where groups allow. Within that, the server cuts as little recent conversation as it can find, and the smaller side moves. With up to 21 groups and single people it tries every split, and with more it uses a local search, which may miss the best. But if an allowed split would cut no conversation at all, it finds one.
 - **Merging.** Two lounges merge if together they'd be at most three quarters full (7 people at a limit of 10), or if one has a single person and the other has a seat. Each must have been empty enough to merge for `--merge-after`.
 
+## The pace
+Each connection has an allowance of 20 lines, which refills at five a second. When it's empty, lines wait their turn. A connection that ends leaves behind what remains of its allowance, which goes on refilling and is dropped once full. When a connection's first line comes, it takes over the emptiest allowance left behind, or a full one if there's none, whatever its name or address. That first line counts too, accepted or refused, so a newcomer may wait up to a fifth of a second.
+
 ## Limits
 - A name without a key is anybody's while its holder is away, and so is their place in their group.
 - Keys travel unencrypted.
 - At most 10,000 people may be in groups of two or more, connected or not. A group is never forgotten to make room, so somebody who fills those places blocks new groups.
+- Many connections at once get an allowance each. A newcomer who takes over a flooder's allowance also leaves the flooder a full one.
 
 ## What's proved, and what's tested
 Proved, and where each proof stops:
@@ -75,9 +79,10 @@ Proved, and where each proof stops:
 - **Queues.** No command removes or reorders what's queued for you. Taking from your queue, or leaving, gives all of it once and in order. While you're in the chat, each piece that's taken is handed to your connection before the next is taken. Waking your connection, sending the last piece when you leave, and the way from there to the socket are only tested.
 - **Moves.** Whichever command moves you, the first line that it queues for you is `moved`, with your old and new lounges. So it comes after all that you were sent in the old lounge, and before anything from the new one. That it names the right cause is proved for an arrival and a merge, and only tested for a grouping.
 - **Merging.** Among the lounges that have waited long enough, just the pairs that the rule above allows are merged, until no such pair is left. Which have waited long enough, that the merge is run every second, and which partner is chosen are only tested.
+- **Allowances.** An allowance is left behind just as it stands. A newcomer's has no more whole lines than any left behind that's still refilling, and nobody's arrival, line or leaving changes another connection's. That each line waits its turn, that every ending leaves its allowance behind, and that it stays there until it's taken or full are only tested.
 
 The proofs about messages and moves have one exception: a line that would put you over 1 MiB behind isn't queued, and nor is any later one, so you never see a gap.
 
 The proofs are about commands that finish. Overflows, indexes and a few lookups are checked at run time, and a failed check would undo that command and end its connection, or skip that round of merges. The proofs also rely on Stet's `shared_state` to commit each command whole, one at a time.
 
-Also only tested: that each command runs under its sender's name; that `moved` goes to nobody who stayed, beyond the step that sends it; the other notices; which lounge you arrive in; fading; pacing and timeouts; parsing; and that a new line doesn't copy a stalled reader's backlog. The tests include races on a simulated network, random histories checked against what residents were told, small splits checked against a search of every division, large ones against crowds whose best split is known, and 2,000 residents arriving at once on the built server.
+Also only tested: that each command runs under its sender's name; that `moved` goes to nobody who stayed, beyond the step that sends it; the other notices; which lounge you arrive in; fading; timeouts; parsing; and that a new line doesn't copy a stalled reader's backlog. The tests include races on a simulated network, random histories checked against what residents were told, small splits checked against a search of every division, large ones against crowds whose best split is known, and, on the built server, 2,000 residents arriving at once and 10,000 roommates.

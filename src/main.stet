@@ -9,6 +9,7 @@ import tasks
 import server/listener
 import ./chat { Shared }
 import ./merging
+import ./pace { Pace }
 import ./seating { Limit }
 import ./talk
 import ./ties { HalfLife }
@@ -23,7 +24,7 @@ data Options is cli.Cli {
 // The exit code is 2 for a bad option, and 1 for any other failure.
 fn main() {
   Options { listen: address, limit, half_life, merge_after } = cli.read<Options>("lounges")
-  with Shared = chat.new(chat.Settings { limit, half_life, merge_after }) {
+  with Shared = chat.new(chat.Settings { limit, half_life, merge_after }), Pace = pace.new() {
     has_listened = listener.serve(
       address.host,
       address.port,

@@ -598,6 +598,20 @@ test "a refused hello is held to the pace too" {
   })
 }
 
+test "after a flood, the pace delays nobody in a crowd of newcomers by more than one line's turn" {
+  set_time_limit(120s)
+  with_server([], () => {
+    connect(["ann"])
+    _ = reconnect_for_two_seconds(turn => "hello r{turn}\n{"say a\n".repeat(18)}quit\n")
+    for turn in 0..2 { close("flooder-{turn}") }
+    replies = tasks.map_index(
+      1999,
+      i => write_bytes_until("n{i}", "hello n{i}\n", 200ms, so_far => so_far.bytes().size > 0),
+    )
+    for i, reply in replies { expect reply.bytes().starts_with("welcome n{i}\n") }
+  })
+}
+
 // What a connection sends, and the answer after which its client hangs up.
 table Visit          | text: Str                  | last_answer: Str {
   quits              | "hello eve\nsay a\nquit\n" | "bye quit"
@@ -649,13 +663,13 @@ test "somebody who stops reading holds nobody up, and is dropped" {
 }
 
 test "somebody who falls a megabyte behind gets an unbroken run of messages, and then a goodbye" {
-  with_server([], () => {
+  with_server(["--limit", "71"], () => {
     connect(["bob"])
     text = "a".repeat(1000)
     var posted = ""
     for i in 0..70 {
-      _ = send("r{i}", "hello r{i}\n{"say {text}\n".repeat(19)}quit\n")
-      posted.add("joined r{i}\n{"said r{i} {text}\n".repeat(19)}left r{i}\n")
+      _ = send("r{i}", "hello r{i}\n{"say {text}\n".repeat(19)}")
+      posted.add("joined r{i}\n{"said r{i} {text}\n".repeat(19)}")
     }
 
     reply = write_bytes_until("bob", "", 5s, _ => false)

@@ -1,11 +1,11 @@
 // Handles one connection: it reads the resident's commands, and sends them their outbox.
 import net
-import rate_limit
 import shared_state
 import tasks
 import server/listener { Connection, EndReason }
 import ./chat { Shared }
 import ./outboxes { Output }
+import ./pace { Allowance }
 import ./protocol { Command, Goodbye, Hello, Notice, Refusal, max_line_size }
 
 pub const options: listener.Options = listener.Options {
@@ -20,9 +20,6 @@ pub const options: listener.Options = listener.Options {
 // In all. The listener's own timeouts start again with each byte.
 const hello_timeout = 60s
 
-// Without a pace, one connection could overflow the outboxes of everyone on a slower network.
-const pace = rate_limit.BucketLimit { n: 5, per: 1s, burst: 20 }
-
 // However the connection ends, even in a panic, dropping this takes the resident out of the chat.
 unique type Presence { name: Text } cleanup leave(name)
 
@@ -32,15 +29,25 @@ fn leave(name: Str) -> Output {
 
 pub fn handle_connection(edit connection: Connection) fails EndReason {
   connection.mark_idle()
-  hello = tasks.limit_waits(hello_timeout, () => connection.read_line(max_line_size))
+  hello = first_line(edit connection)
+  connection.mark_idle()
+  allowance = pace.take_over()
+  while allowance.try_spend() is :wait(delay) {
+    pause(edit connection, delay, tasks.Notify.new(), () => false)
+  }
 
   // A bad first line closes the connection, since the client may be speaking some other protocol.
-  presence = arrive(hello) catch refusal { return connection.send(Notice.refused(refusal).line()) }
+  presence = arrive(hello) catch refusal {
+    _ = take allowance
+    return connection.send(Notice.refused(refusal).line())
+  }
+
   name = copy presence.name
 
   connection.idle_timeout = forever  // A resident may only listen. TCP keepalive drops a dead one.
   var interruption: EndReason? = none
-  converse(edit connection, name) catch reason { interruption = reason }
+  converse(edit connection, name, allowance) catch reason { interruption = reason }
+  _ = take allowance  // Before any goodbye, since the client may reconnect as soon as it has one.
   if interruption is some(:aborted) { fail EndReason.aborted }
 
   // Whatever was accepted while the resident was in the lounge is still theirs.
@@ -54,14 +61,26 @@ pub fn handle_connection(edit connection: Connection) fails EndReason {
   fail reason
 }
 
-fn arrive(hello: [u8]) -> Presence fails Refusal {
-  Hello { name, key } = protocol.parse_hello(hello)
+fn first_line(edit connection: Connection) -> Line fails EndReason {
+  bytes = tasks.limit_waits(
+    hello_timeout,
+    () => connection.read_line(max_line_size),
+  ) catch :too_long {
+    return :too_long
+  }
+
+  :whole(bytes)
+}
+
+fn arrive(hello: Line) -> Presence fails Refusal {
+  :whole(bytes) = hello else fail Refusal.too_long
+  Hello { name, key } = protocol.parse_hello(bytes)
   shared_state.change(Shared, (chat, tx) => chat.arrive(edit tx, name, key, Clock.monotonic()))
   Presence { name }
 }
 
 // Returns when the resident quits or their outbox overflows.
-fn converse(edit connection: Connection, name: Str) fails EndReason {
+fn converse(edit connection: Connection, name: Str, allowance: Allowance) fails EndReason {
   // Each piece that's taken from the outbox is handed to the connection once, before the next.
   claim before take_output(owner) {
     owner == name and take_output.calls.size == Connection.send.calls.size
@@ -75,20 +94,21 @@ fn converse(edit connection: Connection, name: Str) fails EndReason {
 
   claim take_output.calls.size == Connection.send.calls.size
 
-  var allowance = rate_limit.Bucket.full(pace, Clock.monotonic()), is_skipping = false
+  var waiting: Line? = none, is_skipping = false
   loop {
     output = take_output(name)
     connection.send(output.text)
     if output.has_overflowed { return }
     connection.mark_idle()
 
-    if allowance.remaining(pace, Clock.monotonic()) == 0 {
-      pause(edit connection, name, allowance.time_until_refill(pace, Clock.monotonic()))
+    // A line is read before it waits its turn, so that a client who has hung up is noticed at once.
+    line = waiting.take() else next_line(edit connection, name, edit is_skipping) else continue
+    if allowance.try_spend() is :wait(delay) {
+      waiting = line
+      pause(edit connection, delay, outboxes.signal_for(name), () => has_output(name))
       continue
     }
 
-    line = next_line(edit connection, name, edit is_skipping) else continue
-    _ = allowance.try_take(pace, Clock.monotonic())
     {
       :whole(bytes) = line else fail Refusal.too_long
       if bytes.trim().is_empty() { continue }
@@ -101,10 +121,16 @@ fn converse(edit connection: Connection, name: Str) fails EndReason {
   }
 }
 
-// Reads nothing for a while, but returns early if there's something to send.
-fn pause(edit connection: Connection, name: Str, delay: Duration) fails EndReason {
+// Takes no line for a while, or until `is_done`. It fails as soon as the connection is reset, so
+// that its allowance is there for a client that reconnects.
+fn pause(
+  edit connection: Connection,
+  delay: Duration,
+  signal: tasks.Notify,
+  is_done: concurrent nonblocking fn() -> Bool,
+) fails EndReason {
   connection.flush()
-  _ = outboxes.signal_for(name).wait_until(delay, () => has_output(name))
+  _ = connection.wait_for(signal, delay, is_done)
   if listener.is_draining() { fail EndReason.draining }
   if tasks.is_canceled() { fail EndReason.aborted }
 }
