@@ -496,6 +496,22 @@ test "asking a roommate again leaves no consent behind, and `alone` withdraws a 
   })
 }
 
+test "a 33rd open request is refused, with a warning of what `alone` would do" {
+  with_server(["--limit", "40"], () => {
+    others = List.filled_by(33, i => "r{i}")
+    for other in others { _ = send(other, "hello {other}\n") }
+    connect(["ann", "bob"])
+    pair_up("ann", "bob")
+    for other in others[..32] {
+      expect send("ann", "together {other}\n").ends_with("asked ann {other}\n")
+    }
+
+    expect send("ann", "together r32\n")
+      == "error too-many-requests wait for an answer, or send alone, which also leaves your group\n"
+    expect send("ann", "group\n") == "group ann bob\n"
+  })
+}
+
 test "when two accept at once and only one fits, one is refused" {
   with_server(["--limit", "2"], () => {
     connect(["ann", "bob", "cat"])
