@@ -40,3 +40,11 @@ test "whatever is said goes out as one line" (text: Text) {
   :say(said) = command else panic("it began with say")
   expect Notice.said("ann", said).line().lines() == ["said ann {text.trim()}"]
 }
+
+// `bad-command` only lists the commands, and advises none of them.
+test "no refusal advises `alone` without saying that it leaves your group" {
+  refusal = each(Refusal.all)
+  if refusal != :bad_command and refusal.explanation.contains("alone") {
+    expect refusal.explanation.contains("leaves your group")
+  }
+}
