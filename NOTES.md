@@ -5,7 +5,6 @@
 - **How uneven may a split be?** The cheapest cut would nearly always send the newcomer, who has talked to nobody, to an empty lounge. So each side gets at least a quarter of the people, where groups allow that, and the cut is the smallest found among those splits.
 - **Should anything survive a restart?** SPEC.md doesn't ask for it, so nothing does, not even groups.
 - **Must a whole group agree to a new member?** For now, one member of each group is enough. The rest are told, and may leave.
-- **Should there be a way to withdraw just a request?** For now only `alone` does that, and it also leaves your group. The refusal of a 33rd open request advises `alone`, and doesn't warn of this.
 
 ## Rules that always hold
 1. While I'm connected, I'm in exactly one lounge.
@@ -22,7 +21,7 @@
 - A group can't be larger than a lounge, counting its absent members. The request that would make it so is refused.
 - A group outlasts its members' connections.
 - At most 10,000 people may be in groups of two or more, connected or not. The `together` that would take the count past that gets `too-many-groups`, and the request that it answers stays open. Where `group-too-large` also applies, it comes first. Somebody whose group has broken up stops counting at once, even if absent.
-- A request to stay together needs both people to be connected, and lapses when either leaves. A resident may have 32 open.
+- A request to stay together needs both people to be connected, and lapses when either leaves. A resident may have 32 open. There's no command to withdraw just a request, so the refusal of a 33rd warns that `alone` also leaves your group.
 - A reply to somebody who is in another lounge, even one who has only just been moved, is refused.
 - Each reply closes half of the gap between its tie's weight and the maximum, in that direction. A tie counts for nothing after ten half-lives.
 - The reply record keeps 64 ties for each of the 10,000 latest repliers, and drops the weakest.

@@ -31,7 +31,7 @@ pub table Refusal   | code: Str           | explanation: Str {
   yourself          | "yourself"          | "that is your own name"
   group_too_large   | "group-too-large"   | "no lounge could hold you all"
   too_many_groups   | "too-many-groups"   | "the server can't remember any more roommates"
-  too_many_requests | "too-many-requests" | "withdraw your open requests with: alone"
+  too_many_requests | "too-many-requests" | "wait for an answer, or send alone, which also leaves your group"
 }
 
 pub table Goodbye | code: Str {
