@@ -2,9 +2,6 @@
 
 ## Open questions
 - **When has a connection ended, if its client hangs up with lines still waiting their turn?** The server can't tell that from a client that has only closed its sending side, whose lines have always been read. So the connection keeps its allowance until they've been read or it's reset. A flooder who hangs up without waiting for answers therefore counts as many connections at once, and gets an allowance for each.
-- **How uneven may a split be?** The cheapest cut would nearly always send the newcomer, who has talked to nobody, to an empty lounge. So each side gets at least a quarter of the people, where groups allow that, and the cut is the smallest found among those splits.
-- **Should anything survive a restart?** SPEC.md doesn't ask for it, so nothing does, not even groups.
-- **Must a whole group agree to a new member?** For now, one member of each group is enough. The rest are told, and may leave.
 
 ## Rules that always hold
 1. While I'm connected, I'm in exactly one lounge.
@@ -19,7 +16,8 @@
 
 ## Other rules
 - A group can't be larger than a lounge, counting its absent members. The request that would make it so is refused.
-- A group outlasts its members' connections.
+- One member of each group is enough to unite them. The rest are told, and may leave.
+- A group outlasts its members' connections, but nothing survives a restart.
 - At most 10,000 people may be in groups of two or more, connected or not. The `together` that would take the count past that gets `too-many-groups`, and the request that it answers stays open. Where `group-too-large` also applies, it comes first. Somebody whose group has broken up stops counting at once, even if absent.
 - A request to stay together needs both people to be connected, and lapses when either leaves. A resident may have 32 open. There's no command to withdraw just a request, so the refusal of a 33rd warns that `alone` also leaves your group.
 - A reply to somebody who is in another lounge, even one who has only just been moved, is refused.
