@@ -73,7 +73,7 @@ Proved, and where each proof stops:
 - **Limits.** No lounge is ever over its limit, and no group is too large for one. Both sides of a split fit, whichever search finds it. That the limit is the one given by `--limit`, how little a split cuts, and that each side gets a quarter are only tested.
 - **One lounge each.** Arriving puts you in exactly one lounge, and nothing but your own leaving takes you out of them all. That a lost connection counts as leaving is only tested.
 - **Roommates.** Those who are connected share a lounge. Connected or not, they stay in each other's group until one of them sends `alone`, which takes only its sender out.
-- **Keys.** An absent roommate's name is given to just those who bring the key that the roommate came with, or none if they had none. No command changes that key meanwhile, and a refused arrival changes nothing. Reading the key from the hello, and that a name is freed and its key forgotten when its group breaks up, are only tested.
+- **Keys.** An absent roommate's name is given to just those who bring the key that the roommate came with, or none if they had none. No command changes that key meanwhile, and a refused arrival changes nothing. Reading the key from the hello, and that a name is freed and its key forgotten once its holder is neither connected nor in a group, are only tested.
 - **Consent.** Two groups become one only when a member of one sends `together` to a member of the other whose own request to them is open. That's enough, if both are connected, a lounge could hold everyone and there are places for them among the 10,000 roommates. That the count never passes 10,000, whatever the commands, is only tested. Nobody can open a request for somebody else, and leaving or `alone` drops those from and to you.
 - **Messages.** An accepted message is queued once, at the end, for everyone then in the speaker's lounge, and for nobody else.
 - **Queues.** No command removes or reorders what's queued for you. Taking from your queue, or leaving, gives all of it once and in order. While you're in the chat, each piece that's taken is handed to your connection before the next is taken. Waking your connection, sending the last piece when you leave, and the way from there to the socket are only tested.
