@@ -1,7 +1,7 @@
 # Notes
 
 ## Open questions
-- **When has a connection ended, if its client hangs up with lines still waiting their turn?** The server can't tell that from a client that has only closed its sending side, whose lines have always been read. So the connection keeps its allowance until they've been read or it's reset. A flooder who hangs up without waiting for answers therefore counts as many connections at once, and gets an allowance for each.
+None.
 
 ## Rules that always hold
 1. While I'm connected, I'm in exactly one lounge.
@@ -9,10 +9,12 @@
 3. I'm never separated from the roommates that I agreed to stay with. I stay in their group until one of us sends `alone`, with no exception, however many others come and go.
 4. A message reaches exactly those who were in the lounge when it was accepted, once each and in the same order, even during a split. If my connection is lost or dropped I may miss the last ones, but I never see a gap.
 5. Whenever I'm moved I'm told, before I hear anything from the new lounge.
-6. A split cuts as few active exchanges as the server can find.
+6. A split cuts as few active exchanges as the server can find. One that a visit causes first keeps the visitors with the host, whatever that cuts.
 7. While I'm in a group, nobody gets in under my name without the key that I gave.
 8. A key is never sent out or logged.
 9. Reconnecting never refills an allowance of lines, and nobody who's already in is slowed by anyone else.
+10. An accepted visit ends with me and my host in one lounge, even if it takes a split. A refused one changes nothing.
+11. While my door is closed, nobody outside my lounge succeeds with `where` or `visit` on me unless they hold my open invitation.
 
 ## Other rules
 - A group can't be larger than a lounge, counting its absent members. The request that would make it so is refused.
@@ -20,7 +22,12 @@
 - A group outlasts its members' connections, but nothing survives a restart.
 - At most 10,000 people may be in groups of two or more, connected or not. The `together` that would take the count past that gets `too-many-groups`, and the request that it answers stays open. Where `group-too-large` also applies, it comes first. Somebody whose group has broken up stops counting at once, even if absent.
 - A request to stay together needs both people to be connected, and lapses when either leaves. A resident may have 32 open. There's no command to withdraw just a request, so the refusal of a 33rd warns that `alone` also leaves your group.
-- A reply to somebody who is in another lounge, even one who has only just been moved, is refused.
+- A reply to somebody who is in another lounge, even one who has only just been moved, is refused, with the advice to visit them.
+- Only the host's door counts for a visit, and not their roommates'. A closed door doesn't keep me from being taken along on a roommate's visit.
+- An invitation is the guest's alone. Their roommate can't use it, and being taken along on a roommate's visit doesn't use it up. The guest's own visit does, even through an open door.
+- `door closed` ends the invitations that I've sent, even if my door was closed already, and none that I hold.
+- `open` and `closed` are in lower case, as commands are.
+- If the two sides of a split are the same size, either may be the one that moves.
 - Each reply closes half of the gap between its tie's weight and the maximum, in that direction. A tie counts for nothing after ten half-lives.
 - The reply record keeps 64 ties for each of the 10,000 latest repliers, and drops the weakest.
 - An emptied lounge joins the one that it has talked with most, or else the emptiest. Lounge numbers are used again.

@@ -67,6 +67,7 @@ Each connection has an allowance of 20 lines, which refills at five a second. Wh
 - Keys travel unencrypted.
 - At most 10,000 people may be in groups of two or more, connected or not. A group is never forgotten to make room, so somebody who fills those places blocks new groups.
 - Many connections at once get an allowance each. A newcomer who takes over a flooder's allowance also leaves the flooder a full one.
+- A connection whose lines are still waiting hasn't ended, even if its client has hung up. So a flooder who hangs up without waiting for answers counts as many connections at once.
 
 ## What's proved, and what's tested
 Proved, and where each proof stops:
