@@ -36,6 +36,7 @@ Lines are UTF-8, and end with LF or CR LF.
 | `reply NAME TEXT` | Do the same in answer to somebody there, which helps to keep you with them |
 | `together NAME` | Ask to stay together. Once they ask you too, your groups become one |
 | `alone` | Leave your group, and drop the requests from and to you |
+| `where NAME` | Find somebody's lounge, or your own |
 | `who`, `group`, `lounges` | See your lounge, your group, or the size of every lounge |
 | `quit` | Go |
 
@@ -49,6 +50,7 @@ Lines are UTF-8, and end with LF or CR LF.
 | `asked ASKER ASKED` | You ask or are asked to stay together |
 | `group NAME…` | Your group changes, you return to it or you ask |
 | `lounges N:SIZE…` | You ask |
+| `at NAME N` | You ask where somebody is |
 | `error CODE EXPLANATION` | A line was refused |
 | `bye REASON` | The connection ends: `quit`, `too-slow`, `full`, `idle` or `shutdown` |
 

@@ -285,6 +285,19 @@ fn Chat.post(edit self, edit tx: Tx, speaker: Str, line: Str) {
   @outboxes.send_to_all(edit tx, @seating.members(@lounge_of(speaker)), Frozen.of(copy line))
 }
 
+pub fn Chat.locate(edit self, edit tx: Tx, name: Str, other: Str) fails Refusal {
+  claim succeeds == @seating.is_present(other)
+  claim if fails { identical(self, old self) }
+  claim if succeeds and @seating.lounge_of(other) is some(lounge) {
+    @outboxes.was_sent(old @outboxes, name, "at {other} {Int(lounge)}\n")
+  }
+
+  claim every one: Text { one == name or @outboxes.is_untouched(old @outboxes, one) }
+
+  if not @seating.is_present(other) { fail Refusal.offline }
+  @tell(edit tx, name, :at(other, @lounge_of(other)))
+}
+
 pub fn Chat.show_lounge(edit self, edit tx: Tx, name: Str) {
   lounge = @lounge_of(name)
   @tell(edit tx, name, :lounge(lounge, @seating.members(lounge).keys()))

@@ -330,6 +330,38 @@ test "whoever leaves a group leaves the rest of it together" {
   })
 }
 
+const five = ["ann", "bob", "cat", "dan", "eve"]
+
+// Starts with Ann, Bob and Cat in lounge 1, and Dan and Eve in lounge 2.
+fn with_two_lounges(scenario: fn()) {
+  with_server(["--limit", "4", "--merge-after", "1h"], () => {
+    connect(five[..4])
+    exchange_replies([("ann", "bob"), ("bob", "cat")])
+    expect send("eve", "hello eve\n") == "welcome eve\nlounge 2 dan eve\n"
+    discard_output(five)
+    scenario()
+  })
+}
+
+// The refusal has to be all that the sender gets.
+fn expect_refused(name: Str, line: Str, code: Str) {
+  answer = send(name, "{line}\n")
+  expect answer.starts_with("error {code} ") and answer.count("\n") == 1
+}
+
+fn expect_heard(names: [Str], text: Str) {
+  for name in names { expect receive(name) == text }
+}
+
+test "`where` gives the lounge of anybody who is connected, and only the asker hears" {
+  with_two_lounges(() => {
+    expect send("dan", "where ANN\nwhere dan\n") == "at ann 1\nat dan 2\n"
+    expect_refused("dan", "where zed", "offline")
+    for line in ["where", "where a@b", "where ann bob"] { expect_refused("dan", line, "bad-name") }
+    expect_heard(five, "")
+  })
+}
+
 // Returns the first two words of the answer to a first line, which has to close the connection.
 fn refusal_of(hello: Str) -> Text {
   reply = write_bytes("stranger", "{hello}\n", 1s)

@@ -12,6 +12,7 @@ pub type Command =
   | reply(addressee: Text, text: Text)
   | together(Text)
   | alone
+  | locate(Text)
   | group
   | who
   | lounges
@@ -25,7 +26,7 @@ pub table Refusal   | code: Str           | explanation: Str {
   wrong_key         | "wrong-key"         | "give the key that this name last came with, or none if it had none"
   bad_text          | "bad-text"          | "a line is UTF-8 with no control characters"
   too_long          | "too-long"          | "a line is at most 1024 bytes"
-  bad_command       | "bad-command"       | "try: say TEXT, reply NAME TEXT, together NAME, alone, group, who, lounges, quit"
+  bad_command       | "bad-command"       | "try: say TEXT, reply NAME TEXT, together NAME, alone, where NAME, group, who, lounges, quit"
   offline           | "offline"           | "nobody is connected under that name"
   elsewhere         | "elsewhere"         | "they are in another lounge"
   yourself          | "yourself"          | "that is your own name"
@@ -57,6 +58,7 @@ pub type Notice =
   | went(to: Lounge, names: List<Text>)
   | asked(asker: Text, asked: Text)
   | group(names: List<Text>)
+  | at(name: Text, lounge: Lounge)
   | refused(Refusal)
   | bye(Goodbye)
 
@@ -76,6 +78,7 @@ pub fn Notice.line(self) -> Text {
     :went(to, names) => "went {Int(to)} {listed(names)}\n"
     :asked(asker, asked) => "asked {asker} {asked}\n"
     :group(names) => "group {listed(names)}\n"
+    :at(name, lounge) => "at {name} {Int(lounge)}\n"
     :refused(refusal) => "error {refusal.code} {refusal.explanation}\n"
     :bye(reason) => "bye {reason.code}\n"
   }
@@ -111,6 +114,7 @@ pub fn parse_command(line: [u8]) -> Command fails Refusal {
     }
     ("together", name) => :together(parse_name(name))
     ("alone", "") => :alone
+    ("where", name) => :locate(parse_name(name))
     ("group", "") => :group
     ("who", "") => :who
     ("lounges", "") => :lounges
