@@ -68,7 +68,8 @@ pub fn best_lounge(
   sizes.keys().min_by(lounge => (-pulls[lounge], sizes[lounge], lounge))
 }
 
-// Brings those who are waiting in `annex` into `home`. Returns whether that took a split.
+// Brings the party that's waiting in `annex` into `home`. Returns whether that took a split, which
+// leaves the party whole.
 fn settle(
   edit seating: Seating,
   annex: Lounge,
@@ -88,7 +89,8 @@ fn settle(
   true
 }
 
-// Divides the people of both lounges in two, and returns the groups on the smaller side.
+// Divides the people of both lounges in two, and returns the groups on the smaller side. The search
+// sees everyone in `annex` as one group, its last, so it can't part them.
 fn choose_leavers(
   seating: Seating,
   annex: Lounge,
@@ -100,29 +102,27 @@ fn choose_leavers(
   claim seating.can_divide(home, annex, result)
 
   at_home = seating.groups_in(home).entry_list()
-  in_annex = seating.groups_in(annex).entry_list()
-  groups = at_home + in_annex
   people = seating.members(home).union(seating.members(annex))
   crowd = Crowd {
-    sizes: groups.map(group => group.value),
-    links: links_among(seating, people, groups.map(group => group.key), ties, now),
+    sizes: at_home.map(group => group.value) + [seating.size_of(annex)],
+    links: links_among(seating, people, at_home.map(group => group.key), annex, ties, now),
     limit: seating.limit,
   }
 
   // The search starts from the two lounges as they are, so it always has a division that fits.
-  start = List.filled_by(groups.size, at => at >= at_home.size)
+  start = List.filled_by(crowd.sizes.size, at => at >= at_home.size)
   prove crowd.fits(start) by {
     // These two follow from the seating's own claim, which is slow to find unaided.
     prove seating.size_of(home) <= seating.limit
     prove seating.size_of(annex) <= seating.limit
     partition.last_groups_leave(crowd.sizes, start, at_home.size)
-    prove crowd.sizes[at_home.size..]
-      == seating.groups_in(annex).entry_list().map(group => group.value)
     prove partition.leavers_among(crowd.sizes, start) == seating.size_of(annex)
     prove crowd.sizes.sum() == seating.size_of(home) + seating.size_of(annex)
   }
 
-  sides = partition.divide(crowd, start)
+  found = partition.divide(crowd, start)
+  groups = at_home + seating.groups_in(annex).entry_list()
+  sides = List.filled_by(groups.size, at => found[min(at, at_home.size)])
 
   // No group is in both lounges.
   prove every i in 0..groups.size {
@@ -157,15 +157,18 @@ fn groups_on(groups: [MapEntry<Group, Int>], sides: [Bool], side: Bool) -> Set<G
   chosen
 }
 
-// Returns the active exchanges among `people`, by the positions of their groups.
+// Returns the active exchanges among `people`, by the positions of their groups. Those in `annex`
+// share the position after the last.
 fn links_among(
   seating: Seating,
   people: Set<Text>,
   groups: [Group],
+  annex: Lounge,
   ties: Ties,
   now: MonotonicTime,
 ) -> List<Link> {
   positions = Map.of(people.keys(), name => {
+    if seating.lounge_of(name) == annex { return (copy name, groups.size) }
     group = seating.group_of(name) else panic("a member has a group")
     (copy name, groups.find(group) else panic("a member's group is listed"))
   })

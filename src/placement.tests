@@ -52,6 +52,19 @@ test "an arrival splits a full lounge where a search of every division would" (
     == fair_divisions(seating, names).map(division => rank(names, division, ties, now)).min()
 }
 
+test "a party of several groups is kept whole, though each is talking to someone else" {
+  var seating = Seating(3), ties = Ties(5m)
+  now = Clock.monotonic()
+  for name in ["ann", "bob"] { admit(edit seating, name, ties, now) }
+  annex = seating.arrive("cat")
+  seating.merge(seating.arrive("dan"), annex)
+  ties.record_reply("cat", "ann", now)
+  ties.record_reply("dan", "bob", now)
+
+  expect settle(edit seating, annex, Lounge(1), ties, now)
+  expect seating.lounge_of("cat") == seating.lounge_of("dan") and seating.size_of(Lounge(1)) == 3
+}
+
 test "a lounge of 200 in twenty separate conversations is split between them" {
   var seating = Seating(200), ties = Ties(5m), rng = random.new(1)
   var names = List.filled_by(200, person => "r{person}")
