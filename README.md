@@ -37,6 +37,7 @@ Lines are UTF-8, and end with LF or CR LF.
 | `together NAME` | Ask to stay together. Once they ask you too, your groups become one |
 | `alone` | Leave your group, and drop the requests from and to you |
 | `where NAME` | Find somebody's lounge, or your own |
+| `visit NAME` | Go to their lounge, with your connected roommates |
 | `who`, `group`, `lounges` | See your lounge, your group, or the size of every lounge |
 | `quit` | Go |
 
@@ -44,13 +45,14 @@ Lines are UTF-8, and end with LF or CR LF.
 |-|-|
 | `welcome NAME` | You're in |
 | `said NAME TEXT`, `replied NAME TO TEXT` | A message was accepted. You get your own too |
-| `moved FROM TO CAUSE` | You were moved. The cause is `split`, `merge` or `together` |
+| `moved FROM TO CAUSE` | You were moved. The cause is `split`, `merge`, `together` or `visit` |
 | `lounge N NAME…` | You arrive, are moved or ask |
 | `joined NAME…`, `went N NAME…`, `left NAME` | Others come, are moved to lounge N, or disconnect |
 | `asked ASKER ASKED` | You ask or are asked to stay together |
 | `group NAME…` | Your group changes, you return to it or you ask |
 | `lounges N:SIZE…` | You ask |
 | `at NAME N` | You ask where somebody is |
+| `visited VISITOR HOST` | You visit, are taken along or are visited. It follows the news of the move |
 | `error CODE EXPLANATION` | A line was refused |
 | `bye REASON` | The connection ends: `quit`, `too-slow`, `full`, `idle` or `shutdown` |
 
@@ -59,6 +61,7 @@ A key keeps your name for you while you're in a group. Whoever returns under an 
 ## Who goes where
 - **Arriving.** You join your roommates, or else those you've been talking to, or else the emptiest lounge.
 - **Splitting.** A lounge splits in the same step that would take it past its limit. Groups stay whole, and each side gets at least a quarter of the people where groups allow. Within that, the server cuts as little recent conversation as it can find, and the smaller side moves. With up to 21 groups and single people it tries every split, and with more it uses a local search, which may miss the best. But if an allowed split would cut no conversation at all, it finds one.
+- **Visiting.** You and your connected roommates join your host. If that splits their lounge, you all stay on one side with the host and the host's connected roommates, whatever that cuts. The smaller side still moves, even if it's the host's, to the lowest number that was unused before the visit. Each visitor is moved once, straight to where they end up, and anyone else who's moved gets the cause `split`. A visit counts as one reply from you to the host, and binds you no further.
 - **Merging.** Two lounges merge if together they'd be at most three quarters full (7 people at a limit of 10), or if one has a single person and the other has a seat. Each must have been empty enough to merge for `--merge-after`.
 
 ## The pace

@@ -15,20 +15,24 @@ pub spec fn told_movers_first(
   before: Seating,
   after: Seating,
   cause: Cause,
+  visitors: Set<Text>,
 ) -> Bool {
   every name: Text {
     if before.lounge_of(name) is some(from) and after.lounge_of(name) is some(to) and from != to {
-      later.was_sent_first(earlier, name, "moved {Int(from)} {Int(to)} {cause.name}\n")
+      why = if visitors.has(name) { Cause.visit } else { cause }
+      later.was_sent_first(earlier, name, "moved {Int(from)} {Int(to)} {why.name}\n")
     }
   }
 }
 
+// `cause` is for everyone who moved but the `visitors`.
 pub fn changes(
   edit outboxes: Outboxes,
   edit tx: Tx,
   before: Seating,
   after: Seating,
   cause: Cause?,
+  visitors: Set<Text>,
 ) {
   proved require cause is not none or after.moved_nobody(before)
   claim every name: Text { outboxes.only_grew(old outboxes, name) }
@@ -37,10 +41,12 @@ pub fn changes(
   }
 
   claim if cause is some(why) {
-    told_movers_first(old outboxes, outboxes, before, after, why)
+    told_movers_first(old outboxes, outboxes, before, after, why, visitors)
   }
 
-  if cause is some(why) { tell_movers(edit outboxes, edit tx, before, after, why) }
+  if cause is some(why) {
+    tell_movers(edit outboxes, edit tx, before, after, why, visitors)
+  }
 
   spec told = outboxes
   moves = moves_between(before, after)
@@ -64,11 +70,13 @@ fn tell_movers(
   before: Seating,
   after: Seating,
   cause: Cause,
+  visitors: Set<Text>,
 ) {
   // Everyone whose lounge changed is told from where to where, and nobody else is told that.
   claim every name: Text {
     if before.lounge_of(name) is some(from) and after.lounge_of(name) is some(to) and from != to {
-      outboxes.was_sent(old outboxes, name, "moved {Int(from)} {Int(to)} {cause.name}\n")
+      why = if visitors.has(name) { Cause.visit } else { cause }
+      outboxes.was_sent(old outboxes, name, "moved {Int(from)} {Int(to)} {why.name}\n")
     } else {
       outboxes.is_untouched(old outboxes, name)
     }
@@ -76,7 +84,8 @@ fn tell_movers(
 
   for name in after.everyone() {
     if before.lounge_of(name) is some(from) and after.lounge_of(name) is some(to) and from != to {
-      outboxes.send(edit tx, name, Frozen.of(Notice.moved(from, to, cause).line()))
+      why = if visitors.has(name) { Cause.visit } else { cause }
+      outboxes.send(edit tx, name, Frozen.of(Notice.moved(from, to, why).line()))
     }
   }
 }

@@ -38,9 +38,10 @@ pub type Chat {
   }
   // What's queued for somebody stays there, in order, until they take it or leave.
   claim every pub method except [take_output] { @kept_output(old self) }
-  // Whichever command moves somebody, the first line that it queues for them says so.
-  claim every pub method {
-    any cause: Cause { @told_movers_first(old self, cause) }
+  // Whichever command moves somebody, the first line that it queues for them says so. A visit has
+  // two causes, so it makes this claim itself.
+  claim every pub method except [visit] {
+    any cause: Cause { @told_movers_first(old self, cause, Set()) }
   }
 
 spec fn Chat.kept_keys(self, before: Chat) -> Bool {
@@ -59,9 +60,9 @@ spec fn Chat.kept_output(self, before: Chat) -> Bool {
   }
 }
 
-spec fn Chat.told_movers_first(self, before: Chat, cause: Cause) -> Bool {
+spec fn Chat.told_movers_first(self, before: Chat, cause: Cause, visitors: Set<Text>) -> Bool {
   announce.told_movers_first(
-    before.outboxes, @outboxes, before.seating.value, @seating.value, cause,
+    before.outboxes, @outboxes, before.seating.value, @seating.value, cause, visitors,
   )
 }
 
@@ -98,7 +99,7 @@ pub fn Chat.arrive(edit self, edit tx: Tx, name: Str, key: NameKey?, now: Monoto
     if succeeds and other != name and @seating.are_together(name, other) { has_their_key }
   }
 
-  claim @told_movers_first(old self, :split)
+  claim @told_movers_first(old self, :split, Set())
   claim every other: Text {
     other == name or @seating.is_present(other) == (old @seating).is_present(other)
   }
@@ -144,7 +145,8 @@ pub fn Chat.leave(edit self, edit tx: Tx, name: Str, now: MonotonicTime) -> Outp
 // The first of two people to ask opens a request, and the second makes their groups one.
 pub fn Chat.ask_together(edit self, edit tx: Tx, name: Str, other: Str, now: MonotonicTime)
     fails Refusal {
-  claim @told_movers_first(old self, :together) or @told_movers_first(old self, :split)
+  claim @told_movers_first(old self, :together, Set())
+    or @told_movers_first(old self, :split, Set())
   claim @requests.opened_only(old @requests, name, other)
 
   // It takes both people's consent, and joins no groups but theirs.
@@ -202,13 +204,40 @@ pub fn Chat.leave_group(edit self, edit tx: Tx, name: Str, now: MonotonicTime) {
   for roommate in roommates { @release_key(roommate) }
 }
 
+// Takes `name` and their connected roommates to the host's lounge, which splits if it has to.
+pub fn Chat.visit(edit self, edit tx: Tx, name: Str, host: Str, now: MonotonicTime) fails Refusal {
+  spec before = (old @seating).value
+  claim succeeds
+    == (before.is_present(host)
+      and before.lounge_of(host) != before.lounge_of(name)
+      and before.can_meet(name, host))
+  claim if succeeds {
+    @seating.is_present(name) and @seating.lounge_of(name) == @seating.lounge_of(host)
+  }
+
+  claim if fails { identical(self, old self) }
+  claim @seating.has_same_groups(before)
+  claim @told_movers_first(old self, :split, before.present_with(name))
+
+  @check_addressee(name, host)
+  if @lounge_of(host) == @lounge_of(name) { fail Refusal.already_here }
+
+  visitors = @seating.present_with(name)
+  var next = copy @seating.value
+  placement.visit(edit next, name, host, @ties, now)
+  @ties.record_reply(name, host, now)
+  @reseat(edit tx, next, :split, now, visitors)
+  @outboxes.send_to_all(edit tx, visitors, Frozen.of(Notice.visited(name, host).line()))
+  @tell(edit tx, host, :visited(name, host))
+}
+
 // Forgets a key if its name is now free.
 fn Chat.release_key(edit self, name: Str) {
   if not @seating.knows(name) { @keys.set(name, none) }
 }
 
 pub fn Chat.merge_quiet_lounges(edit self, edit tx: Tx, now: MonotonicTime) {
-  claim @told_movers_first(old self, :merge)
+  claim @told_movers_first(old self, :merge, Set())
 
   due = @watch.due(now)
   if due.size < 2 { return }
@@ -218,8 +247,15 @@ pub fn Chat.merge_quiet_lounges(edit self, edit tx: Tx, now: MonotonicTime) {
 }
 
 // Every change of seating goes through here, so that it's announced. It needs a cause unless it
-// moves nobody.
-fn Chat.reseat(edit self, edit tx: Tx, take next: Seating, cause: Cause?, now: MonotonicTime) {
+// moves nobody. Any `visitors` are given the cause `visit` in its place.
+fn Chat.reseat(
+  edit self,
+  edit tx: Tx,
+  take next: Seating,
+  cause: Cause?,
+  now: MonotonicTime,
+  visitors: Set<Text> = Set(),
+) {
   proved require cause is not none or next.moved_nobody(@seating.value)
   claim identical(@seating.value, next)
   claim every name: Text { @outboxes.only_grew(old @outboxes, name) }
@@ -227,9 +263,9 @@ fn Chat.reseat(edit self, edit tx: Tx, take next: Seating, cause: Cause?, now: M
     next.is_present(name) or @outboxes.is_untouched(old @outboxes, name)
   }
 
-  claim if cause is some(why) { @told_movers_first(old self, why) }
+  claim if cause is some(why) { @told_movers_first(old self, why, visitors) }
 
-  announce.changes(edit @outboxes, edit tx, @seating.value, next, cause)
+  announce.changes(edit @outboxes, edit tx, @seating.value, next, cause, visitors)
   @watch = Frozen.of(@watch.updated(next, now))
   @seating = Frozen.of(next)
 }

@@ -47,6 +47,19 @@ pub fn unite(edit seating: Seating, one: Str, other: Str, ties: Ties, now: Monot
   if settle(edit seating, annex, home, ties, now) { :split } else { :together }
 }
 
+// Brings a visitor and their roommates to the host's lounge. The host and the host's roommates step
+// out to meet them first, so that a split can't come between them.
+pub fn visit(edit seating: Seating, visitor: Str, host: Str, ties: Ties, now: MonotonicTime)
+    fails Refusal {
+  claim seating.has_same_people(old seating) and seating.has_same_groups(old seating)
+  claim succeeds == (old seating).can_meet(visitor, host)
+  claim if succeeds { seating.lounge_of(visitor) == seating.lounge_of(host) }
+
+  home = seating.lounge_of(host) else panic("the host is present")
+  annex = seating.meet(visitor, host)
+  _ = settle(edit seating, annex, home, ties, now)
+}
+
 // Of the lounges whose sizes are given, returns the one that `party` talks with most. If that's a
 // tie, as it is for strangers, it returns the emptiest.
 pub fn best_lounge(
@@ -79,6 +92,13 @@ fn settle(
 ) -> Bool {
   proved require annex != home
   claim seating.has_same_people(old seating) and seating.has_same_groups(old seating)
+  claim every one: Text {
+    every other: Text {
+      if (old seating).lounge_of(one) == annex and (old seating).lounge_of(other) == annex {
+        seating.lounge_of(one) == seating.lounge_of(other)
+      }
+    }
+  }
 
   if seating.size_of(annex) + seating.size_of(home) <= seating.limit {
     seating.merge(annex, home)

@@ -13,6 +13,7 @@ pub type Command =
   | together(Text)
   | alone
   | locate(Text)
+  | visit(Text)
   | group
   | who
   | lounges
@@ -26,13 +27,15 @@ pub table Refusal   | code: Str           | explanation: Str {
   wrong_key         | "wrong-key"         | "give the key that this name last came with, or none if it had none"
   bad_text          | "bad-text"          | "a line is UTF-8 with no control characters"
   too_long          | "too-long"          | "a line is at most 1024 bytes"
-  bad_command       | "bad-command"       | "try: say TEXT, reply NAME TEXT, together NAME, alone, where NAME, group, who, lounges, quit"
+  bad_command       | "bad-command"       | "try: say TEXT, reply NAME TEXT, together NAME, alone, where NAME, visit NAME, group, who, lounges, quit"
   offline           | "offline"           | "nobody is connected under that name"
-  elsewhere         | "elsewhere"         | "they are in another lounge"
+  elsewhere         | "elsewhere"         | "they are in another lounge, try: visit NAME"
   yourself          | "yourself"          | "that is your own name"
   group_too_large   | "group-too-large"   | "no lounge could hold you all"
   too_many_groups   | "too-many-groups"   | "the server can't remember any more roommates"
   too_many_requests | "too-many-requests" | "wait for an answer, or send alone, which also leaves your group"
+  already_here      | "already-here"      | "they are in your lounge"
+  no_room           | "no-room"           | "no lounge could hold you both and your connected roommates"
 }
 
 pub table Goodbye | code: Str {
@@ -44,7 +47,7 @@ pub table Goodbye | code: Str {
 }
 
 // Why somebody was moved.
-pub type Cause = split | merge | together
+pub type Cause = split | merge | together | visit
 
 pub type Notice =
   | welcome(name: Text)
@@ -59,6 +62,7 @@ pub type Notice =
   | asked(asker: Text, asked: Text)
   | group(names: List<Text>)
   | at(name: Text, lounge: Lounge)
+  | visited(visitor: Text, host: Text)
   | refused(Refusal)
   | bye(Goodbye)
 
@@ -79,6 +83,7 @@ pub fn Notice.line(self) -> Text {
     :asked(asker, asked) => "asked {asker} {asked}\n"
     :group(names) => "group {listed(names)}\n"
     :at(name, lounge) => "at {name} {Int(lounge)}\n"
+    :visited(visitor, host) => "visited {visitor} {host}\n"
     :refused(refusal) => "error {refusal.code} {refusal.explanation}\n"
     :bye(reason) => "bye {reason.code}\n"
   }
@@ -115,6 +120,7 @@ pub fn parse_command(line: [u8]) -> Command fails Refusal {
     ("together", name) => :together(parse_name(name))
     ("alone", "") => :alone
     ("where", name) => :locate(parse_name(name))
+    ("visit", name) => :visit(parse_name(name))
     ("group", "") => :group
     ("who", "") => :who
     ("lounges", "") => :lounges

@@ -175,6 +175,21 @@ pub fn Seating.roommates_of(self, name: Str) -> Set<Text> {
   @group_with(name).difference(Set.of([copy name]))
 }
 
+// Returns those in a resident's group who are connected.
+pub fn Seating.present_with(self, name: Str) -> Set<Text> {
+  claim every other: Text {
+    result.has(other) == (@are_together(name, other) and @is_present(other))
+  }
+
+  group = @group_of(name)
+  var names = Set<Text>()
+  for other, resident in @residents {
+    if resident.group == group and resident.lounge is not none { names.add(other) }
+  }
+
+  names
+}
+
 // Returns the lowest number that no lounge has.
 fn Seating.unused_lounge(self) -> Lounge {
   claim every _, one in @residents { one.lounge != result }
@@ -237,6 +252,13 @@ pub spec fn Seating.fit_together(self, one: Str, other: Str) -> Bool {
   @residents.values().count(r => r.group == @group_of(one))
       + @residents.values().count(r => r.group == @group_of(other))
     <= @limit
+}
+
+// Whether a lounge could hold those in their groups who are connected.
+pub spec fn Seating.can_meet(self, one: Str, other: Str) -> Bool {
+  @residents.values().count(r => {
+    r.lounge is not none and (r.group == @group_of(one) or r.group == @group_of(other))
+  }) <= @limit
 }
 
 // Whether at most 10,000 people would be in groups of two or more, if these two's groups were one.
@@ -410,6 +432,33 @@ pub fn Seating.unite(edit self, one: Str, other: Str) -> Lounge fails Refusal {
     if resident.group == kept or resident.group == absorbed {
       resident.group = kept
       if resident.lounge is not none { resident.lounge = lounge }
+    }
+  }
+
+  lounge
+}
+
+// Seats two residents and their connected roommates in a new lounge, as `arrive` does.
+pub fn Seating.meet(edit self, one: Str, other: Str) -> Lounge fails Refusal {
+  require @is_present(one), @is_present(other)
+  claim @has_same_people(old self) and @has_same_groups(old self)
+  claim succeeds == (old self).can_meet(one, other)
+  claim if fails { identical(self, old self) }
+  claim if succeeds { (old self).size_of(result) == 0 }
+  claim if succeeds { @lounge_of(one) == result and @lounge_of(other) == result }
+
+  first = @residents[one].group
+  second = @residents[other].group
+  people = @residents.count(
+    (_, resident) => resident.lounge is not none
+      and (resident.group == first or resident.group == second)
+  )
+  if people > @limit { fail Refusal.no_room }
+
+  lounge = @unused_lounge()
+  for _, edit resident in @residents {
+    if resident.lounge is not none and (resident.group == first or resident.group == second) {
+      resident.lounge = lounge
     }
   }
 

@@ -166,6 +166,7 @@ fn run(name: Str, command: Command) fails Refusal {
     :together(other) => chat.ask_together(edit tx, name, other, Clock.monotonic())
     :alone => chat.leave_group(edit tx, name, Clock.monotonic())
     :locate(other) => chat.locate(edit tx, name, other)
+    :visit(host) => chat.visit(edit tx, name, host, Clock.monotonic())
     :group => chat.show_group(edit tx, name)
     :who => chat.show_lounge(edit tx, name)
     :lounges => chat.show_lounges(edit tx, name)
