@@ -13,6 +13,7 @@ type Step =
   | ask(Person, Person)
   | agree(Person, Person)
   | alone(Person)
+  | visit(Person, Person)
   | pass(seconds: u8)
 
 // What a client believes, from what it has been told.
@@ -21,6 +22,7 @@ data View {
   lounge: Text = "",
   members: Set<Text> = Set(),
   heard: List<Text> = [],
+  latest: List<Text> = [],  // The lines of the last delivery.
 }
 
 fn View.learn(edit self, line: Str) {
@@ -47,7 +49,7 @@ fn View.learn(edit self, line: Str) {
     }
     ["said", ..] | ["replied", ..] => @heard.push(line)
     ["group", ..] => @group = Set.of(words[1..])
-    else => { expect words[0] is "welcome" | "asked" }
+    else => { expect words[0] is "welcome" | "asked" | "visited" }
   }
 }
 
@@ -105,6 +107,7 @@ fn World.take_step(edit self, step: Step) {
       @ask("r{one}", "r{other}")
       @ask("r{other}", "r{one}")
     }
+    :visit(one, other) if @views.has("r{one}") => @visit("r{one}", "r{other}")
     :pass(seconds) => {
       @now += 1s * Int(seconds)
       @chat.merge_quiet_lounges(edit tx, @now)
@@ -152,9 +155,72 @@ fn World.ask(edit self, one: Text, other: Text) {
   if is_answer { @groups = regrouped }
 }
 
+fn World.connected_with(self, name: Str) -> Set<Text> {
+  @group_of(name).filter(roommate => @views.has(roommate))
+}
+
+fn World.visit_refusal(self, name: Str, host: Str) -> Refusal? {
+  if host == name { return :yourself }
+  if not @views.has(host) { return :offline }
+  if @views[name].members.has(host) { return :already_here }
+  if @connected_with(name).size + @connected_with(host).size > @limit { return :no_room }
+  none
+}
+
+fn World.visit(edit self, name: Text, host: Text) {
+  var tx = Tx.for_test()
+  refusal = @visit_refusal(name, host)
+  tie = @chat.ties.between(name, host, @now)
+  @chat.visit(edit tx, name, host, @now) catch actual {
+    expect actual == refusal and @chat.ties.between(name, host, @now) == tie
+    return @expect_told([], "")
+  }
+
+  expect refusal is none
+  before = copy @views
+  @deliver()
+  @expect_visited(before, name, host)
+}
+
+// Delivers the output, which has to be this one line for `names`, and nothing for anyone else.
+fn World.expect_told(edit self, names: [Text], line: Str) {
+  @deliver()
+  for name, view in @views {
+    expect view.latest == if names.has(name) { [Text(line)] } else { [] }
+  }
+}
+
+fn World.expect_visited(self, before: Map<Text, View>, name: Str, host: Str) {
+  visitors = @connected_with(name)
+  crowd = before[host].members.union(visitors)
+  home = before[host].lounge
+  unused = List
+    .filled_by(before.size + 1, at => "{at + 1}")
+    .filter(number => not before.any((_, view) => view.lounge == number))
+  leavers = crowd.filter(one => @views[one].lounge != home)
+  expect @views[host].members.has_all(visitors)
+  expect leavers.is_empty() == (crowd.size <= @limit) and 2 * leavers.size <= crowd.size
+  expect leavers.all(one => @views[one].lounge == unused[0])
+
+  for one, view in @views {
+    from = before[one].lounge
+    expect crowd.has(one) or view.lounge == from
+    cause = if visitors.has(one) { "visit" } else { "split" }
+    expect view.latest.count(line => line.starts_with("moved ")) == Int(view.lounge != from)
+    if view.lounge != from {
+      expect view.latest[0] == "moved {from} {view.lounge} {cause}"
+    }
+
+    is_told = visitors.has(one) or one == host
+    expect view.latest.count(line => line.starts_with("visited ")) == Int(is_told)
+    if is_told { expect view.latest.last() == "visited {name} {host}" }
+  }
+}
+
 fn World.deliver(edit self) {
   for name, edit view in @views {
     output = @chat.take_output(name).text
+    view.latest = output.lines().map(line => copy line)
     for line in output.lines() { view.learn(line) }
   }
 }
@@ -216,6 +282,40 @@ test "the rules hold through rushes and lulls" {
       else => :reply(one, other)
     })
   }
+}
+
+test "the rules hold among friends who keep visiting each other" {
+  set_time_limit(120s)
+  (limit, people): (Limit, Int) = each((2, 6), (3, 8), (4, 10), (7, 16), (24, 60))
+  var world = World(limit), rng = random.new(u64(limit))
+  for person in 0..people { world.take_step(:arrive(person)) }
+  for _ in 0..3000 {
+    one = rng.below(people)
+    other = rng.below(people)
+    world.take_step(match rng.below(20) {
+      0..=3 => :arrive(one)
+      4 => :leave(one)
+      5 => :agree(one, other)
+      6 | 7 => :alone(one)
+      8 => :pass(u8(rng.below(40)))
+      9 => :say(one)
+      10 | 11 => :reply(one, other)
+      else => :visit(one, other)
+    })
+  }
+}
+
+test "a visit counts as one reply, from its sender to the host" {
+  var world = World(4)
+  for person in 0..4 { world.take_step(:arrive(person)) }
+  for step in [Step.agree(0, 1), :agree(1, 2), :arrive(4), :agree(3, 4), :alone(2), :visit(3, 2)] {
+    world.take_step(step)
+  }
+
+  var replied = Ties(5m)
+  replied.record_reply("r3", "r2", world.now)
+  everyone = Set.of(world.views.keys())
+  expect world.chat.ties.active(everyone, world.now) == replied.active(everyone, world.now)
 }
 
 test "the rules hold when other groups fill the server" (seed: u64) {

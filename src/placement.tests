@@ -52,6 +52,45 @@ test "an arrival splits a full lounge where a search of every division would" (
     == fair_divisions(seating, names).map(division => rank(names, division, ties, now)).min()
 }
 
+test "a visit splits a lounge where a search of every division that keeps me with my host would" (
+  limit: SmallLimit,
+  extra_visitors: Person,
+  roommates: List<(Person, Person)>,
+  replies: List<(Person, Person, u8)>,
+) {
+  // The first `limit` fill the host's lounge, and the rest are the visitors.
+  names = List.filled_by(limit + 1 + extra_visitors % 3 % limit, person => "r{person}")
+  (host, visitor) = (names[0], names[limit])
+  var seating = Seating(limit), ties = Ties(5m), now = Clock.monotonic()
+  for name in names[..limit] { admit(edit seating, name, ties, now) }
+  for (first, second) in roommates.first_items(3) {
+    (one, other) = (names[first % limit], names[second % limit])
+    if not seating.are_together(one, other) { _ = unite(edit seating, one, other, ties, now) }
+  }
+
+  for name in names[limit..] { _ = seating.arrive(name) }
+  for name in names[limit + 1..] { _ = seating.unite(visitor, name) }
+  for (speaker, addressee, seconds) in replies {
+    now += 1s * Int(seconds)
+    ties.record_reply(names[speaker % names.size], names[addressee % names.size], now)
+  }
+
+  allowed = fair_divisions(seating, names).filter(leavers => {
+    leavers.has(host) == leavers.has(visitor)
+      and max(leavers.size, names.size - leavers.size) <= limit
+  })
+
+  visit(edit seating, visitor, host, ties, now) catch refusal {
+    expect refusal == :no_room and allowed.is_empty()
+    return
+  }
+
+  leavers = Set.of(names).difference(seating.members(Lounge(1)))
+  expect allowed.has(leavers) and 2 * leavers.size <= names.size
+  expect rank(names, leavers, ties, now)
+    == allowed.map(division => rank(names, division, ties, now)).min()
+}
+
 test "a party of several groups is kept whole, though each is talking to someone else" {
   var seating = Seating(3), ties = Ties(5m)
   now = Clock.monotonic()
