@@ -38,6 +38,7 @@ Lines are UTF-8, and end with LF or CR LF.
 | `alone` | Leave your group, and drop the requests from and to you |
 | `where NAME` | Find somebody's lounge, or your own |
 | `visit NAME` | Go to their lounge, with your connected roommates |
+| `door closed`, `door open`, `door` | Set your door, or see how it's set |
 | `who`, `group`, `lounges` | See your lounge, your group, or the size of every lounge |
 | `quit` | Go |
 
@@ -53,10 +54,21 @@ Lines are UTF-8, and end with LF or CR LF.
 | `lounges N:SIZE…` | You ask |
 | `at NAME N` | You ask where somebody is |
 | `visited VISITOR HOST` | You visit, are taken along or are visited. It follows the news of the move |
+| `door closed`, `door open` | You set your door or ask, or you return to a closed one |
 | `error CODE EXPLANATION` | A line was refused |
 | `bye REASON` | The connection ends: `quit`, `too-slow`, `full`, `idle` or `shutdown` |
 
 A key keeps your name for you while you're in a group. Whoever returns under an absent roommate's name must give the key that the roommate gave, or none if they gave none. A hello is refused with the first that applies of `bad-name`, `bad-key`, `name-taken` (somebody is connected under it) and `wrong-key`. That closes the connection, and nobody else hears of it. Once you're neither connected nor in a group with anybody, your key is forgotten and your name is free.
+
+## Doors
+Your door starts open. While it's closed, people outside your lounge can't `where` or `visit` you. It's remembered for as long as a key would be, whether or not you gave one. A closed door doesn't close the lounge: people can still arrive there, or visit somebody else in it.
+
+Only the sender hears of a refusal, which is the first of these that applies:
+
+| Command | Refusals |
+|-|-|
+| `where` | `bad-name`, `offline`, `door-closed` |
+| `visit` | `bad-name`, `yourself`, `offline`, `already-here`, `door-closed`, `no-room` (you, your host and the connected roommates of both outnumber the limit) |
 
 ## Who goes where
 - **Arriving.** You join your roommates, or else those you've been talking to, or else the emptiest lounge.

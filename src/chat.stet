@@ -2,11 +2,12 @@
 // which runs on a draft: nobody sees it half done, and if it fails or panics it leaves no trace.
 import shared_state { SharedState, Tx, Visitor }
 import ./announce
+import ./doors { Doors }
 import ./merging { Watch }
 import ./name_keys { NameKey, NameKeys }
 import ./outboxes { Outboxes, Output }
 import ./placement
-import ./protocol { Cause, Notice, Refusal }
+import ./protocol { Cause, Door, Notice, Refusal }
 import ./requests { Requests }
 import ./seating { Limit, Lounge, Seating }
 import ./ties { HalfLife, Ties }
@@ -20,6 +21,7 @@ pub type Chat {
   watch: Frozen<Watch>,
   ties: Ties,
   keys: NameKeys = NameKeys(),
+  doors: Doors = Doors(),
   requests: Requests = Requests(),
   outboxes: Outboxes = Outboxes(),
 }
@@ -32,6 +34,8 @@ pub type Chat {
   }
   // Nothing changes the key of somebody who is connected or has a roommate.
   claim every pub method { @kept_keys(old self) }
+  // Nor their door, unless they set it.
+  claim every pub method except [set_door] { @kept_doors(old self) }
   // Only `together` makes a request or a roommate. Its own claims say when.
   claim every pub method except [ask_together] {
     @requests.opened_none(old @requests) and @seating.joined_nobody((old @seating).value)
@@ -50,6 +54,19 @@ spec fn Chat.kept_keys(self, before: Chat) -> Bool {
       @keys.key_of(name) == before.keys.key_of(name)
     }
   }
+}
+
+spec fn Chat.kept_doors(self, before: Chat) -> Bool {
+  every name: Text {
+    if before.seating.knows(name) and @seating.knows(name) {
+      @doors.door_of(name) == before.doors.door_of(name)
+    }
+  }
+}
+
+// Whether `name` is outside the lounge of a host whose door is closed.
+spec fn Chat.is_shut_out(self, name: Str, host: Str) -> Bool {
+  @doors.door_of(host) == :closed and @seating.lounge_of(name) != @seating.lounge_of(host)
 }
 
 spec fn Chat.kept_output(self, before: Chat) -> Bool {
@@ -77,6 +94,7 @@ fn Chat.new(settings: Settings) -> Chat {
 fn Chat.visit_tables(edit self, edit visitor: Visitor) {
   @ties.visit(edit visitor)
   @keys.visit(edit visitor)
+  @doors.visit(edit visitor)
   @requests.visit(edit visitor)
   @outboxes.visit(edit visitor)
 }
@@ -114,6 +132,7 @@ pub fn Chat.arrive(edit self, edit tx: Tx, name: Str, key: NameKey?, now: Monoto
   placement.admit(edit next, name, @ties, now)
   @reseat(edit tx, next, :split, now)
   if @seating.group_with(name).size > 1 { @show_group(edit tx, name) }
+  if @doors.door_of(name) is :closed { @show_door(edit tx, name) }
 }
 
 // Returns what the resident had yet to be sent. It's safe to repeat, as a cleanup has to be.
@@ -135,7 +154,7 @@ pub fn Chat.leave(edit self, edit tx: Tx, name: Str, now: MonotonicTime) -> Outp
   next.leave(name)
   @reseat(edit tx, next, none, now)
   @requests.forget(name)
-  @release_key(name)
+  @release_name(name)
 
   unsent = @outboxes.drain(name)
   @outboxes.close(name)
@@ -201,7 +220,7 @@ pub fn Chat.leave_group(edit self, edit tx: Tx, name: Str, now: MonotonicTime) {
   @reseat(edit tx, next, none, now)
   @show_group(edit tx, name)
   @announce_group(edit tx, roommates)
-  for roommate in roommates { @release_key(roommate) }
+  for roommate in roommates { @release_name(roommate) }
 }
 
 // Takes `name` and their connected roommates to the host's lounge, which splits if it has to.
@@ -210,6 +229,7 @@ pub fn Chat.visit(edit self, edit tx: Tx, name: Str, host: Str, now: MonotonicTi
   claim succeeds
     == (before.is_present(host)
       and before.lounge_of(host) != before.lounge_of(name)
+      and not (old self).is_shut_out(name, host)
       and before.can_meet(name, host))
   claim if succeeds {
     @seating.is_present(name) and @seating.lounge_of(name) == @seating.lounge_of(host)
@@ -221,6 +241,7 @@ pub fn Chat.visit(edit self, edit tx: Tx, name: Str, host: Str, now: MonotonicTi
 
   @check_addressee(name, host)
   if @lounge_of(host) == @lounge_of(name) { fail Refusal.already_here }
+  @check_door(name, host)
 
   visitors = @seating.present_with(name)
   var next = copy @seating.value
@@ -231,9 +252,26 @@ pub fn Chat.visit(edit self, edit tx: Tx, name: Str, host: Str, now: MonotonicTi
   @tell(edit tx, host, :visited(name, host))
 }
 
-// Forgets a key if its name is now free.
-fn Chat.release_key(edit self, name: Str) {
-  if not @seating.knows(name) { @keys.set(name, none) }
+pub fn Chat.set_door(edit self, edit tx: Tx, name: Str, door: Door) {
+  claim @doors.door_of(name) == door
+  claim every other: Text {
+    other == name or @doors.door_of(other) == (old @doors).door_of(other)
+  }
+
+  @doors.set(name, door)
+  @show_door(edit tx, name)
+}
+
+fn Chat.check_door(self, name: Str, host: Str) fails Refusal {
+  if @doors.door_of(host) is :open or @lounge_of(name) == @lounge_of(host) { return }
+  fail Refusal.door_closed
+}
+
+// Forgets a key and a door if their name is now free.
+fn Chat.release_name(edit self, name: Str) {
+  if @seating.knows(name) { return }
+  @keys.set(name, none)
+  @doors.set(name, :open)
 }
 
 pub fn Chat.merge_quiet_lounges(edit self, edit tx: Tx, now: MonotonicTime) {
@@ -322,7 +360,7 @@ fn Chat.post(edit self, edit tx: Tx, speaker: Str, line: Str) {
 }
 
 pub fn Chat.locate(edit self, edit tx: Tx, name: Str, other: Str) fails Refusal {
-  claim succeeds == @seating.is_present(other)
+  claim succeeds == (@seating.is_present(other) and not (old self).is_shut_out(name, other))
   claim if fails { identical(self, old self) }
   claim if succeeds and @seating.lounge_of(other) is some(lounge) {
     @outboxes.was_sent(old @outboxes, name, "at {other} {Int(lounge)}\n")
@@ -331,6 +369,7 @@ pub fn Chat.locate(edit self, edit tx: Tx, name: Str, other: Str) fails Refusal 
   claim every one: Text { one == name or @outboxes.is_untouched(old @outboxes, one) }
 
   if not @seating.is_present(other) { fail Refusal.offline }
+  @check_door(name, other)
   @tell(edit tx, name, :at(other, @lounge_of(other)))
 }
 
@@ -345,6 +384,10 @@ pub fn Chat.show_lounges(edit self, edit tx: Tx, name: Str) {
 
 pub fn Chat.show_group(edit self, edit tx: Tx, name: Str) {
   @tell(edit tx, name, :group(@seating.group_with(name).keys()))
+}
+
+pub fn Chat.show_door(edit self, edit tx: Tx, name: Str) {
+  @tell(edit tx, name, :door(@doors.door_of(name)))
 }
 
 fn Chat.announce_group(edit self, edit tx: Tx, names: Set<Text>) {

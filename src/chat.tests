@@ -14,6 +14,8 @@ type Step =
   | agree(Person, Person)
   | alone(Person)
   | visit(Person, Person)
+  | locate(Person, Person)
+  | set_door(Person, Door)
   | pass(seconds: u8)
 
 // What a client believes, from what it has been told.
@@ -49,7 +51,9 @@ fn View.learn(edit self, line: Str) {
     }
     ["said", ..] | ["replied", ..] => @heard.push(line)
     ["group", ..] => @group = Set.of(words[1..])
-    else => { expect words[0] is "welcome" | "asked" | "visited" }
+    else => {
+      expect words[0] is "welcome" | "asked" | "visited" | "at" | "door"
+    }
   }
 }
 
@@ -60,6 +64,7 @@ type World {
   views: Map<Text, View> = Map(),
   asked: Set<(Text, Text)> = Set(),
   groups: List<Set<Text>> = [],
+  closed: Set<Text> = Set(),
   strangers: Int = 0,  // Absent roommates who take no steps.
 }
 
@@ -82,6 +87,8 @@ fn World.take_step(edit self, step: Step) {
     :arrive(person) if not @views.has("r{person}") => {
       @chat.arrive(edit tx, "r{person}", key_for("r{person}"), @now)
       @views["r{person}"] = View { group: Set.of([Text("r{person}")]) }
+      @deliver()
+      expect (@views["r{person}"].latest.last() == "door closed") == @closed.has("r{person}")
     }
     :leave(person) if @views.has("r{person}") => {
       expect @chat.leave(edit tx, "r{person}", @now) == Output {}
@@ -108,6 +115,8 @@ fn World.take_step(edit self, step: Step) {
       @ask("r{other}", "r{one}")
     }
     :visit(one, other) if @views.has("r{one}") => @visit("r{one}", "r{other}")
+    :locate(one, other) if @views.has("r{one}") => @locate("r{one}", "r{other}")
+    :set_door(person, door) if @views.has("r{person}") => @set_door("r{person}", door)
     :pass(seconds) => {
       @now += 1s * Int(seconds)
       @chat.merge_quiet_lounges(edit tx, @now)
@@ -115,6 +124,7 @@ fn World.take_step(edit self, step: Step) {
     else => return  // That person is in no position to take the step.
   }
 
+  @closed = @closed.filter(name => @views.has(name) or @group_of(name).size > 1)
   @deliver()
   @expect_rules()
   if step is :pass(seconds) and seconds >= 30 { @expect_nothing_to_merge() }
@@ -159,10 +169,34 @@ fn World.connected_with(self, name: Str) -> Set<Text> {
   @group_of(name).filter(roommate => @views.has(roommate))
 }
 
+fn World.set_door(edit self, name: Text, door: Door) {
+  var tx = Tx.for_test()
+  @chat.set_door(edit tx, name, door)
+  if door is :closed { @closed.add(name) } else { @closed.swap_remove(name) }
+  @expect_told([name], "door {door.name}")
+}
+
+fn World.is_shut_out(self, name: Text, host: Text) -> Bool {
+  @closed.has(host) and not @views[name].members.has(host)
+}
+
+fn World.locate(edit self, name: Text, other: Text) {
+  var tx = Tx.for_test()
+  if not @views.has(other) {
+    expect @chat.locate(edit tx, name, other) fails :offline
+  } else if @is_shut_out(name, other) {
+    expect @chat.locate(edit tx, name, other) fails :door_closed
+  } else {
+    @chat.locate(edit tx, name, other)
+    @expect_told([name], "at {other} {@views[other].lounge}")
+  }
+}
+
 fn World.visit_refusal(self, name: Str, host: Str) -> Refusal? {
   if host == name { return :yourself }
   if not @views.has(host) { return :offline }
   if @views[name].members.has(host) { return :already_here }
+  if @is_shut_out(name, host) { return :door_closed }
   if @connected_with(name).size + @connected_with(host).size > @limit { return :no_room }
   none
 }
@@ -236,7 +270,7 @@ fn World.expect_heard_around(edit self, speaker: Str, line: Str) {
 fn World.expect_rules(self) {
   known = roommates_in(@groups).union(Set.of(@views.keys()))
   expect seating.known_count(@chat.seating.value) == known.size + @strangers
-  expect name_keys.holders(@chat.keys) == known
+  expect name_keys.holders(@chat.keys) == known and doors.holders(@chat.doors) == @closed
   for name, view in @views {
     expect view.members == Set.of(@views.filter((_, other) => other.lounge == view.lounge).keys())
     expect view.members.size <= @limit
@@ -292,7 +326,7 @@ test "the rules hold among friends who keep visiting each other" {
   for _ in 0..3000 {
     one = rng.below(people)
     other = rng.below(people)
-    world.take_step(match rng.below(20) {
+    world.take_step(match rng.below(24) {
       0..=3 => :arrive(one)
       4 => :leave(one)
       5 => :agree(one, other)
@@ -300,6 +334,8 @@ test "the rules hold among friends who keep visiting each other" {
       8 => :pass(u8(rng.below(40)))
       9 => :say(one)
       10 | 11 => :reply(one, other)
+      12 | 13 => :locate(one, other)
+      14 | 15 => :set_door(one, Door.all[rng.below(2)])
       else => :visit(one, other)
     })
   }

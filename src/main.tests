@@ -438,6 +438,47 @@ test "a message that races a visit reaches the whole lounge before it, or one si
   })
 }
 
+test "a closed door keeps out those in other lounges, but doesn't close mine" {
+  with_two_lounges(() => {
+    expect send("ann", "door\ndoor closed\ndoor\n") == "door open\ndoor closed\ndoor closed\n"
+    for line in ["door ajar", "door open now"] { expect_refused("ann", line, "bad-command") }
+    for line in ["where ann", "visit ann"] { expect_refused("dan", line, "door-closed") }
+    expect_heard(five, "")
+    for name in ["ann", "bob"] { expect send(name, "where ann\n") == "at ann 1\n" }
+    expect_refused("bob", "visit ann", "already-here")
+
+    expect send("dan", "visit bob\n").ends_with("lounge 1 ann bob cat dan\nvisited dan bob\n")
+    expect send("ann", "door open\n") == "joined dan\ndoor open\n"
+    expect send("eve", "where ann\n") == "went 1 dan\nat ann 1\n"
+  })
+}
+
+test "a door that's closed during a visit lets it in first, or not at all" {
+  with_two_lounges(() => {
+    (ann, dan) = simulate(
+      only: [],
+      () => tasks.all(
+        () => send("ann", "door closed\n") + receive("ann"),
+        () => send("dan", "visit ann\n"),
+      ),
+    )
+    expect ann
+      == if dan.starts_with("error door-closed ") {
+        "door closed\n"
+      } else {
+        "joined dan\nvisited dan ann\ndoor closed\n"
+      }
+  })
+}
+
+test "a closed door doesn't pass to the next holder of a free name" {
+  with_server([], () => {
+    connect(["ann"])
+    expect send("ann", "door closed\nquit\n") == "door closed\nbye quit\n"
+    expect send("other", "hello ann\ndoor\n") == "welcome ann\nlounge 1 ann\ndoor open\n"
+  })
+}
+
 // Returns the first two words of the answer to a first line, which has to close the connection.
 fn refusal_of(hello: Str) -> Text {
   reply = write_bytes("stranger", "{hello}\n", 1s)

@@ -7,6 +7,8 @@ const max_name_size = 24
 
 pub data Hello { name: Text, key: NameKey? }
 
+pub type Door = open | closed
+
 pub type Command =
   | say(Text)
   | reply(addressee: Text, text: Text)
@@ -14,6 +16,8 @@ pub type Command =
   | alone
   | locate(Text)
   | visit(Text)
+  | set_door(Door)
+  | door
   | group
   | who
   | lounges
@@ -27,7 +31,7 @@ pub table Refusal   | code: Str           | explanation: Str {
   wrong_key         | "wrong-key"         | "give the key that this name last came with, or none if it had none"
   bad_text          | "bad-text"          | "a line is UTF-8 with no control characters"
   too_long          | "too-long"          | "a line is at most 1024 bytes"
-  bad_command       | "bad-command"       | "try: say TEXT, reply NAME TEXT, together NAME, alone, where NAME, visit NAME, group, who, lounges, quit"
+  bad_command       | "bad-command"       | "try: say TEXT, reply NAME TEXT, together NAME, alone, where NAME, visit NAME, door, door open, door closed, group, who, lounges, quit"
   offline           | "offline"           | "nobody is connected under that name"
   elsewhere         | "elsewhere"         | "they are in another lounge, try: visit NAME"
   yourself          | "yourself"          | "that is your own name"
@@ -35,6 +39,7 @@ pub table Refusal   | code: Str           | explanation: Str {
   too_many_groups   | "too-many-groups"   | "the server can't remember any more roommates"
   too_many_requests | "too-many-requests" | "wait for an answer, or send alone, which also leaves your group"
   already_here      | "already-here"      | "they are in your lounge"
+  door_closed       | "door-closed"       | "their door is closed"
   no_room           | "no-room"           | "no lounge could hold you both and your connected roommates"
 }
 
@@ -63,6 +68,7 @@ pub type Notice =
   | group(names: List<Text>)
   | at(name: Text, lounge: Lounge)
   | visited(visitor: Text, host: Text)
+  | door(Door)
   | refused(Refusal)
   | bye(Goodbye)
 
@@ -84,6 +90,7 @@ pub fn Notice.line(self) -> Text {
     :group(names) => "group {listed(names)}\n"
     :at(name, lounge) => "at {name} {Int(lounge)}\n"
     :visited(visitor, host) => "visited {visitor} {host}\n"
+    :door(door) => "door {door.name}\n"
     :refused(refusal) => "error {refusal.code} {refusal.explanation}\n"
     :bye(reason) => "bye {reason.code}\n"
   }
@@ -121,6 +128,8 @@ pub fn parse_command(line: [u8]) -> Command fails Refusal {
     ("alone", "") => :alone
     ("where", name) => :locate(parse_name(name))
     ("visit", name) => :visit(parse_name(name))
+    ("door", "") => :door
+    ("door", word) => :set_door(Door.from_name(word) else fail Refusal.bad_command)
     ("group", "") => :group
     ("who", "") => :who
     ("lounges", "") => :lounges

@@ -1,0 +1,1 @@
+pub fn holders(doors: Doors) -> Set<Text> { Set.of(doors.by_name.keys()) }
