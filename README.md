@@ -38,6 +38,7 @@ Lines are UTF-8, and end with LF or CR LF.
 | `alone` | Leave your group, and drop the requests from and to you |
 | `where NAME` | Find somebody's lounge, or your own |
 | `visit NAME` | Go to their lounge, with your connected roommates |
+| `invite NAME` | Ask them to visit, even if your door is closed |
 | `door closed`, `door open`, `door` | Set your door, or see how it's set |
 | `who`, `group`, `lounges` | See your lounge, your group, or the size of every lounge |
 | `quit` | Go |
@@ -54,14 +55,17 @@ Lines are UTF-8, and end with LF or CR LF.
 | `lounges N:SIZE…` | You ask |
 | `at NAME N` | You ask where somebody is |
 | `visited VISITOR HOST` | You visit, are taken along or are visited. It follows the news of the move |
+| `invited HOST GUEST` | You invite or are invited. A repeat goes only to the host |
 | `door closed`, `door open` | You set your door or ask, or you return to a closed one |
 | `error CODE EXPLANATION` | A line was refused |
 | `bye REASON` | The connection ends: `quit`, `too-slow`, `full`, `idle` or `shutdown` |
 
 A key keeps your name for you while you're in a group. Whoever returns under an absent roommate's name must give the key that the roommate gave, or none if they gave none. A hello is refused with the first that applies of `bad-name`, `bad-key`, `name-taken` (somebody is connected under it) and `wrong-key`. That closes the connection, and nobody else hears of it. Once you're neither connected nor in a group with anybody, your key is forgotten and your name is free.
 
-## Doors
-Your door starts open. While it's closed, people outside your lounge can't `where` or `visit` you. It's remembered for as long as a key would be, whether or not you gave one. A closed door doesn't close the lounge: people can still arrive there, or visit somebody else in it.
+## Doors and invitations
+Your door starts open. While it's closed, people outside your lounge can't `where` or `visit` you without an invitation. It's remembered for as long as a key would be, whether or not you gave one. A closed door doesn't close the lounge: people can still arrive there, or visit somebody else in it.
+
+An invitation lets your guest `where` you, and `visit` you once, bringing their roommates. It ends with that visit, when either of you disconnects, or whenever you send `door closed`, and nobody is told. You may have 32 open, counted separately from requests to stay together.
 
 Only the sender hears of a refusal, which is the first of these that applies:
 
@@ -69,6 +73,7 @@ Only the sender hears of a refusal, which is the first of these that applies:
 |-|-|
 | `where` | `bad-name`, `offline`, `door-closed` |
 | `visit` | `bad-name`, `yourself`, `offline`, `already-here`, `door-closed`, `no-room` (you, your host and the connected roommates of both outnumber the limit) |
+| `invite` | `bad-name`, `yourself`, `offline`, `too-many-invitations` |
 
 ## Who goes where
 - **Arriving.** You join your roommates, or else those you've been talking to, or else the emptiest lounge.

@@ -23,6 +23,7 @@ pub type Chat {
   keys: NameKeys = NameKeys(),
   doors: Doors = Doors(),
   requests: Requests = Requests(),
+  invitations: Requests = Requests(),  // From hosts to their guests.
   outboxes: Outboxes = Outboxes(),
 }
   // Only connecting and disconnecting change who has a lounge.
@@ -39,6 +40,11 @@ pub type Chat {
   // Only `together` makes a request or a roommate. Its own claims say when.
   claim every pub method except [ask_together] {
     @requests.opened_none(old @requests) and @seating.joined_nobody((old @seating).value)
+  }
+  // Only `invite` opens an invitation, and only these others end one.
+  claim every pub method except [invite] { @invitations.opened_none(old @invitations) }
+  claim every pub method except [invite, leave, visit, set_door] {
+    identical(@invitations, old @invitations)
   }
   // What's queued for somebody stays there, in order, until they take it or leave.
   claim every pub method except [take_output] { @kept_output(old self) }
@@ -64,9 +70,11 @@ spec fn Chat.kept_doors(self, before: Chat) -> Bool {
   }
 }
 
-// Whether `name` is outside the lounge of a host whose door is closed.
+// Whether `name` is outside the lounge of a host whose door is closed, and has no invitation.
 spec fn Chat.is_shut_out(self, name: Str, host: Str) -> Bool {
-  @doors.door_of(host) == :closed and @seating.lounge_of(name) != @seating.lounge_of(host)
+  @doors.door_of(host) == :closed
+    and @seating.lounge_of(name) != @seating.lounge_of(host)
+    and not @invitations.has(host, name)
 }
 
 spec fn Chat.kept_output(self, before: Chat) -> Bool {
@@ -96,6 +104,7 @@ fn Chat.visit_tables(edit self, edit visitor: Visitor) {
   @keys.visit(edit visitor)
   @doors.visit(edit visitor)
   @requests.visit(edit visitor)
+  @invitations.visit(edit visitor)
   @outboxes.visit(edit visitor)
 }
 
@@ -143,7 +152,10 @@ pub fn Chat.leave(edit self, edit tx: Tx, name: Str, now: MonotonicTime) -> Outp
   }
 
   claim if not (old @seating).is_present(name) { identical(self, old self) }
-  claim if (old @seating).is_present(name) { @requests.has_none_about(name) }
+  claim if (old @seating).is_present(name) {
+    @requests.has_none_about(name) and @invitations.has_none_about(name)
+  }
+
   claim if (old @seating).is_present(name) {
     result.text == (old @outboxes).waiting(name)
       and result.has_overflowed == (old @outboxes).has_overflowed(name)
@@ -154,6 +166,7 @@ pub fn Chat.leave(edit self, edit tx: Tx, name: Str, now: MonotonicTime) -> Outp
   next.leave(name)
   @reseat(edit tx, next, none, now)
   @requests.forget(name)
+  @invitations.forget(name)
   @release_name(name)
 
   unsent = @outboxes.drain(name)
@@ -236,6 +249,7 @@ pub fn Chat.visit(edit self, edit tx: Tx, name: Str, host: Str, now: MonotonicTi
   }
 
   claim if fails { identical(self, old self) }
+  claim if succeeds { not @invitations.has(host, name) }
   claim @seating.has_same_groups(before)
   claim @told_movers_first(old self, :split, before.present_with(name))
 
@@ -247,9 +261,20 @@ pub fn Chat.visit(edit self, edit tx: Tx, name: Str, host: Str, now: MonotonicTi
   var next = copy @seating.value
   placement.visit(edit next, name, host, @ties, now)
   @ties.record_reply(name, host, now)
+  @invitations.remove(host, name)
   @reseat(edit tx, next, :split, now, visitors)
   @outboxes.send_to_all(edit tx, visitors, Frozen.of(Notice.visited(name, host).line()))
   @tell(edit tx, host, :visited(name, host))
+}
+
+pub fn Chat.invite(edit self, edit tx: Tx, name: Str, guest: Str) fails Refusal {
+  claim @invitations.opened_only(old @invitations, name, guest)
+  claim if succeeds { @invitations.has(name, guest) }
+
+  @check_addressee(name, guest)
+  is_new = @invitations.add(name, guest) catch _ { fail Refusal.too_many_invitations }
+  if is_new { @tell(edit tx, guest, :invited(name, guest)) }
+  @tell(edit tx, name, :invited(name, guest))
 }
 
 pub fn Chat.set_door(edit self, edit tx: Tx, name: Str, door: Door) {
@@ -258,13 +283,22 @@ pub fn Chat.set_door(edit self, edit tx: Tx, name: Str, door: Door) {
     other == name or @doors.door_of(other) == (old @doors).door_of(other)
   }
 
+  // Closing it ends its owner's invitations, and no others.
+  claim every host: Text {
+    every guest: Text {
+      @invitations.has(host, guest)
+        == ((old @invitations).has(host, guest) and (host != name or door == :open))
+    }
+  }
+
   @doors.set(name, door)
+  if door is :closed { @invitations.withdraw_all(name) }
   @show_door(edit tx, name)
 }
 
 fn Chat.check_door(self, name: Str, host: Str) fails Refusal {
   if @doors.door_of(host) is :open or @lounge_of(name) == @lounge_of(host) { return }
-  fail Refusal.door_closed
+  if not @invitations.has(host, name) { fail Refusal.door_closed }
 }
 
 // Forgets a key and a door if their name is now free.

@@ -15,6 +15,7 @@ type Step =
   | alone(Person)
   | visit(Person, Person)
   | locate(Person, Person)
+  | invite(Person, Person)
   | set_door(Person, Door)
   | pass(seconds: u8)
 
@@ -52,7 +53,7 @@ fn View.learn(edit self, line: Str) {
     ["said", ..] | ["replied", ..] => @heard.push(line)
     ["group", ..] => @group = Set.of(words[1..])
     else => {
-      expect words[0] is "welcome" | "asked" | "visited" | "at" | "door"
+      expect words[0] is "welcome" | "asked" | "visited" | "at" | "invited" | "door"
     }
   }
 }
@@ -65,7 +66,8 @@ type World {
   asked: Set<(Text, Text)> = Set(),
   groups: List<Set<Text>> = [],
   closed: Set<Text> = Set(),
-  strangers: Int = 0,  // Absent roommates who take no steps.
+  invited: Set<(Text, Text)> = Set(),  // Hosts and their guests.
+  strangers: Int = 0,                  // Absent roommates who take no steps.
 }
 
 fn World.new(limit: Limit) -> World {
@@ -93,6 +95,7 @@ fn World.take_step(edit self, step: Step) {
     :leave(person) if @views.has("r{person}") => {
       expect @chat.leave(edit tx, "r{person}", @now) == Output {}
       @views.swap_remove("r{person}")
+      @invited.retain(((host, guest)) => host != "r{person}" and guest != "r{person}")
       @drop_requests("r{person}")
     }
     :alone(person) if @views.has("r{person}") => {
@@ -116,6 +119,7 @@ fn World.take_step(edit self, step: Step) {
     }
     :visit(one, other) if @views.has("r{one}") => @visit("r{one}", "r{other}")
     :locate(one, other) if @views.has("r{one}") => @locate("r{one}", "r{other}")
+    :invite(one, other) if @views.has("r{one}") => @invite("r{one}", "r{other}")
     :set_door(person, door) if @views.has("r{person}") => @set_door("r{person}", door)
     :pass(seconds) => {
       @now += 1s * Int(seconds)
@@ -173,11 +177,27 @@ fn World.set_door(edit self, name: Text, door: Door) {
   var tx = Tx.for_test()
   @chat.set_door(edit tx, name, door)
   if door is :closed { @closed.add(name) } else { @closed.swap_remove(name) }
+  if door is :closed { @invited.retain(((host, _)) => host != name) }
   @expect_told([name], "door {door.name}")
 }
 
+fn World.invite(edit self, name: Text, guest: Text) {
+  var tx = Tx.for_test()
+  if guest == name {
+    expect @chat.invite(edit tx, name, guest) fails :yourself
+  } else if not @views.has(guest) {
+    expect @chat.invite(edit tx, name, guest) fails :offline
+  } else if not @invited.has((name, guest)) and @invited.count(((host, _)) => host == name) == 32 {
+    expect @chat.invite(edit tx, name, guest) fails :too_many_invitations
+  } else {
+    @chat.invite(edit tx, name, guest)
+    is_new = @invited.add((name, guest))
+    @expect_told(if is_new { [name, guest] } else { [name] }, "invited {name} {guest}")
+  }
+}
+
 fn World.is_shut_out(self, name: Text, host: Text) -> Bool {
-  @closed.has(host) and not @views[name].members.has(host)
+  @closed.has(host) and not @views[name].members.has(host) and not @invited.has((host, name))
 }
 
 fn World.locate(edit self, name: Text, other: Text) {
@@ -211,6 +231,7 @@ fn World.visit(edit self, name: Text, host: Text) {
   }
 
   expect refusal is none
+  @invited.swap_remove((host, name))
   before = copy @views
   @deliver()
   @expect_visited(before, name, host)
@@ -326,7 +347,7 @@ test "the rules hold among friends who keep visiting each other" {
   for _ in 0..3000 {
     one = rng.below(people)
     other = rng.below(people)
-    world.take_step(match rng.below(24) {
+    world.take_step(match rng.below(30) {
       0..=3 => :arrive(one)
       4 => :leave(one)
       5 => :agree(one, other)
@@ -336,6 +357,7 @@ test "the rules hold among friends who keep visiting each other" {
       10 | 11 => :reply(one, other)
       12 | 13 => :locate(one, other)
       14 | 15 => :set_door(one, Door.all[rng.below(2)])
+      16..=21 => :invite(one, other)
       else => :visit(one, other)
     })
   }

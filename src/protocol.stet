@@ -16,6 +16,7 @@ pub type Command =
   | alone
   | locate(Text)
   | visit(Text)
+  | invite(Text)
   | set_door(Door)
   | door
   | group
@@ -23,24 +24,25 @@ pub type Command =
   | lounges
   | quit
 
-pub table Refusal   | code: Str           | explanation: Str {
-  no_hello          | "no-hello"          | "begin with: hello NAME"
-  bad_name          | "bad-name"          | "a name is 1 to 24 of a-z, 0-9, _ and -"
-  bad_key           | "bad-key"           | "a key is 8 to 64 printable ASCII characters without spaces"
-  name_taken        | "name-taken"        | "somebody is connected under that name"
-  wrong_key         | "wrong-key"         | "give the key that this name last came with, or none if it had none"
-  bad_text          | "bad-text"          | "a line is UTF-8 with no control characters"
-  too_long          | "too-long"          | "a line is at most 1024 bytes"
-  bad_command       | "bad-command"       | "try: say TEXT, reply NAME TEXT, together NAME, alone, where NAME, visit NAME, door, door open, door closed, group, who, lounges, quit"
-  offline           | "offline"           | "nobody is connected under that name"
-  elsewhere         | "elsewhere"         | "they are in another lounge, try: visit NAME"
-  yourself          | "yourself"          | "that is your own name"
-  group_too_large   | "group-too-large"   | "no lounge could hold you all"
-  too_many_groups   | "too-many-groups"   | "the server can't remember any more roommates"
-  too_many_requests | "too-many-requests" | "wait for an answer, or send alone, which also leaves your group"
-  already_here      | "already-here"      | "they are in your lounge"
-  door_closed       | "door-closed"       | "their door is closed"
-  no_room           | "no-room"           | "no lounge could hold you both and your connected roommates"
+pub table Refusal      | code: Str              | explanation: Str {
+  no_hello             | "no-hello"             | "begin with: hello NAME"
+  bad_name             | "bad-name"             | "a name is 1 to 24 of a-z, 0-9, _ and -"
+  bad_key              | "bad-key"              | "a key is 8 to 64 printable ASCII characters without spaces"
+  name_taken           | "name-taken"           | "somebody is connected under that name"
+  wrong_key            | "wrong-key"            | "give the key that this name last came with, or none if it had none"
+  bad_text             | "bad-text"             | "a line is UTF-8 with no control characters"
+  too_long             | "too-long"             | "a line is at most 1024 bytes"
+  bad_command          | "bad-command"          | "try: say TEXT, reply NAME TEXT, together NAME, alone, where NAME, visit NAME, invite NAME, door, door open, door closed, group, who, lounges, quit"
+  offline              | "offline"              | "nobody is connected under that name"
+  elsewhere            | "elsewhere"            | "they are in another lounge, try: visit NAME"
+  yourself             | "yourself"             | "that is your own name"
+  group_too_large      | "group-too-large"      | "no lounge could hold you all"
+  too_many_groups      | "too-many-groups"      | "the server can't remember any more roommates"
+  too_many_requests    | "too-many-requests"    | "wait for an answer, or send alone, which also leaves your group"
+  already_here         | "already-here"         | "they are in your lounge"
+  door_closed          | "door-closed"          | "their door is closed"
+  no_room              | "no-room"              | "no lounge could hold you both and your connected roommates"
+  too_many_invitations | "too-many-invitations" | "you have 32 open, and door closed ends them all"
 }
 
 pub table Goodbye | code: Str {
@@ -68,6 +70,7 @@ pub type Notice =
   | group(names: List<Text>)
   | at(name: Text, lounge: Lounge)
   | visited(visitor: Text, host: Text)
+  | invited(host: Text, guest: Text)
   | door(Door)
   | refused(Refusal)
   | bye(Goodbye)
@@ -90,6 +93,7 @@ pub fn Notice.line(self) -> Text {
     :group(names) => "group {listed(names)}\n"
     :at(name, lounge) => "at {name} {Int(lounge)}\n"
     :visited(visitor, host) => "visited {visitor} {host}\n"
+    :invited(host, guest) => "invited {host} {guest}\n"
     :door(door) => "door {door.name}\n"
     :refused(refusal) => "error {refusal.code} {refusal.explanation}\n"
     :bye(reason) => "bye {reason.code}\n"
@@ -128,6 +132,7 @@ pub fn parse_command(line: [u8]) -> Command fails Refusal {
     ("alone", "") => :alone
     ("where", name) => :locate(parse_name(name))
     ("visit", name) => :visit(parse_name(name))
+    ("invite", name) => :invite(parse_name(name))
     ("door", "") => :door
     ("door", word) => :set_door(Door.from_name(word) else fail Refusal.bad_command)
     ("group", "") => :group

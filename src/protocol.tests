@@ -30,6 +30,11 @@ test "commands are read" {
   expect parse_command(each("say", "say  ", "reply bob", "quit now", "dance")) fails :bad_command
 }
 
+test "`bad-command` lists the commands for reaching a friend" {
+  command = each("where NAME", "visit NAME", "invite NAME", "door", "door open", "door closed")
+  expect Refusal.bad_command.explanation.contains(" {command},")
+}
+
 test "text that could forge a line or drive a terminal is refused" {
   expect parse_command("say a{each("\r", "\x1b", "\0", "\u{2028}", "\u{202e}")}b") fails :bad_text
   expect parse_command(['s', 'a', 'y', ' ', 0xff]) fails :bad_text

@@ -1,5 +1,6 @@
-// Requests to stay together that haven't been answered. It takes both people to form a group, so
-// that nobody can attach themselves to someone else.
+// Requests from one resident to another that are still open. The chat has two sets of them. One is
+// to stay together: it takes both people to form a group, so that nobody can attach themselves to
+// someone else. The other is invitations, in which a host asks a guest to visit.
 import shared_state { Table, Visitor }
 import ./protocol { Refusal }
 
@@ -50,6 +51,17 @@ pub fn Requests.remove(edit self, asker: Str, asked: Str) {
   claim @opened_none(old self) and not @has(asker, asked)
 
   if edit @by_asker.get_to_edit(asker) is some(open) { open.swap_remove(asked) }
+}
+
+// Drops every request from `asker`.
+pub fn Requests.withdraw_all(edit self, asker: Str) {
+  claim every one: Text {
+    every other: Text {
+      @has(one, other) == ((old self).has(one, other) and one != asker)
+    }
+  }
+
+  @by_asker.remove(asker)
 }
 
 // Drops every request from or to `name`.

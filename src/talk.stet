@@ -167,6 +167,7 @@ fn run(name: Str, command: Command) fails Refusal {
     :alone => chat.leave_group(edit tx, name, Clock.monotonic())
     :locate(other) => chat.locate(edit tx, name, other)
     :visit(host) => chat.visit(edit tx, name, host, Clock.monotonic())
+    :invite(guest) => chat.invite(edit tx, name, guest)
     :set_door(door) => chat.set_door(edit tx, name, door)
     :door => chat.show_door(edit tx, name)
     :group => chat.show_group(edit tx, name)
