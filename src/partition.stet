@@ -29,6 +29,29 @@ pub proof fn last_groups_leave(sizes: [Int], is_leaving: [Bool], first: Int) {
   }
 }
 
+// If the groups from `first` on share a side, taking them as one group leaves as many leavers.
+pub proof fn last_groups_as_one(
+  sizes: [Int],
+  is_leaving: [Bool],
+  joined: [Int],
+  sides: [Bool],
+  first: Int,
+) {
+  require 0 <= first <= sizes.size, is_leaving.size == sizes.size
+  require joined.size == first + 1, sides.size == joined.size
+  require every group in 0..first { joined[group] == sizes[group] }
+  require joined[first] == sizes[first..].sum()
+  require every group, leaves in is_leaving { leaves == sides[min(group, first)] }
+  claim leavers_among(sizes, is_leaving) == leavers_among(joined, sides)
+
+  spec shared =
+    range_list(0, first).sum(group => if sides.get(group) == true { joined[group] } else { 0 })
+  prove every n in first..=sizes.size {
+    range_list(0, n).sum(group => if is_leaving.get(group) == true { sizes[group] } else { 0 })
+      == shared + if sides[first] { sizes[first..n].sum() } else { 0 }
+  }
+}
+
 // Whether both sides are within the limit.
 pub spec fn Crowd.fits(self, is_leaving: [Bool]) -> Bool {
   leavers = leavers_among(@sizes, is_leaving)

@@ -120,6 +120,9 @@ fn choose_leavers(
 ) -> Set<Group> {
   proved require annex != home
   claim seating.can_divide(home, annex, result)
+  claim every one, _ in seating.groups_in(annex) {
+    every other, _ in seating.groups_in(annex) { result.has(one) == result.has(other) }
+  }
 
   at_home = seating.groups_in(home).entry_list()
   people = seating.members(home).union(seating.members(annex))
@@ -132,9 +135,6 @@ fn choose_leavers(
   // The search starts from the two lounges as they are, so it always has a division that fits.
   start = List.filled_by(crowd.sizes.size, at => at >= at_home.size)
   prove crowd.fits(start) by {
-    // These two follow from the seating's own claim, which is slow to find unaided.
-    prove seating.size_of(home) <= seating.limit
-    prove seating.size_of(annex) <= seating.limit
     partition.last_groups_leave(crowd.sizes, start, at_home.size)
     prove partition.leavers_among(crowd.sizes, start) == seating.size_of(annex)
     prove crowd.sizes.sum() == seating.size_of(home) + seating.size_of(annex)
@@ -143,6 +143,11 @@ fn choose_leavers(
   found = partition.divide(crowd, start)
   groups = at_home + seating.groups_in(annex).entry_list()
   sides = List.filled_by(groups.size, at => found[min(at, at_home.size)])
+  spec sizes = groups.map(group => group.value)
+  prove partition.leavers_among(sizes, sides) == partition.leavers_among(crowd.sizes, found) by {
+    prove sizes[at_home.size..] == seating.groups_in(annex).entry_list().map(group => group.value)
+    partition.last_groups_as_one(sizes, sides, crowd.sizes, found, at_home.size)
+  }
 
   // No group is in both lounges.
   prove every i in 0..groups.size {
@@ -160,6 +165,8 @@ fn groups_on(groups: [MapEntry<Group, Int>], sides: [Bool], side: Bool) -> Set<G
   proved require every i in 0..groups.size {
     every j in 0..i { groups[i].key != groups[j].key }
   }
+
+  claim every at, group in groups { result.has(group.key) == (sides[at] == side) }
 
   spec leavers = partition.leavers_among(groups.map(group => group.value), sides)
   claim people_in(groups, result)

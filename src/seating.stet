@@ -55,6 +55,9 @@ pub fn Seating.are_together(self, one: Str, other: Str) -> Bool {
 }
 
 pub fn Seating.size_of(self, lounge: Lounge) -> Int {
+  claim result <= @limit
+
+  prove @residents.values().count(one => one.lounge == lounge) <= @limit
   @residents.count((_, one) => one.lounge == lounge)
 }
 
@@ -106,12 +109,16 @@ pub fn Seating.groups_in(self, lounge: Lounge) -> Map<Group, Int> {
   }
 
   claim every group, _ in result { @has_group_in(lounge, group) }
+  claim every name: Text {
+    if @lounge_of(name) == lounge and @group_of(name) is some(group) { result.has(group) }
+  }
 
   residents = @residents.values()
   var sizes = Map<Group, Int>()
   for at, resident in residents {
     invariant every _, size in sizes { size <= at }
     invariant every group, _ in sizes { @has_group_in(lounge, group) }
+    invariant every one in residents[..at] { one.lounge != lounge or sizes.has(one.group) }
     invariant sizes.entry_list().sum(entry => entry.value)
       == residents[..at].count(one => one.lounge == lounge)
     invariant every groups: Set<Group> {
@@ -391,6 +398,11 @@ pub spec fn Seating.can_divide(self, home: Lounge, annex: Lounge, leaving: Set<G
 pub fn Seating.divide(edit self, home: Lounge, annex: Lounge, leaving: Set<Group>) {
   proved require home != annex and @can_divide(home, annex, leaving)
   claim @has_same_people(old self) and @has_same_groups(old self)
+  claim every name: Text {
+    if (old self).lounge_of(name) == annex and @group_of(name) is some(group) {
+      @lounge_of(name) == if leaving.has(group) { annex } else { home }
+    }
+  }
 
   spec before = (old @residents).values()
   for _, edit resident in @residents {
