@@ -1,6 +1,6 @@
 # Lounges
 
-A chat server that divides a crowded lounge along its conversations and joins quiet lounges together, keeping people with those they talk to. It keeps everything in memory, and has no accounts or encryption.
+A chat server that divides a crowded lounge along its conversations and joins quiet lounges together, keeping people with those they talk to. Friends can find and visit each other. It keeps everything in memory, and has no accounts or encryption.
 
     stet build
     tmp/main --listen 127.0.0.1:7000 --limit 4
@@ -98,9 +98,12 @@ Proved, and where each proof stops:
 - **Roommates.** Those who are connected share a lounge. Connected or not, they stay in each other's group until one of them sends `alone`, which takes only its sender out.
 - **Keys.** An absent roommate's name is given to just those who bring the key that the roommate came with, or none if they had none. No command changes that key meanwhile, and a refused arrival changes nothing. Reading the key from the hello, and that a name is freed and its key forgotten once its holder is neither connected nor in a group, are only tested.
 - **Consent.** Two groups become one only when a member of one sends `together` to a member of the other whose own request to them is open. That's enough, if both are connected, a lounge could hold everyone and there are places for them among the 10,000 roommates. That the count never passes 10,000, whatever the commands, is only tested. Nobody can open a request for somebody else, and leaving or `alone` drops those from and to you.
+- **Visits.** An accepted visit ends with you and your host in one lounge, even if it takes a split, and changes no group. A refused one changes nothing. It's accepted just when the host is connected in another lounge, their door lets you in, and a lounge could hold you both and your connected roommates. Which refusal is given, which side moves and to what number, that nobody else moves, and that the visit counts as a reply are only tested.
+- **Doors.** While your door is closed, nobody outside your lounge succeeds with `where` or `visit` on you unless they hold your open invitation. Everyone else's `where` gives your true lounge while you're connected. Only your own `door` command changes your door while you're connected or in a group. That it starts open, and is forgotten with your key, are only tested.
+- **Invitations.** Only your own `invite` opens an invitation from you, and only for the guest that you name. It ends with their accepted visit, when either of you leaves, or when you send `door closed`. That nothing else ends it, and the limit of 32, are only tested.
 - **Messages.** An accepted message is queued once, at the end, for everyone then in the speaker's lounge, and for nobody else.
 - **Queues.** No command removes or reorders what's queued for you. Taking from your queue, or leaving, gives all of it once and in order. While you're in the chat, each piece that's taken is handed to your connection before the next is taken. Waking your connection, sending the last piece when you leave, and the way from there to the socket are only tested.
-- **Moves.** Whichever command moves you, the first line that it queues for you is `moved`, with your old and new lounges. So it comes after all that you were sent in the old lounge, and before anything from the new one. That it names the right cause is proved for an arrival and a merge, and only tested for a grouping.
+- **Moves.** Whichever command moves you, the first line that it queues for you is `moved`, with your old and new lounges. So it comes after all that you were sent in the old lounge, and before anything from the new one. That it names the right cause is proved for an arrival, a merge and a visit, and only tested for a grouping.
 - **Merging.** Among the lounges that have waited long enough, just the pairs that the rule above allows are merged, until no such pair is left. Which have waited long enough, that the merge is run every second, and which partner is chosen are only tested.
 - **Allowances.** An allowance is left behind just as it stands. A newcomer's has no more whole lines than any left behind that's still refilling, and nobody's arrival, line or leaving changes another connection's. That each line waits its turn, that every ending leaves its allowance behind, and that it stays there until it's taken or full are only tested.
 
@@ -108,4 +111,4 @@ The proofs about messages and moves have one exception: a line that would put yo
 
 The proofs are about commands that finish. Overflows, indexes and a few lookups are checked at run time, and a failed check would undo that command and end its connection, or skip that round of merges. The proofs also rely on Stet's `shared_state` to commit each command whole, one at a time.
 
-Also only tested: that each command runs under its sender's name; that `moved` goes to nobody who stayed, beyond the step that sends it; the other notices; which lounge you arrive in; fading; timeouts; parsing; and that a new line doesn't copy a stalled reader's backlog. The tests include races on a simulated network, random histories checked against what residents were told, small splits checked against a search of every division, large ones against crowds whose best split is known, and, on the built server, 2,000 residents arriving at once and 10,000 roommates.
+Also only tested: that each command runs under its sender's name; that `moved` goes to nobody who stayed, beyond the step that sends it; the other notices; which lounge you arrive in; fading; timeouts; parsing; and that a new line doesn't copy a stalled reader's backlog. The tests include races on a simulated network, random histories checked against what residents were told, small splits checked against a search of every division, large ones against crowds whose best split is known, and, on the built server, 2,000 residents arriving or visiting at once and 10,000 roommates.
