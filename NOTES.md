@@ -7,7 +7,7 @@ None.
 1. While I'm connected, I'm in exactly one lounge.
 2. My lounge never has more people than its limit.
 3. I'm never separated from the roommates that I agreed to stay with. I stay in their group until one of us sends `alone`, with no exception, however many others come and go.
-4. A message reaches exactly those who were in the lounge when it was accepted, once each and in the same order, even during a split. If my connection is lost or dropped I may miss the last ones, but I never see a gap.
+4. A message reaches exactly those who were in the lounge when it was accepted, once each and in the same order, even during a split. If my connection is lost or dropped I may miss the last ones, but I never see a gap on it.
 5. Whenever I'm moved I'm told, before I hear anything from the new lounge.
 6. A split cuts as few active exchanges as the server can find. One that a visit causes first keeps the visitors with the host, whatever that cuts.
 7. While I'm in a group, nobody gets in under my name without the key that I gave.
@@ -15,6 +15,8 @@ None.
 9. Reconnecting never refills an allowance of lines, and nobody who's already in is slowed by anyone else.
 10. An accepted visit ends with me and my host in one lounge, even if it takes a split. A refused one changes nothing.
 11. While my door is closed, nobody outside my lounge succeeds with `where` or `visit` on me unless they hold my open invitation.
+12. Only the key that I gave replaces my connection.
+13. Replacing my connection moves nobody, and nobody else hears of it.
 
 ## Other rules
 - A group can't be larger than a lounge, counting its absent members. The request that would make it so is refused.
@@ -33,9 +35,10 @@ None.
 - An emptied lounge joins the one that it has talked with most, or else the emptiest. Lounge numbers are used again.
 - Capitals in a name are read as lower case.
 - Whatever follows a good name in a hello is judged as a key, so a control character there gets `bad-key` and not `bad-text`. Spaces around a key are ignored.
-- A resident whose network drops without a word is refused their own name, even with their key, until TCP notices, which takes minutes.
+- What was queued for a replaced connection is sent there, before `bye replaced`, and never to the new one. If it had fallen 1 MiB behind, its goodbye is still `bye replaced`, and the new one starts afresh.
+- A replaced connection's lines that haven't been carried out are dropped, even a `quit`.
 - The reply record goes by name, so whoever takes a free name also gets its ties.
 - A client's line has at most 1,024 bytes, and no control characters, which include tabs and the marks that set the direction of text. A bad first line closes the connection. After that a bad line is only refused, and a blank one is ignored.
 - A line that's blank or refused counts as one toward the pace, however long it is. A connection that never finishes a first line takes no allowance.
 - A resident is dropped if they fall 1 MiB behind, take nothing that's waiting for a minute, or stop for a minute in the middle of a line. They may listen in silence for as long as they like, but a new connection has a minute to say hello.
-- At most 2,000 connections are open at once.
+- At most 2,000 connections are open at once. A replaced one counts until it's closed, which takes up to a minute if it has stopped reading.
