@@ -88,6 +88,7 @@ Each connection has an allowance of 20 lines, which refills at five a second. Wh
 - A name without a key is anybody's while its holder is away, and so is their place in their group.
 - Keys travel unencrypted.
 - At most 10,000 people may be in groups of two or more, connected or not. A group is never forgotten to make room, so somebody who fills those places blocks new groups.
+- A visit to a full lounge splits it, whatever the doors of the others there, so one resident can have many moved.
 - Many connections at once get an allowance each. A newcomer who takes over a flooder's allowance also leaves the flooder a full one.
 - A connection whose lines are still waiting hasn't ended, even if its client has hung up. So a flooder who hangs up without waiting for answers counts as many connections at once.
 
