@@ -10,6 +10,7 @@ import ./placement
 import ./protocol { Cause, Door, Notice, Refusal }
 import ./requests { Requests }
 import ./seating { Limit, Lounge, Seating }
+import ./sessions { Session, Sessions }
 import ./ties { HalfLife, Ties }
 
 pub shared port Shared = SharedState<Chat>
@@ -20,6 +21,7 @@ pub type Chat {
   seating: Frozen<Seating>,  // Only a change that reseats people pays for a copy.
   watch: Frozen<Watch>,
   ties: Ties,
+  sessions: Sessions = Sessions(),
   keys: NameKeys = NameKeys(),
   doors: Doors = Doors(),
   requests: Requests = Requests(),
@@ -101,6 +103,7 @@ fn Chat.new(settings: Settings) -> Chat {
 
 fn Chat.visit_tables(edit self, edit visitor: Visitor) {
   @ties.visit(edit visitor)
+  @sessions.visit(edit visitor)
   @keys.visit(edit visitor)
   @doors.visit(edit visitor)
   @requests.visit(edit visitor)
@@ -112,8 +115,9 @@ pub fn new(settings: Settings) -> SharedState<Chat> {
   shared_state.new(Chat(settings), Chat.visit_tables)
 }
 
-pub fn Chat.arrive(edit self, edit tx: Tx, name: Str, key: NameKey?, now: MonotonicTime)
+pub fn Chat.arrive(edit self, edit tx: Tx, session: Session, key: NameKey?, now: MonotonicTime)
     fails Refusal {
+  spec name = session.name
   spec before = (old @seating).value
   spec has_their_key = key == (old @keys).key_of(name)
   claim fails == (before.is_present(name) or (before.knows(name) and not has_their_key))
@@ -131,9 +135,11 @@ pub fn Chat.arrive(edit self, edit tx: Tx, name: Str, key: NameKey?, now: Monoto
     other == name or @seating.is_present(other) == (old @seating).is_present(other)
   }
 
+  name = session.name
   if @seating.is_present(name) { fail Refusal.name_taken }
   if @seating.knows(name) and not @keys.matches(name, key) { fail Refusal.wrong_key }
   @keys.set(name, key)
+  @sessions.begin(session)
   @outboxes.open(name)
   @tell(edit tx, name, :welcome(name))
 
@@ -145,23 +151,27 @@ pub fn Chat.arrive(edit self, edit tx: Tx, name: Str, key: NameKey?, now: Monoto
 }
 
 // Returns what the resident had yet to be sent. It's safe to repeat, as a cleanup has to be.
-pub fn Chat.leave(edit self, edit tx: Tx, name: Str, now: MonotonicTime) -> Output {
-  claim not @seating.is_present(name)
+pub fn Chat.leave(edit self, edit tx: Tx, session: Session, now: MonotonicTime) -> Output {
+  spec name = session.name
+  spec was_current = (old @sessions).is_current(session)
+  claim if was_current { not @seating.is_present(name) }
   claim every other: Text {
     other == name or @seating.lounge_of(other) == (old @seating).lounge_of(other)
   }
 
-  claim if not (old @seating).is_present(name) { identical(self, old self) }
-  claim if (old @seating).is_present(name) {
+  claim if not was_current { identical(self, old self) }
+  claim if was_current {
     @requests.has_none_about(name) and @invitations.has_none_about(name)
   }
 
-  claim if (old @seating).is_present(name) {
+  claim if was_current {
     result.text == (old @outboxes).waiting(name)
       and result.has_overflowed == (old @outboxes).has_overflowed(name)
   }
 
-  if not @seating.is_present(name) { return Output {} }
+  if not @sessions.is_current(session) { return Output {} }
+  name = session.name
+  @sessions.end(session)
   var next = copy @seating.value
   next.leave(name)
   @reseat(edit tx, next, none, now)

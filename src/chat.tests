@@ -63,6 +63,8 @@ type World {
   limit: Int,
   now: MonotonicTime,
   views: Map<Text, View> = Map(),
+  sessions: Map<Text, Session> = Map(),  // Each name's latest.
+  sessions_made: Int = 0,
   asked: Set<(Text, Text)> = Set(),
   groups: List<Set<Text>> = [],
   closed: Set<Text> = Set(),
@@ -83,17 +85,23 @@ fn key_for(name: Str) -> NameKey {
   NameKey.parse("key-for-{name}") else panic("it's well formed")
 }
 
+fn World.new_session(edit self, name: Str) -> Session {
+  @sessions_made += 1
+  Session { name, id: @sessions_made }
+}
+
 fn World.take_step(edit self, step: Step) {
   var tx = Tx.for_test()
   match step {
     :arrive(person) if not @views.has("r{person}") => {
-      @chat.arrive(edit tx, "r{person}", key_for("r{person}"), @now)
+      @sessions["r{person}"] = @new_session("r{person}")
+      @chat.arrive(edit tx, @sessions["r{person}"], key_for("r{person}"), @now)
       @views["r{person}"] = View { group: Set.of([Text("r{person}")]) }
       @deliver()
       expect (@views["r{person}"].latest.last() == "door closed") == @closed.has("r{person}")
     }
     :leave(person) if @views.has("r{person}") => {
-      expect @chat.leave(edit tx, "r{person}", @now) == Output {}
+      expect @chat.leave(edit tx, @sessions["r{person}"], @now) == Output {}
       @views.swap_remove("r{person}")
       @invited.retain(((host, guest)) => host != "r{person}" and guest != "r{person}")
       @drop_requests("r{person}")
@@ -417,12 +425,23 @@ test "an absent roommate's place is free as soon as their group breaks up" {
   expect world.views["r2"].group.size == 2
 }
 
+test "a connection that leaves twice doesn't take out the next holder of its name" {
+  var world = World(4), tx = Tx.for_test()
+  for person in 0..2 { world.take_step(:arrive(person)) }
+  first = copy world.sessions["r0"]
+  for step in [Step.leave(0), :arrive(0)] { world.take_step(step) }
+
+  expect world.chat.leave(edit tx, first, world.now) == Output {}
+  world.expect_told([], "")
+  world.take_step(:say(0))
+}
+
 // Work takes no time in a test, but a copy of the backlog shows as memory: it would take about 400
 // KB.
 test "a new line doesn't copy a stalled reader's backlog" {
   with Shared = new(Settings { limit: 20, half_life: 5m, merge_after: 30s }) {
     shared_state.change(Shared, (chat, tx) => {
-      chat.arrive(edit tx, "ann", none, Clock.monotonic())
+      chat.arrive(edit tx, Session { name: "ann", id: 1 }, none, Clock.monotonic())
       _ = chat.take_output("ann")
       for _ in 0..50_000 { chat.say(edit tx, "ann", "a") }
     })

@@ -24,7 +24,7 @@ fn Allowances.visit_tables(edit self, edit visitor: Visitor) { @held.visit(edit 
 
 pub fn new() -> SharedState<Allowances> { shared_state.new(Allowances {}, Allowances.visit_tables) }
 
-// Returns the id that the allowance is now held under.
+// Returns the id that the allowance is now held under, which is never given out again.
 fn Allowances.take_over(edit self, now: MonotonicTime) -> Int {
   // It's nobody else's, and has no more lines than any that was left behind.
   claim not (old @held).has(result) and @changed_only(old self, result)
@@ -70,7 +70,7 @@ fn Allowances.leave_behind(edit self, id: Int) {
 }
 
 // However the connection ends, even in a panic, dropping this leaves behind what remains of it.
-pub unique type Allowance { id: Int } cleanup leave_behind(id)
+pub unique type Allowance { pub readonly id: Int } cleanup leave_behind(id)
 
 fn leave_behind(id: Int) { shared_state.change(Pace, (all, _) => all.leave_behind(id)) }
 

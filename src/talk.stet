@@ -7,6 +7,7 @@ import ./chat { Shared }
 import ./outboxes { Output }
 import ./pace { Allowance }
 import ./protocol { Command, Goodbye, Hello, Notice, Refusal, max_line_size }
+import ./sessions { Session }
 
 pub const options: listener.Options = listener.Options {
   max_connections: 2000,
@@ -21,10 +22,10 @@ pub const options: listener.Options = listener.Options {
 const hello_timeout = 60s
 
 // However the connection ends, even in a panic, dropping this takes the resident out of the chat.
-unique type Presence { name: Text } cleanup leave(name)
+unique type Presence { session: Session } cleanup leave(session)
 
-fn leave(name: Str) -> Output {
-  shared_state.change(Shared, (chat, tx) => chat.leave(edit tx, name, Clock.monotonic()))
+fn leave(session: Session) -> Output {
+  shared_state.change(Shared, (chat, tx) => chat.leave(edit tx, session, Clock.monotonic()))
 }
 
 pub fn handle_connection(edit connection: Connection) fails EndReason {
@@ -37,12 +38,12 @@ pub fn handle_connection(edit connection: Connection) fails EndReason {
   }
 
   // A bad first line closes the connection, since the client may be speaking some other protocol.
-  presence = arrive(hello) catch refusal {
+  presence = arrive(hello, allowance) catch refusal {
     _ = take allowance
     return connection.send(Notice.refused(refusal).line())
   }
 
-  name = copy presence.name
+  name = copy presence.session.name
 
   connection.idle_timeout = forever  // A resident may only listen. TCP keepalive drops a dead one.
   var interruption: EndReason? = none
@@ -51,8 +52,7 @@ pub fn handle_connection(edit connection: Connection) fails EndReason {
   if interruption is some(:aborted) { fail EndReason.aborted }
 
   // Whatever was accepted while the resident was in the lounge is still theirs.
-  unsent = leave(name)
-  presence.cancel_cleanup()  // By the end of the next wait, the name may be somebody else's.
+  unsent = leave(presence.session)
   connection.send(unsent.text)
   if unsent.has_overflowed { return connection.send(Notice.bye(:too_slow).line()) }
   reason = interruption else return connection.send(Notice.bye(:quit).line())
@@ -72,11 +72,12 @@ fn first_line(edit connection: Connection) -> Line fails EndReason {
   :whole(bytes)
 }
 
-fn arrive(hello: Line) -> Presence fails Refusal {
+fn arrive(hello: Line, allowance: Allowance) -> Presence fails Refusal {
   :whole(bytes) = hello else fail Refusal.too_long
   Hello { name, key } = protocol.parse_hello(bytes)
-  shared_state.change(Shared, (chat, tx) => chat.arrive(edit tx, name, key, Clock.monotonic()))
-  Presence { name }
+  session = Session { name, id: allowance.id }
+  shared_state.change(Shared, (chat, tx) => chat.arrive(edit tx, session, key, Clock.monotonic()))
+  Presence { session }
 }
 
 // Returns when the resident quits or their outbox overflows.
