@@ -48,8 +48,9 @@ pub type Chat {
   claim every pub method except [invite, leave, visit, set_door] {
     identical(@invitations, old @invitations)
   }
-  // What's queued for somebody stays there, in order, until they take it or leave.
-  claim every pub method except [take_output] { @kept_output(old self) }
+  // What's queued for somebody stays there, in order, until they take it or leave. `arrive` says
+  // what becomes of it if their connection is replaced.
+  claim every pub method except [take_output, arrive] { @kept_output(old self) }
   // Whichever command moves somebody, the first line that it queues for them says so. A visit has
   // two causes, so it makes this claim itself.
   claim every pub method except [visit] {
@@ -115,13 +116,15 @@ pub fn new(settings: Settings) -> SharedState<Chat> {
   shared_state.new(Chat(settings), Chat.visit_tables)
 }
 
+// If somebody is connected under the name, their key replaces their connection with this one.
 pub fn Chat.arrive(edit self, edit tx: Tx, session: Session, key: NameKey?, now: MonotonicTime)
     fails Refusal {
   spec name = session.name
   spec before = (old @seating).value
   spec has_their_key = key == (old @keys).key_of(name)
-  claim fails == (before.is_present(name) or (before.knows(name) and not has_their_key))
-  claim (fails :name_taken) == before.is_present(name)
+  spec is_taken = before.is_present(name) and (key is none or not has_their_key)
+  claim fails == (is_taken or (before.knows(name) and not has_their_key))
+  claim (fails :name_taken) == is_taken
   claim if fails { identical(self, old self) }
   claim if succeeds { @seating.is_present(name) and @keys.key_of(name) == key }
 
@@ -135,22 +138,40 @@ pub fn Chat.arrive(edit self, edit tx: Tx, session: Session, key: NameKey?, now:
     other == name or @seating.is_present(other) == (old @seating).is_present(other)
   }
 
-  name = session.name
-  if @seating.is_present(name) { fail Refusal.name_taken }
-  if @seating.knows(name) and not @keys.matches(name, key) { fail Refusal.wrong_key }
-  @keys.set(name, key)
-  @sessions.begin(session)
-  @outboxes.open(name)
-  @tell(edit tx, name, :welcome(name))
+  claim if not before.is_present(name) { @kept_output(old self) }
+  claim every other: Text { other == name or @outboxes.only_grew(old @outboxes, other) }
 
-  var next = copy @seating.value
-  placement.admit(edit next, name, @ties, now)
-  @reseat(edit tx, next, :split, now)
+  name = session.name
+  if @seating.is_present(name) {
+    if key is none or not @keys.matches(name, key) { fail Refusal.name_taken }
+    @sessions.replace(session, @outboxes.drain(name))
+    @welcome(edit tx, name)
+    @show_lounge(edit tx, name)
+  } else {
+    if @seating.knows(name) and not @keys.matches(name, key) { fail Refusal.wrong_key }
+    @keys.set(name, key)
+    @sessions.begin(session)
+    @welcome(edit tx, name)
+
+    var next = copy @seating.value
+    placement.admit(edit next, name, @ties, now)
+    @reseat(edit tx, next, :split, now)
+  }
+
   if @seating.group_with(name).size > 1 { @show_group(edit tx, name) }
   if @doors.door_of(name) is :closed { @show_door(edit tx, name) }
 }
 
-// Returns what the resident had yet to be sent. It's safe to repeat, as a cleanup has to be.
+// Begins a new outbox. That also wakes any connection that has just been replaced.
+fn Chat.welcome(edit self, edit tx: Tx, name: Str) {
+  @outboxes.open(name)
+  @tell(edit tx, name, :welcome(name))
+}
+
+pub fn Chat.is_current(self, session: Session) -> Bool { @sessions.is_current(session) }
+
+// Returns what the connection had yet to be sent. Its resident leaves too, unless it was replaced.
+// It's safe to repeat, as a cleanup has to be.
 pub fn Chat.leave(edit self, edit tx: Tx, session: Session, now: MonotonicTime) -> Output {
   spec name = session.name
   spec was_current = (old @sessions).is_current(session)
@@ -159,7 +180,7 @@ pub fn Chat.leave(edit self, edit tx: Tx, session: Session, now: MonotonicTime) 
     other == name or @seating.lounge_of(other) == (old @seating).lounge_of(other)
   }
 
-  claim if not was_current { identical(self, old self) }
+  claim if not was_current { identical(self, Chat { ..old self, sessions: @sessions }) }
   claim if was_current {
     @requests.has_none_about(name) and @invitations.has_none_about(name)
   }
@@ -169,9 +190,9 @@ pub fn Chat.leave(edit self, edit tx: Tx, session: Session, now: MonotonicTime) 
       and result.has_overflowed == (old @outboxes).has_overflowed(name)
   }
 
-  if not @sessions.is_current(session) { return Output {} }
+  if not @sessions.is_current(session) { return @sessions.take_unsent(session.id) }
   name = session.name
-  @sessions.end(session)
+  @sessions.end(name)
   var next = copy @seating.value
   next.leave(name)
   @reseat(edit tx, next, none, now)

@@ -605,11 +605,10 @@ test "an absent roommate's name is kept for whoever has their key" {
     expect receive("ann") == ""
     expect send("bob-2", "hello BOB Secret-12\n")
       == "welcome bob\nlounge 1 ann bob\ngroup ann bob\n"
-    for hello in ["hello bob Secret-12", "hello bob wrong-one"] {
-      expect refusal_of(hello) == "error name-taken"
-    }
-
+    expect refusal_of("hello bob wrong-one") == "error name-taken"
     expect receive("ann") == "joined bob\n" and receive("bob-2") == ""
+    expect send("bob-3", "hello bob Secret-12\n")
+      == "welcome bob\nlounge 1 ann bob\ngroup ann bob\n"
   })
 }
 
@@ -656,6 +655,101 @@ test "a name is free once its holder is neither connected nor in a group" {
   })
 }
 
+const three = ["ann", "bob", "cat"]
+const anns_hello = "hello ann ann-secret\n"
+
+// Starts with Ann, Bob and Cat in lounge 1. Bob gave no key.
+fn with_keys(scenario: fn()) {
+  with_server(["--limit", "4", "--merge-after", "1h"], () => {
+    for at, hello in [anns_hello, "hello bob\n", "hello cat cat-secret\n"] {
+      expect send(three[at], hello).starts_with("welcome {three[at]}\n")
+    }
+
+    discard_output(three)
+    scenario()
+  })
+}
+
+// Returns all that the connection has yet to read. The server has to close it.
+fn last_words(connection: Str) -> Text {
+  reply = write_bytes_until(connection, "", 5s, so_far => so_far.is_closed())
+  expect reply.is_closed()
+  reply.bytes().utf8_lossy()
+}
+
+test "my key replaces my connection, and nobody else hears of it" {
+  with_keys(() => {
+    expect send("ann-2", "hello ANN ann-secret\n") == "welcome ann\nlounge 1 ann bob cat\n"
+    expect last_words("ann") == "bye replaced\n"
+    expect_heard(["bob", "cat"], "")
+
+    expect send("bob", "say hi\n") == "said bob hi\n"
+    expect_heard(["ann-2", "cat"], "said bob hi\n")
+    expect send("ann-2", "say back\n") == "said ann back\n"
+    expect_heard(["bob", "cat"], "said ann back\n")
+    expect send("ann-2", "quit\n") == "bye quit\n"
+    expect_heard(["bob", "cat"], "left ann\n")
+  })
+}
+
+test "any other hello under a connected name is refused, and its holder hears nothing" {
+  with_keys(() => {
+    for hello in ["ann", "ann Ann-secret", "ann cat-secret", "bob", "bob ann-secret"] {
+      expect refusal_of("hello {hello}") == "error name-taken"
+    }
+
+    expect refusal_of("hello ann short") == "error bad-key"
+    expect_heard(three, "")
+    expect send("ann", "who\n") == "lounge 1 ann bob cat\n"
+  })
+}
+
+test "a new connection keeps my seat in a full lounge, my group and my door" {
+  with_keys(() => {
+    connect(["dan"])
+    pair_up("ann", "bob")
+    _ = send("ann", "door closed\n")
+    discard_output(five[..4])
+
+    expect send("ann-2", anns_hello)
+      == "welcome ann\nlounge 1 ann bob cat dan\ngroup ann bob\ndoor closed\n"
+    expect_heard(["bob", "cat", "dan"], "")
+    expect send("ann-2", "lounges\n") == "lounges 1:4\n"
+  })
+}
+
+test "my requests and invitations stay open for a new connection, and aren't sent again" {
+  with_keys(() => {
+    exchange_replies([("ann", "bob"), ("bob", "cat")])
+    connect(["dan"])
+    expect send("eve", "hello eve\n") == "welcome eve\nlounge 2 dan eve\n"
+    _ = send("ann", "door closed\ninvite dan\ntogether cat\n")
+    discard_output(five)
+
+    expect send("ann-2", anns_hello) == "welcome ann\nlounge 1 ann bob cat\ndoor closed\n"
+    expect_refused("eve", "visit ann", "door-closed")
+    expect send("dan", "visit ann\n").ends_with("visited dan ann\n")
+    expect receive("ann-2") == "joined dan\nvisited dan ann\n"
+    expect send("cat", "together ann\n") == "joined dan\ngroup ann cat\n"
+    expect receive("ann-2") == "group ann cat\n"
+  })
+}
+
+test "a replacement can be replaced, and the key is forgotten when the last one quits" {
+  with_keys(() => {
+    for connection in ["ann-2", "ann-3"] {
+      expect send(connection, anns_hello) == "welcome ann\nlounge 1 ann bob cat\n"
+      wait(1s)
+    }
+
+    for connection in ["ann", "ann-2"] { expect last_words(connection) == "bye replaced\n" }
+    expect send("bob", "who\n") == "lounge 1 ann bob cat\n"
+    expect send("ann-3", "quit\n") == "bye quit\n"
+    expect send("ann-4", "hello ann\n").starts_with("welcome ann\n")
+    expect refusal_of("hello ann ann-secret") == "error name-taken"
+  })
+}
+
 table KeyGiven | text: Str {
   no_key       | ""
   secret       | "Secret-12"
@@ -665,7 +759,8 @@ table KeyGiven | text: Str {
 
 // Who may have a name, by the rules in README.md.
 type Register {
-  connected: Set<Text> = Set(),
+  connected: Map<Text, Text> = Map(),  // Each one's connection.
+  connections_made: Int = 0,
   groups: List<Set<Text>> = [],
   keys: Map<Text, KeyGiven> = Map(),
 }
@@ -677,16 +772,19 @@ fn Register.group_of(self, name: Str) -> Set<Text> {
 fn Register.say_hello(edit self, name: Str, key: KeyGiven) {
   hello = "hello {name} {key.text}"
   group = @group_of(name).keys().sorted()
-  if @connected.has(name) {
+  if @connected.has(name) and (key == :no_key or @keys[name] != key) {
     expect refusal_of(hello) == "error name-taken"
   } else if group.size > 1 and @keys[name] != key {
     expect refusal_of(hello) == "error wrong-key"
   } else {
-    @connected.add(name)
+    replaced = copy @connected.get(name)
+    @connections_made += 1
+    @connected[name] = "{name}-{@connections_made}"
     @keys[name] = key
-    expect send(name, "{hello}\n")
+    expect send(@connected[name], "{hello}\n")
       == "welcome {name}\nlounge 1 {@connected.keys().sorted().join(" ")}\n"
         + if group.size > 1 { "group {group.join(" ")}\n" } else { "" }
+    if replaced is some(old_one) { expect last_words(old_one).ends_with("bye replaced\n") }
   }
 }
 
@@ -699,19 +797,21 @@ test "a name is given to just those who may have it, after any history" (seed: u
       name = names[rng.below(3)]
       other = names[rng.below(3)]
       is_connected = register.connected.has(name)
+      connection = register.connected.get(name) else ""
       match rng.below(8) {
         0 | 1 if is_connected => {
-          if rng.below(2) == 0 { expect send(name, "quit\n").ends_with("bye quit\n") }
-          close(name)
+          if rng.below(2) == 0 { expect send(connection, "quit\n").ends_with("bye quit\n") }
+          close(connection)
           register.connected.swap_remove(name)
         }
         2 if is_connected => {
-          expect send(name, "alone\n").ends_with("group {name}\n")
+          expect send(connection, "alone\n").ends_with("group {name}\n")
           for edit group in register.groups { group.swap_remove(name) }
         }
         3..=6 if is_connected and register.connected.has(other) => {
           if register.group_of(name).has(other) { continue }
-          pair_up(name, other)
+          expect send(connection, "together {other}\n").ends_with("asked {name} {other}\n")
+          expect send(register.connected[other], "together {name}\n").contains("\ngroup ")
           united = register.group_of(name).union(register.group_of(other))
           register.groups = register.groups.filter(group => not group.has_any(united)) + [united]
         }

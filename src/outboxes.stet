@@ -28,7 +28,7 @@ spec fn joined(lines: Table<Int, Frozen<Text>>, count: Int) -> [u8] {
 fn Outbox.visit(edit self, edit visitor: Visitor) { @lines.visit(edit visitor) }
 
 // What was taken from an outbox.
-pub data Output { text: Text = "", has_overflowed: Bool = false }
+pub data Output { text: Text = "", has_overflowed: Bool = false, was_replaced: Bool = false }
 
 pub type Outboxes { by_name: Table<Text, Outbox> }
 

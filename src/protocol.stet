@@ -47,6 +47,7 @@ pub table Refusal      | code: Str              | explanation: Str {
 
 pub table Goodbye | code: Str {
   quit            | "quit"
+  replaced        | "replaced"
   too_slow        | "too-slow"
   full            | "full"
   idle            | "idle"

@@ -1,9 +1,9 @@
 // Handles one connection: it reads the resident's commands, and sends them their outbox.
 import net
-import shared_state
+import shared_state { Tx }
 import tasks
 import server/listener { Connection, EndReason }
-import ./chat { Shared }
+import ./chat { Chat, Shared }
 import ./outboxes { Output }
 import ./pace { Allowance }
 import ./protocol { Command, Goodbye, Hello, Notice, Refusal, max_line_size }
@@ -21,7 +21,7 @@ pub const options: listener.Options = listener.Options {
 // In all. The listener's own timeouts start again with each byte.
 const hello_timeout = 60s
 
-// However the connection ends, even in a panic, dropping this takes the resident out of the chat.
+// However the connection ends, even in a panic, dropping this ends its session.
 unique type Presence { session: Session } cleanup leave(session)
 
 fn leave(session: Session) -> Output {
@@ -43,17 +43,18 @@ pub fn handle_connection(edit connection: Connection) fails EndReason {
     return connection.send(Notice.refused(refusal).line())
   }
 
-  name = copy presence.session.name
+  session = copy presence.session
 
   connection.idle_timeout = forever  // A resident may only listen. TCP keepalive drops a dead one.
   var interruption: EndReason? = none
-  converse(edit connection, name, allowance) catch reason { interruption = reason }
+  converse(edit connection, session, allowance) catch reason { interruption = reason }
   _ = take allowance  // Before any goodbye, since the client may reconnect as soon as it has one.
   if interruption is some(:aborted) { fail EndReason.aborted }
 
-  // Whatever was accepted while the resident was in the lounge is still theirs.
+  // Whatever was accepted while this connection was in the lounge is still sent on it.
   unsent = leave(presence.session)
   connection.send(unsent.text)
+  if unsent.was_replaced { return connection.send(Notice.bye(:replaced).line()) }
   if unsent.has_overflowed { return connection.send(Notice.bye(:too_slow).line()) }
   reason = interruption else return connection.send(Notice.bye(:quit).line())
   connection.flush()
@@ -80,11 +81,11 @@ fn arrive(hello: Line, allowance: Allowance) -> Presence fails Refusal {
   Presence { session }
 }
 
-// Returns when the resident quits or their outbox overflows.
-fn converse(edit connection: Connection, name: Str, allowance: Allowance) fails EndReason {
+// Returns when the resident quits, their outbox overflows or this connection is replaced.
+fn converse(edit connection: Connection, session: Session, allowance: Allowance) fails EndReason {
   // Each piece that's taken from the outbox is handed to the connection once, before the next.
   claim before take_output(owner) {
-    owner == name and take_output.calls.size == Connection.send.calls.size
+    owner == session and take_output.calls.size == Connection.send.calls.size
   }
 
   claim before Connection.send(_, bytes) {
@@ -97,16 +98,16 @@ fn converse(edit connection: Connection, name: Str, allowance: Allowance) fails 
 
   var waiting: Line? = none, is_skipping = false
   loop {
-    output = take_output(name)
+    output = take_output(session)
     connection.send(output.text)
-    if output.has_overflowed { return }
+    if output.has_overflowed or output.was_replaced { return }
     connection.mark_idle()
 
     // A line is read before it waits its turn, so that a client who has hung up is noticed at once.
-    line = waiting.take() else next_line(edit connection, name, edit is_skipping) else continue
+    line = waiting.take() else next_line(edit connection, session, edit is_skipping) else continue
     if allowance.try_spend() is :wait(delay) {
       waiting = line
-      pause(edit connection, delay, outboxes.signal_for(name), () => has_output(name))
+      pause(edit connection, delay, outboxes.signal_for(session.name), () => has_news(session))
       continue
     }
 
@@ -115,9 +116,9 @@ fn converse(edit connection: Connection, name: Str, allowance: Allowance) fails 
       if bytes.trim().is_empty() { continue }
       command = protocol.parse_command(bytes)
       if command is :quit { return }
-      run(name, command)
+      run(session, command)
     } catch refusal {
-      refuse(name, refusal)
+      refuse(session, refusal)
     }
   }
 }
@@ -140,10 +141,10 @@ type Line = whole(List<u8>) | too_long
 
 // Returns none if there may be something to send first. A line that's too long is dropped a piece
 // at a time, since `skip_line` would hold up the resident's messages until its end arrived.
-fn next_line(edit connection: Connection, name: Str, edit is_skipping: Bool) -> Line?
+fn next_line(edit connection: Connection, session: Session, edit is_skipping: Bool) -> Line?
     fails EndReason {
-  signal = outboxes.signal_for(name)
-  line = connection.read_line_or(max_line_size, signal, () => has_output(name)) catch :too_long {
+  signal = outboxes.signal_for(session.name)
+  line = connection.read_line_or(max_line_size, signal, () => has_news(session)) catch :too_long {
     connection.skip(max_line_size)
     was_skipping = replace(edit is_skipping, true)
     return if was_skipping { none } else { :too_long }
@@ -154,14 +155,27 @@ fn next_line(edit connection: Connection, name: Str, edit is_skipping: Bool) -> 
   if was_skipping { none } else { :whole(bytes) }
 }
 
-fn take_output(name: Str) -> Output {
-  shared_state.change(Shared, (chat, _) => chat.take_output(name))
+// Changes the chat for a resident. It returns none, and does nothing, if their connection has been
+// replaced, as it may have been during any wait.
+fn as_resident<R: Owned, E>(session: Session, act: fn(edit Chat, edit Tx) -> R fails E) -> R?
+    fails E {
+  shared_state.change(Shared, (chat, tx) => {
+    if chat.is_current(session) { some(act(edit chat, edit tx)) } else { none }
+  })
 }
 
-fn has_output(name: Str) -> Bool { shared_state.read(Shared, chat => chat.has_output(name)) }
+fn take_output(session: Session) -> Output {
+  as_resident(session, (chat, _) => chat.take_output(session.name))
+    else Output { was_replaced: true }
+}
 
-fn run(name: Str, command: Command) fails Refusal {
-  shared_state.change(Shared, (chat, tx) => match command {
+fn has_news(session: Session) -> Bool {
+  shared_state.read(Shared, chat => not chat.is_current(session) or chat.has_output(session.name))
+}
+
+fn run(session: Session, command: Command) fails Refusal {
+  name = session.name
+  _ = as_resident(session, (chat, tx) => match command {
     :say(text) => chat.say(edit tx, name, text)
     :reply(addressee, text) => chat.reply(edit tx, name, addressee, text, Clock.monotonic())
     :together(other) => chat.ask_together(edit tx, name, other, Clock.monotonic())
@@ -179,8 +193,8 @@ fn run(name: Str, command: Command) fails Refusal {
 }
 
 // A refusal goes through the outbox too, so that it keeps its place among the other lines.
-fn refuse(name: Str, refusal: Refusal) {
-  shared_state.change(Shared, (chat, tx) => chat.refuse(edit tx, name, refusal))
+fn refuse(session: Session, refusal: Refusal) {
+  _ = as_resident(session, (chat, tx) => chat.refuse(edit tx, session.name, refusal))
 }
 
 // The listener calls this whenever a connection ends, unless handle_connection returned normally.
