@@ -116,9 +116,15 @@ pub fn new(settings: Settings) -> SharedState<Chat> {
   shared_state.new(Chat(settings), Chat.visit_tables)
 }
 
-// If somebody is connected under the name, their key replaces their connection with this one.
-pub fn Chat.arrive(edit self, edit tx: Tx, session: Session, key: NameKey?, now: MonotonicTime)
-    fails Refusal {
+// If somebody is connected under the name, their key replaces their connection with this one. It
+// returns the id of the session that it replaced.
+pub fn Chat.arrive(
+  edit self,
+  edit tx: Tx,
+  session: Session,
+  key: NameKey?,
+  now: MonotonicTime,
+) -> Int? fails Refusal {
   spec name = session.name
   spec before = (old @seating).value
   spec has_their_key = key == (old @keys).key_of(name)
@@ -142,6 +148,7 @@ pub fn Chat.arrive(edit self, edit tx: Tx, session: Session, key: NameKey?, now:
   claim every other: Text { other == name or @outboxes.only_grew(old @outboxes, other) }
 
   name = session.name
+  replaced = @sessions.id_of(name)
   if @seating.is_present(name) {
     if key is none or not @keys.matches(name, key) { fail Refusal.name_taken }
     @sessions.replace(session, @outboxes.drain(name))
@@ -160,6 +167,7 @@ pub fn Chat.arrive(edit self, edit tx: Tx, session: Session, key: NameKey?, now:
 
   if @seating.group_with(name).size > 1 { @show_group(edit tx, name) }
   if @doors.door_of(name) is :closed { @show_door(edit tx, name) }
+  replaced
 }
 
 // Begins a new outbox. That also wakes any connection that has just been replaced.

@@ -95,7 +95,7 @@ fn World.take_step(edit self, step: Step) {
   match step {
     :arrive(person) if not @views.has("r{person}") => {
       @sessions["r{person}"] = @new_session("r{person}")
-      @chat.arrive(edit tx, @sessions["r{person}"], key_for("r{person}"), @now)
+      expect @chat.arrive(edit tx, @sessions["r{person}"], key_for("r{person}"), @now) is none
       @views["r{person}"] = View { group: Set.of([Text("r{person}")]) }
       @deliver()
       expect (@views["r{person}"].latest.last() == "door closed") == @closed.has("r{person}")
@@ -441,7 +441,7 @@ test "a connection that leaves twice doesn't take out the next holder of its nam
 test "a new line doesn't copy a stalled reader's backlog" {
   with Shared = new(Settings { limit: 20, half_life: 5m, merge_after: 30s }) {
     shared_state.change(Shared, (chat, tx) => {
-      chat.arrive(edit tx, Session { name: "ann", id: 1 }, none, Clock.monotonic())
+      _ = chat.arrive(edit tx, Session { name: "ann", id: 1 }, none, Clock.monotonic())
       _ = chat.take_output("ann")
       for _ in 0..50_000 { chat.say(edit tx, "ann", "a") }
     })

@@ -953,6 +953,34 @@ test "reconnecting doesn't escape the pace, or slow somebody who is already in" 
   })
 }
 
+test "replacing my connection doesn't refill my allowance" {
+  with_keys(() => {
+    wait(5s)
+    since = checkpoint()
+    for turn in 0..4 {
+      flood = "{anns_hello}{"say a\n".repeat(19)}say z\n"
+      reply = write_bytes_until("ann-{turn}", flood, 20s, so_far => so_far.bytes().ends_with("z\n"))
+      expect reply.bytes().utf8_lossy().count("said ann ") == 20
+      expect (checkpoint().at - since.at) / 200 == 20 * turn
+    }
+  })
+}
+
+test "replacing my connection doesn't give me a flooder's allowance, or the flooder mine" {
+  with_keys(() => {
+    wait(5s)
+    since = checkpoint()
+    _ = send("eve", "hello eve\n{"say a\n".repeat(18)}quit\n")
+    burst = "say z\n".repeat(20)
+    mine = write_bytes_until("ann-2", anns_hello + burst, 250ms, _ => false)
+    expect mine.bytes().utf8_lossy().count("said ann z\n") == 20
+
+    // The flooder's allowance pays for both hellos, and for these 21 lines.
+    theirs = write_bytes_until("eve-2", "hello eve\n{burst}quit\n", 9s, reply => reply.is_closed())
+    expect theirs.bytes().ends_with("bye quit\n") and (checkpoint().at - since.at) / 200 == 23
+  })
+}
+
 test "a refused hello is held to the pace too" {
   with_server([], () => {
     connect(["ann"])

@@ -57,6 +57,22 @@ fn Allowances.try_spend(edit self, id: Int, now: MonotonicTime) -> Decision {
   @held.at_to_edit(id).try_take(rate, now)
 }
 
+// It does nothing if either connection has ended.
+fn Allowances.trade(edit self, one: Int, other: Int) {
+  claim every id: Int {
+    id == one or id == other or @held.get(id) == (old @held).get(id)
+  }
+
+  claim if (old @held).has(one) and (old @held).has(other) {
+    @held.get(one) == (old @held).get(other) and @held.get(other) == (old @held).get(one)
+  }
+
+  first = @held.get(one) else return
+  second = @held.get(other) else return
+  @held.put(one, second)
+  @held.put(other, first)
+}
+
 // It's safe to repeat, as a cleanup has to be.
 fn Allowances.leave_behind(edit self, id: Int) {
   claim @changed_only(old self, id)
@@ -77,6 +93,12 @@ fn leave_behind(id: Int) { shared_state.change(Pace, (all, _) => all.leave_behin
 // Takes over the emptiest allowance that was left behind, or a full one if there's none.
 pub fn take_over() -> Allowance {
   Allowance { id: shared_state.change(Pace, (all, _) => all.take_over(Clock.monotonic())) }
+}
+
+// Goes on with the allowance of a connection that this one has replaced, which gets this one's to
+// leave behind. Otherwise a resident could have a full one whenever they liked.
+pub fn Allowance.trade_with(self, replaced: Int) {
+  shared_state.change(Pace, (all, _) => all.trade(@id, replaced))
 }
 
 // Counts one line, or says how long it has to wait for its turn.

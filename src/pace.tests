@@ -1,4 +1,9 @@
-type Step = connect | send(connection: u8, lines: u8) | end(connection: u8) | pass(ms: u8)
+type Step =
+  | connect
+  | send(connection: u8, lines: u8)
+  | trade(u8, u8)
+  | end(connection: u8)
+  | pass(ms: u8)
 
 // The model measures an allowance in milliseconds of refilling: a line costs 200, and 4,000 is
 // full.
@@ -19,6 +24,12 @@ test "allowances agree with a plain model, after any steps" (steps: List<Step>) 
           expect all.try_spend(held.id, now) == if wait > 0s { :wait(wait) } else { :allowed }
           if wait <= 0s { held.credit -= 200 }
         }
+      }
+      :trade(one, other) if not open.is_empty() => {
+        (first, second) = (open[one % open.size], open[other % open.size])
+        all.trade(first.id, second.id)
+        open[one % open.size].credit = second.credit
+        open[other % open.size].credit = first.credit
       }
       :end(connection) if not open.is_empty() => {
         held = open.remove(connection % open.size)

@@ -77,8 +77,11 @@ fn arrive(hello: Line, allowance: Allowance) -> Presence fails Refusal {
   :whole(bytes) = hello else fail Refusal.too_long
   Hello { name, key } = protocol.parse_hello(bytes)
   session = Session { name, id: allowance.id }
-  shared_state.change(Shared, (chat, tx) => chat.arrive(edit tx, session, key, Clock.monotonic()))
-  Presence { session }
+  replaced =
+    shared_state.change(Shared, (chat, tx) => chat.arrive(edit tx, session, key, Clock.monotonic()))
+  presence = Presence { session }
+  if replaced is some(id) { allowance.trade_with(id) }
+  presence
 }
 
 // Returns when the resident quits, their outbox overflows or this connection is replaced.
