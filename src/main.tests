@@ -750,6 +750,111 @@ test "a replacement can be replaced, and the key is forgotten when the last one 
   })
 }
 
+test "a replaced connection's waiting lines are dropped, even a `quit`" {
+  rest = each("say late\n", "dance\n", "door closed\n", "quit\n")
+  with_keys(() => {
+    _ = write_bytes_until("ann", "\n".repeat(30) + rest, 1s, _ => false)
+    expect send("ann-2", anns_hello) == "welcome ann\nlounge 1 ann bob cat\n"
+    expect last_words("ann") == "bye replaced\n"
+    wait(5s)
+    expect_heard(["ann-2", "bob", "cat"], "")
+  })
+}
+
+test "a connection that's partway through a line is replaced at once" {
+  with_keys(() => {
+    expect send("ann", "say never fini") == ""
+    _ = send("ann-2", anns_hello)
+    expect last_words("ann") == "bye replaced\n"
+    wait(3m)
+    expect_heard(["ann-2", "bob", "cat"], "")
+  })
+}
+
+// Has newcomers say about 19 KB each, and returns all that their lounge is sent.
+fn fill_backlog(speakers: Int) -> Text {
+  text = "a".repeat(1000)
+  var posted = ""
+  for i in 0..speakers {
+    _ = send("r{i}", "hello r{i}\n{"say {text}\n".repeat(19)}")
+    posted.add("joined r{i}\n{"said r{i} {text}\n".repeat(19)}")
+  }
+
+  posted
+}
+
+test "a connection that has stalled doesn't hold up its replacement, and keeps its own backlog" {
+  with_server([], () => {
+    _ = send("ann", anns_hello)
+    posted = fill_backlog(speakers: 10)
+    expect send("ann-2", "{anns_hello}quit\n").starts_with("welcome ann\nlounge 1 ann r0 ")
+    expect last_words("ann") == "{posted}bye replaced\n"
+  })
+}
+
+test "somebody who has fallen a megabyte behind starts afresh on a new connection" {
+  with_server(["--limit", "71"], () => {
+    _ = send("ann", anns_hello)
+    posted = fill_backlog(speakers: 70)
+    expect send("ann-2", anns_hello).count("\n") == 2
+    received = last_words("ann")
+    heard = received.strip_suffix("bye replaced\n") else panic("no goodbye")
+    expect 1 << 20 < heard.size < posted.size and posted.starts_with(heard)
+    expect send("ann-2", "say hi\n") == "said ann hi\n"
+  })
+}
+
+test "nobody hears when a replaced connection is finally lost" {
+  is_closed_by_client = each(false, true)
+  with_server([], () => {
+    _ = send("ann", anns_hello)
+    _ = fill_backlog(speakers: 10)
+    for i in 0..10 { close("r{i}") }
+    connect(["bob"])
+    expect send("ann-2", anns_hello) == "welcome ann\nlounge 1 ann bob\n"
+
+    if is_closed_by_client { close("ann") }
+    wait(3m)
+    expect_heard(["ann-2", "bob"], "")
+    expect send("ann-2", "say hi\n") == "said ann hi\n"
+  })
+}
+
+test "of those who bring my key at once, one stays, and each message reaches one of them" {
+  with_keys(() => {
+    clients = ["ann-2", "ann-3", "ann", "bob", "eve"]
+    lines = [anns_hello, anns_hello, "", "say hi\n", "hello ann wrong-one\n"]
+    heard = simulate(
+      only: [],
+      () => tasks.map_index(5, i => send(clients[i], lines[i]) + receive(clients[i])),
+    )
+    expect heard[..2].all(text => text.starts_with("welcome ann\nlounge 1 ann bob cat\n"))
+    expect heard[..2].count(text => text.ends_with("bye replaced\n")) == 1
+    expect heard[2].ends_with("bye replaced\n")
+    expect heard[..3].join("").count("said bob hi\n") == 1
+    expect heard[3] == "said bob hi\n" and receive("cat") == "said bob hi\n"
+    expect heard[4].starts_with("error name-taken ")
+  })
+}
+
+test "lines that race their connection's replacement are carried out before it, or not at all" {
+  with_keys(() => {
+    (first, second) = simulate(
+      only: [],
+      () => tasks.all(
+        () => send("ann", "say hi\ndance\nquit\n") + receive("ann"),
+        () => send("ann-2", anns_hello) + receive("ann-2"),
+      ),
+    )
+    said = if first.starts_with("said ann hi\n") { "said ann hi\n" } else { "" }
+    has_quit = first.ends_with("bye quit\n")
+    expect has_quit or first.ends_with("bye replaced\n")
+    expect second == "welcome ann\nlounge 1 ann bob cat\n"
+    expect receive("bob") == said + if has_quit { "left ann\njoined ann\n" } else { "" }
+    expect send("ann-2", "who\n") == "lounge 1 ann bob cat\n"
+  })
+}
+
 table KeyGiven | text: Str {
   no_key       | ""
   secret       | "Secret-12"
@@ -1057,13 +1162,7 @@ test "somebody who stops reading holds nobody up, and is dropped" {
 test "somebody who falls a megabyte behind gets an unbroken run of messages, and then a goodbye" {
   with_server(["--limit", "71"], () => {
     connect(["bob"])
-    text = "a".repeat(1000)
-    var posted = ""
-    for i in 0..70 {
-      _ = send("r{i}", "hello r{i}\n{"say {text}\n".repeat(19)}")
-      posted.add("joined r{i}\n{"said r{i} {text}\n".repeat(19)}")
-    }
-
+    posted = fill_backlog(speakers: 70)
     reply = write_bytes_until("bob", "", 5s, _ => false)
     received = reply.bytes()
     heard = received.strip_suffix("bye too-slow\n") else panic("no goodbye")
