@@ -7,6 +7,8 @@ type Person = Int where 0 <= it <= 59
 
 type Step =
   | arrive(Person)
+  | replace(Person)
+  | end_replaced(u8)
   | leave(Person)
   | say(Person)
   | reply(Person, Person)
@@ -65,6 +67,7 @@ type World {
   views: Map<Text, View> = Map(),
   sessions: Map<Text, Session> = Map(),  // Each name's latest.
   sessions_made: Int = 0,
+  replaced: List<Session> = [],  // Those that have yet to end.
   asked: Set<(Text, Text)> = Set(),
   groups: List<Set<Text>> = [],
   closed: Set<Text> = Set(),
@@ -99,6 +102,13 @@ fn World.take_step(edit self, step: Step) {
       @views["r{person}"] = View { group: Set.of([Text("r{person}")]) }
       @deliver()
       expect (@views["r{person}"].latest.last() == "door closed") == @closed.has("r{person}")
+    }
+    :replace(person) if @views.has("r{person}") => @replace("r{person}")
+    :end_replaced(which) if not @replaced.is_empty() => {
+      session = @replaced.remove(which % @replaced.size)
+      expect @chat.leave(edit tx, session, @now) == Output { was_replaced: true }
+      expect @chat.leave(edit tx, session, @now) == Output {}
+      @expect_told([], "")
     }
     :leave(person) if @views.has("r{person}") => {
       expect @chat.leave(edit tx, @sessions["r{person}"], @now) == Output {}
@@ -140,6 +150,31 @@ fn World.take_step(edit self, step: Step) {
   @deliver()
   @expect_rules()
   if step is :pass(seconds) and seconds >= 30 { @expect_nothing_to_merge() }
+}
+
+// It leaves the model of groups, doors, requests and invitations alone, as the chat has to.
+fn World.replace(edit self, name: Text) {
+  var tx = Tx.for_test()
+  session = @new_session(name)
+  for key in [none, some(key_for("another"))] {
+    expect @chat.arrive(edit tx, session, key, @now) fails :name_taken
+  }
+
+  expect @chat.arrive(edit tx, session, key_for(name), @now) == @sessions[name].id
+  @replaced.push(replace(edit @sessions[name], session))
+
+  view = replace(edit @views[name], View { group: Set.of([name]) })
+  members = view.members.keys().sorted().join(" ")
+  var greeting: List<Text> = ["welcome {name}", "lounge {view.lounge} {members}"]
+  if view.group.size > 1 {
+    greeting.push("group {view.group.keys().sorted().join(" ")}")
+  }
+
+  if @closed.has(name) { greeting.push("door closed") }
+  @deliver()
+  for one, told in @views {
+    expect told.latest == if one == name { greeting } else { [] }
+  }
 }
 
 // Has strangers take all but `spare` of the places for roommates.
@@ -300,7 +335,9 @@ fn World.expect_rules(self) {
   known = roommates_in(@groups).union(Set.of(@views.keys()))
   expect seating.known_count(@chat.seating.value) == known.size + @strangers
   expect name_keys.holders(@chat.keys) == known and doors.holders(@chat.doors) == @closed
+  expect sessions.kept_count(@chat.sessions) == @views.size + @replaced.size
   for name, view in @views {
+    expect @chat.is_current(@sessions[name])
     expect view.members == Set.of(@views.filter((_, other) => other.lounge == view.lounge).keys())
     expect view.members.size <= @limit
     expect @chat.seating.group_with(name) == @group_of(name)
@@ -352,10 +389,10 @@ test "the rules hold among friends who keep visiting each other" {
   (limit, people): (Limit, Int) = each((2, 6), (3, 8), (4, 10), (7, 16), (24, 60))
   var world = World(limit), rng = random.new(u64(limit))
   for person in 0..people { world.take_step(:arrive(person)) }
-  for _ in 0..3000 {
+  for _ in 0..3400 {
     one = rng.below(people)
     other = rng.below(people)
-    world.take_step(match rng.below(30) {
+    world.take_step(match rng.below(34) {
       0..=3 => :arrive(one)
       4 => :leave(one)
       5 => :agree(one, other)
@@ -366,7 +403,9 @@ test "the rules hold among friends who keep visiting each other" {
       12 | 13 => :locate(one, other)
       14 | 15 => :set_door(one, Door.all[rng.below(2)])
       16..=21 => :invite(one, other)
-      else => :visit(one, other)
+      22..=29 => :visit(one, other)
+      30 | 31 => :replace(one)
+      else => :end_replaced(u8(other))
     })
   }
 }

@@ -1,0 +1,1 @@
+pub fn kept_count(sessions: Sessions) -> Int { sessions.current.size() + sessions.replaced.size() }
