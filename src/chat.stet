@@ -30,6 +30,8 @@ pub type Chat {
 }
   // Only connecting and disconnecting change who has a lounge.
   claim every pub method except [arrive, leave] { @seating.has_same_people((old @seating).value) }
+  // Nothing else changes which connection speaks for somebody.
+  claim every pub method except [arrive, leave] { identical(@sessions, old @sessions) }
   // Nothing parts roommates but their own wish. `reseat` is private, and its callers are covered.
   claim every method except [leave_group, reseat] { @seating.kept_roommates((old @seating).value) }
   claim every method except [leave_group, reseat] {
@@ -86,6 +88,14 @@ spec fn Chat.kept_output(self, before: Chat) -> Bool {
       @outboxes.only_grew(before.outboxes, name)
     }
   }
+}
+
+// Since `before`, nothing has changed but `name`'s connection and what's queued for them.
+spec fn Chat.only_replaced(self, before: Chat, name: Str) -> Bool {
+  identical(self, Chat { ..before, sessions: @sessions, outboxes: @outboxes })
+    and every other: Text {
+      other == name or @outboxes.is_untouched(before.outboxes, other)
+    }
 }
 
 spec fn Chat.told_movers_first(self, before: Chat, cause: Cause, visitors: Set<Text>) -> Bool {
@@ -147,6 +157,22 @@ pub fn Chat.arrive(
   claim if not before.is_present(name) { @kept_output(old self) }
   claim every other: Text { other == name or @outboxes.only_grew(old @outboxes, other) }
 
+  // Nobody loses their connection but to the key that they gave.
+  claim if succeeds { @sessions.id_of(name) == session.id }
+  claim every one: Text {
+    if before.is_present(one) and @sessions.id_of(one) != (old @sessions).id_of(one) {
+      one == name and key is not none and key == (old @keys).key_of(one)
+    }
+  }
+
+  claim if succeeds and before.is_present(name) { @only_replaced(old self, name) }
+  claim if succeeds and before.is_present(name) {
+    result == (old @sessions).id_of(name)
+      and result is some(id)
+      and @sessions.unsent(id).was_replaced
+      and @sessions.unsent(id).text == (old @outboxes).waiting(name)
+  }
+
   name = session.name
   replaced = @sessions.id_of(name)
   if @seating.is_present(name) {
@@ -165,6 +191,8 @@ pub fn Chat.arrive(
     @reseat(edit tx, next, :split, now)
   }
 
+  // Any moves have been announced by now, and the rest is only for `name`.
+  prove @told_movers_first(old self, :split, Set())
   if @seating.group_with(name).size > 1 { @show_group(edit tx, name) }
   if @doors.door_of(name) is :closed { @show_door(edit tx, name) }
   replaced
@@ -189,6 +217,11 @@ pub fn Chat.leave(edit self, edit tx: Tx, session: Session, now: MonotonicTime) 
   }
 
   claim if not was_current { identical(self, Chat { ..old self, sessions: @sessions }) }
+  claim if not was_current { result == (old @sessions).unsent(session.id) }
+  claim every one: Text {
+    (was_current and one == name) or @sessions.id_of(one) == (old @sessions).id_of(one)
+  }
+
   claim if was_current {
     @requests.has_none_about(name) and @invitations.has_none_about(name)
   }

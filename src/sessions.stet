@@ -22,6 +22,8 @@ pub fn Sessions.id_of(self, name: Str) -> Int? { @current.get(name) }
 
 pub fn Sessions.is_current(self, session: Session) -> Bool { @id_of(session.name) == session.id }
 
+pub spec fn Sessions.unsent(self, id: Int) -> Output { @replaced.get(id) else Output {} }
+
 pub fn Sessions.begin(edit self, session: Session) { @current.put(session.name, session.id) }
 
 // Puts `session` in the place of its name's current one, for which `unsent` is kept.

@@ -163,6 +163,8 @@ fn next_line(edit connection: Connection, session: Session, edit is_skipping: Bo
 fn as_resident<R: Owned, E>(session: Session, act: fn(edit Chat, edit Tx) -> R fails E) -> R?
     fails E {
   shared_state.change(Shared, (chat, tx) => {
+    claim (old chat).is_current(session) or identical(chat, old chat)
+
     if chat.is_current(session) { some(act(edit chat, edit tx)) } else { none }
   })
 }
