@@ -193,15 +193,28 @@ pub fn Chat.arrive(
 
   // Any moves have been announced by now, and the rest is only for `name`.
   prove @told_movers_first(old self, :split, Set())
-  if @seating.group_with(name).size > 1 { @show_group(edit tx, name) }
-  if @doors.door_of(name) is :closed { @show_door(edit tx, name) }
+  @remind(edit tx, name)
   replaced
 }
 
 // Begins a new outbox. That also wakes any connection that has just been replaced.
 fn Chat.welcome(edit self, edit tx: Tx, name: Str) {
+  claim every other: Text {
+    other == name or @outboxes.is_untouched(old @outboxes, other)
+  }
+
   @outboxes.open(name)
   @tell(edit tx, name, :welcome(name))
+}
+
+// Tells a new connection of its resident's roommates and closed door, if they have them.
+fn Chat.remind(edit self, edit tx: Tx, name: Str) {
+  claim every other: Text {
+    other == name or @outboxes.is_untouched(old @outboxes, other)
+  }
+
+  if @seating.group_with(name).size > 1 { @show_group(edit tx, name) }
+  if @doors.door_of(name) is :closed { @show_door(edit tx, name) }
 }
 
 pub fn Chat.is_current(self, session: Session) -> Bool { @sessions.is_current(session) }
