@@ -48,7 +48,7 @@ Lines are UTF-8, and end with LF or CR LF.
 | `welcome NAME` | You're in |
 | `said NAME TEXT`, `replied NAME TO TEXT` | A message was accepted. You get your own too |
 | `moved FROM TO CAUSE` | You were moved. The cause is `split`, `merge`, `together` or `visit` |
-| `lounge N NAME…` | You arrive, are moved or ask |
+| `lounge N NAME…` | You arrive, replace your connection, are moved or ask |
 | `joined NAME…`, `went N NAME…`, `left NAME` | Others come, are moved to lounge N, or disconnect |
 | `asked ASKER ASKED` | You ask or are asked to stay together |
 | `group NAME…` | Your group changes, you return to it or you ask |
@@ -58,9 +58,14 @@ Lines are UTF-8, and end with LF or CR LF.
 | `invited HOST GUEST` | You invite or are invited. A repeat goes only to the host |
 | `door closed`, `door open` | You set your door or ask, or you return to a closed one |
 | `error CODE EXPLANATION` | A line was refused |
-| `bye REASON` | The connection ends: `quit`, `too-slow`, `full`, `idle` or `shutdown` |
+| `bye REASON` | The connection ends: `quit`, `replaced`, `too-slow`, `full`, `idle` or `shutdown` |
 
-A key keeps your name for you while you're in a group. Whoever returns under an absent roommate's name must give the key that the roommate gave, or none if they gave none. A hello is refused with the first that applies of `bad-name`, `bad-key`, `name-taken` (somebody is connected under it) and `wrong-key`. That closes the connection, and nobody else hears of it. Once you're neither connected nor in a group with anybody, your key is forgotten and your name is free.
+A key keeps your name for you while you're in a group. Whoever returns under an absent roommate's name must give the key that the roommate gave, or none if they gave none. A hello is refused with the first that applies of `bad-name`, `bad-key`, `name-taken` (somebody is connected under it, and you didn't bring a key that they gave) and `wrong-key`. That closes the connection, and nobody else hears of it. Once you're neither connected nor in a group with anybody, your key is forgotten and your name is free.
+
+## Getting back in
+If your laptop sleeps or changes network, the server takes minutes to notice. A hello with your name and the key that you gave replaces your connection, whether or not the old one still works. If you gave no key, you still have to wait.
+
+The new connection gets `welcome` and your `lounge`, then your `group` if you have roommates, and `door closed` if your door is. The old one gets `bye replaced` as its last line, if it can be reached, and is closed. The new one doesn't wait for that. You haven't disconnected or arrived: you keep your seat, key, group and door, the requests and invitations from and to you stay open without being sent again, and nobody else is told.
 
 ## Doors and invitations
 Your door starts open. While it's closed, people outside your lounge can't `where` or `visit` you without an invitation. It's remembered for as long as a key would be, whether or not you gave one. A closed door doesn't close the lounge: people can still arrive there, or visit somebody else in it.
@@ -82,11 +87,13 @@ Only the sender hears of a refusal, which is the first of these that applies:
 - **Merging.** Two lounges merge if together they'd be at most three quarters full (7 people at a limit of 10), or if one has a single person and the other has a seat. Each must have been empty enough to merge for `--merge-after`.
 
 ## The pace
-Each connection has an allowance of 20 lines, which refills at five a second. When it's empty, lines wait their turn. A connection that ends leaves behind what remains of its allowance, which goes on refilling and is dropped once full. When a connection's first line comes, it takes over the emptiest allowance left behind, or a full one if there's none, whatever its name or address. That first line counts too, accepted or refused, so a newcomer may wait up to a fifth of a second.
+Each connection has an allowance of 20 lines, which refills at five a second. When it's empty, lines wait their turn. A connection that ends leaves behind what remains of its allowance, which goes on refilling and is dropped once full. When a connection's first line comes, it takes over the emptiest allowance left behind, or a full one if there's none, whatever its name or address. That first line counts too, accepted or refused, so a newcomer may wait up to a fifth of a second. If that line replaces your connection, the two then trade allowances, so you go on with the one that you had.
 
 ## Limits
 - A name without a key is anybody's while its holder is away, and so is their place in their group.
-- Keys travel unencrypted.
+- Keys travel unencrypted, and whoever has yours can replace your connection.
+- What was sent to a connection that had died isn't sent again to its replacement.
+- While 2,000 connections are open, a new one gets `bye full`, even if it would have replaced one of them.
 - At most 10,000 people may be in groups of two or more, connected or not. A group is never forgotten to make room, so somebody who fills those places blocks new groups.
 - A visit to a full lounge splits it, whatever the doors of the others there, so one resident can have many moved.
 - Many connections at once get an allowance each. A newcomer who takes over a flooder's allowance also leaves the flooder a full one.
@@ -98,18 +105,19 @@ Proved, and where each proof stops:
 - **One lounge each.** Arriving puts you in exactly one lounge, and nothing but your own leaving takes you out of them all. That a lost connection counts as leaving is only tested.
 - **Roommates.** Those who are connected share a lounge. Connected or not, they stay in each other's group until one of them sends `alone`, which takes only its sender out.
 - **Keys.** An absent roommate's name is given to just those who bring the key that the roommate came with, or none if they had none. No command changes that key meanwhile, and a refused arrival changes nothing. Reading the key from the hello, and that a name is freed and its key forgotten once its holder is neither connected nor in a group, are only tested.
+- **Replacing a connection.** A hello under your name while you're connected is accepted just when you gave a key and it brings that key. No other hello, and no command or ending of another connection, takes your name from your connection. A replacement moves nobody, queues nothing for anybody else, and changes no key, group, door, request or invitation. What was queued for you is set aside whole for the old connection, and that connection's later lines and its ending change nothing for anyone. That no two connections get the same id, that every line goes through the check for a replaced connection, what the new connection is told, and that the old one is sent the rest and its goodbye are only tested.
 - **Consent.** Two groups become one only when a member of one sends `together` to a member of the other whose own request to them is open. That's enough, if both are connected, a lounge could hold everyone and there are places for them among the 10,000 roommates. That the count never passes 10,000, whatever the commands, is only tested. Nobody can open a request for somebody else, and leaving or `alone` drops those from and to you.
 - **Visits.** An accepted visit ends with you and your host in one lounge, even if it takes a split, and changes no group. A refused one changes nothing. It's accepted just when the host is connected in another lounge, their door lets you in, and a lounge could hold you both and your connected roommates. Which refusal is given, which side moves and to what number, that nobody else moves, and that the visit counts as a reply are only tested.
 - **Doors.** While your door is closed, nobody outside your lounge succeeds with `where` or `visit` on you unless they hold your open invitation. Everyone else's `where` gives your true lounge while you're connected. Only your own `door` command changes your door while you're connected or in a group. That it starts open, and is forgotten with your key, are only tested.
 - **Invitations.** Only your own `invite` opens an invitation from you, and only for the guest that you name. It ends with their accepted visit, when either of you leaves, or when you send `door closed`. That nothing else ends it, and the limit of 32, are only tested.
 - **Messages.** An accepted message is queued once, at the end, for everyone then in the speaker's lounge, and for nobody else.
-- **Queues.** No command removes or reorders what's queued for you. Taking from your queue, or leaving, gives all of it once and in order. While you're in the chat, each piece that's taken is handed to your connection before the next is taken. Waking your connection, sending the last piece when you leave, and the way from there to the socket are only tested.
+- **Queues.** No command removes or reorders what's queued for you, except that replacing your connection sets it aside for the old one. Taking from your queue, or leaving, gives all of it once and in order. While you're in the chat, each piece that's taken is handed to your connection before the next is taken. Waking your connection, sending the last piece when you leave, and the way from there to the socket are only tested.
 - **Moves.** Whichever command moves you, the first line that it queues for you is `moved`, with your old and new lounges. So it comes after all that you were sent in the old lounge, and before anything from the new one. That it names the right cause is proved for an arrival, a merge and a visit, and only tested for a grouping.
 - **Merging.** Among the lounges that have waited long enough, just the pairs that the rule above allows are merged, until no such pair is left. Which have waited long enough, that the merge is run every second, and which partner is chosen are only tested.
-- **Allowances.** An allowance is left behind just as it stands. A newcomer's has no more whole lines than any left behind that's still refilling, and nobody's arrival, line or leaving changes another connection's. That each line waits its turn, that every ending leaves its allowance behind, and that it stays there until it's taken or full are only tested.
+- **Allowances.** An allowance is left behind just as it stands. A newcomer's has no more whole lines than any left behind that's still refilling, and nobody's arrival, line or leaving changes another connection's, except that a trade exchanges two of them as they stand. That only a replaced connection and its replacement trade, that each line waits its turn, that every ending leaves its allowance behind, and that it stays there until it's taken or full are only tested.
 
 The proofs about messages and moves have one exception: a line that would put you over 1 MiB behind isn't queued, and nor is any later one, so you never see a gap.
 
 The proofs are about commands that finish. Overflows, indexes and a few lookups are checked at run time, and a failed check would undo that command and end its connection, or skip that round of merges. The proofs also rely on Stet's `shared_state` to commit each command whole, one at a time.
 
-Also only tested: that each command runs under its sender's name; that `moved` goes to nobody who stayed, beyond the step that sends it; the other notices; which lounge you arrive in; fading; timeouts; parsing; and that a new line doesn't copy a stalled reader's backlog. The tests include races on a simulated network, random histories checked against what residents were told, small splits checked against a search of every division, large ones against crowds whose best split is known, and, on the built server, 2,000 residents arriving or visiting at once and 10,000 roommates.
+Also only tested: that each command runs under its sender's name; that `moved` goes to nobody who stayed, beyond the step that sends it; the other notices; which lounge you arrive in; fading; timeouts; parsing; and that a new line doesn't copy a stalled reader's backlog. The tests include races on a simulated network, random histories checked against what residents were told, small splits checked against a search of every division, large ones against crowds whose best split is known, and, on the built server, 2,000 residents arriving or visiting at once, 1,000 replacing their connections at once and 10,000 roommates.
