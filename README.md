@@ -100,24 +100,27 @@ Each connection has an allowance of 20 lines, which refills at five a second. Wh
 - A connection whose lines are still waiting hasn't ended, even if its client has hung up. So a flooder who hangs up without waiting for answers counts as many connections at once.
 
 ## What's proved, and what's tested
-Proved, and where each proof stops:
-- **Limits.** No lounge is ever over its limit, and no group is too large for one. Both sides of a split fit, whichever search finds it. That the limit is the one given by `--limit`, how little a split cuts, and that each side gets a quarter are only tested.
-- **One lounge each.** Arriving puts you in exactly one lounge, and nothing but your own leaving takes you out of them all. That a lost connection counts as leaving is only tested.
-- **Roommates.** Those who are connected share a lounge. Connected or not, they stay in each other's group until one of them sends `alone`, which takes only its sender out.
-- **Keys.** An absent roommate's name is given to just those who bring the key that the roommate came with, or none if they had none. No command changes that key meanwhile, and a refused arrival changes nothing. Reading the key from the hello, and that a name is freed and its key forgotten once its holder is neither connected nor in a group, are only tested.
-- **Replacing a connection.** A hello under your name while you're connected is accepted just when you gave a key and it brings that key. No other hello, and no command or ending of another connection, takes your name from your connection. A replacement moves nobody, queues nothing for anybody else, and changes no key, group, door, request or invitation. What was queued for you is set aside whole for the old connection, and that connection's later lines and its ending change nothing for anyone. That no two connections get the same id, that every line goes through the check for a replaced connection, what the new connection is told, and that the old one is sent the rest and its goodbye are only tested.
-- **Consent.** Two groups become one only when a member of one sends `together` to a member of the other whose own request to them is open. That's enough, if both are connected, a lounge could hold everyone and there are places for them among the 10,000 roommates. That the count never passes 10,000, whatever the commands, is only tested. Nobody can open a request for somebody else, and leaving or `alone` drops those from and to you.
-- **Visits.** An accepted visit ends with you and your host in one lounge, even if it takes a split, and changes no group. A refused one changes nothing. It's accepted just when the host is connected in another lounge, their door lets you in, and a lounge could hold you both and your connected roommates. Which refusal is given, which side moves and to what number, that nobody else moves, and that the visit counts as a reply are only tested.
-- **Doors.** While your door is closed, nobody outside your lounge succeeds with `where` or `visit` on you unless they hold your open invitation. Everyone else's `where` gives your true lounge while you're connected. Only your own `door` command changes your door while you're connected or in a group. That it starts open, and is forgotten with your key, are only tested.
-- **Invitations.** Only your own `invite` opens an invitation from you, and only for the guest that you name. It ends with their accepted visit, when either of you leaves, or when you send `door closed`. That nothing else ends it, and the limit of 32, are only tested.
-- **Messages.** An accepted message is queued once, at the end, for everyone then in the speaker's lounge, and for nobody else.
-- **Queues.** No command removes or reorders what's queued for you, except that replacing your connection sets it aside for the old one. Taking from your queue, or leaving, gives all of it once and in order. While you're in the chat, each piece that's taken is handed to your connection before the next is taken. Waking your connection, sending the last piece when you leave, and the way from there to the socket are only tested.
-- **Moves.** Whichever command moves you, the first line that it queues for you is `moved`, with your old and new lounges. So it comes after all that you were sent in the old lounge, and before anything from the new one. That it names the right cause is proved for an arrival, a merge and a visit, and only tested for a grouping.
-- **Merging.** Among the lounges that have waited long enough, just the pairs that the rule above allows are merged, until no such pair is left. Which have waited long enough, that the merge is run every second, and which partner is chosen are only tested.
-- **Allowances.** An allowance is left behind just as it stands. A newcomer's has no more whole lines than any left behind that's still refilling, and nobody's arrival, line or leaving changes another connection's, except that a trade exchanges two of them as they stand. That only a replaced connection and its replacement trade, that each line waits its turn, that every ending leaves its allowance behind, and that it stays there until it's taken or full are only tested.
+Each rule here is proved, apart from what follows "Only tested". Lines for you wait in a queue of your own until they're sent.
 
-The proofs about messages and moves have one exception: a line that would put you over 1 MiB behind isn't queued, and nor is any later one, so you never see a gap.
+- **Limits.** No lounge is ever over its limit, even after a split, and no group is too large for one. Only tested: that the limit is the one given by `--limit`, how little a split cuts, and that each side gets a quarter.
+- **One lounge each.** From arriving until you leave, you're in exactly one lounge. Only tested: what counts as leaving, which includes losing your connection and being dropped by the server.
+- **Roommates.** Those who are connected share a lounge. Connected or not, they stay in each other's group until one of them sends `alone`, which takes only its sender out.
+- **Keys.** An absent roommate's name is given to just those who bring the key that the roommate came with, or none if they had none. No command changes that key meanwhile, and a refused arrival changes nothing. Only tested: that your name is freed and your key forgotten once you're neither connected nor in a group.
+- **Replacing a connection.** While you're connected, a hello under your name is accepted just when you gave a key and it brings that key. That moves nobody, tells nobody else, and changes no key, group, door, request or invitation. Your whole queue is set aside for the old connection. Only tested: what each connection is then sent, and that the server tells the old one from the new, so that the old one can no longer speak for you or take you out when it ends.
+- **Consent.** Two groups become one only when a member of each has sent `together` to the other, and the first request is still open. That's enough, if both are connected, a lounge could hold everyone and there are places for them among the 10,000 roommates. Nobody can open a request for somebody else, and leaving or `alone` drops those from and to you. Only tested: that there are never more than 10,000 roommates.
+- **Visits.** A visit is accepted just when the host is connected in another lounge, their door lets you in, and a lounge could hold you both and your connected roommates. It ends with you and your host in one lounge, even if it takes a split, and changes no group. A refused one changes nothing. Only tested: which refusal is given, which side moves and to what number, that nobody else moves, and that the visit counts as a reply.
+- **Doors.** While your door is closed, nobody outside your lounge succeeds with `where` or `visit` on you unless they hold your open invitation. They can still be seated with you by reconnecting. Everyone else's `where` gives your true lounge while you're connected. Only your own `door` command changes your door while you're connected or in a group. Only tested: that it starts open, and is forgotten with your key.
+- **Invitations.** Only your own `invite` opens an invitation from you, and only for the guest that you name. It ends with their accepted visit, when either of you leaves, or when you send `door closed`. Only tested: that nothing else ends it, and the limit of 32.
+- **Messages.** An accepted message is added once to the end of the queue of everyone then in the speaker's lounge, and to nobody else's.
+- **Queues.** No command removes or reorders what's in your queue, except that replacing your connection sets it aside. While you're in the chat, what's taken from it is handed to your connection once and in order. Only tested: that it's taken at all, that the rest is sent when you leave, and that it reaches the network.
+- **Moves.** Whichever command moves you, the first line that it queues for you is `moved`, with your old and new lounges. So it comes after all that you were sent in the old lounge, and before anything from the new one. It names the right cause for an arrival, a merge and a visit. Only tested: the cause when groups unite.
+- **Merging.** A round of merges joins only pairs that the rule under "Who goes where" allows, and goes on until no such pair is left. Only tested: that a round is run and takes effect every second, which lounges have waited long enough for it, and which partner is chosen.
+- **Allowances.** A connection's allowance is left behind just as it stands. A newcomer's has no more whole lines than any left behind that's still refilling. Nobody's arrival, line or leaving changes another connection's, except that a trade exchanges two as they stand. Only tested: that only a replaced connection and its replacement trade, that each line waits its turn, that every ending leaves its allowance behind, and that it stays there until it's taken or full.
+
+The rules about messages and moves have one exception. A line that would take your queue past 1 MiB isn't queued, and nor is any later one, so you're dropped and never see a gap. It isn't proved that this happens only to slow readers, and in a very large, busy lounge it has happened to prompt ones (see REVIEWS.md).
 
 The proofs are about commands that finish. Overflows, indexes and a few lookups are checked at run time, and a failed check would undo that command and end its connection, or skip that round of merges. The proofs also rely on Stet's `shared_state` to commit each command whole, one at a time.
 
-Also only tested: that each command runs under its sender's name; that `moved` goes to nobody who stayed, beyond the step that sends it; the other notices; which lounge you arrive in; fading; timeouts; parsing; and that a new line doesn't copy a stalled reader's backlog. The tests include races on a simulated network, random histories checked against what residents were told, small splits checked against a search of every division, large ones against crowds whose best split is known, and, on the built server, 2,000 residents arriving or visiting at once, 1,000 replacing their connections at once and 10,000 roommates.
+Also only tested: that each line, including a hello and its key, is read correctly and runs the right command under its sender's name; that `moved` goes to nobody who stayed, beyond the step that sends it; the other notices; which lounge you arrive in; fading; timeouts; and that a new line doesn't copy a stalled reader's backlog.
+
+The tests include races on a simulated network, random histories checked against what residents were told, small splits checked against a search of every division, large ones against crowds whose best split is known, and, on the built server, 2,000 residents arriving or visiting at once, 1,000 replacing their connections at once and 10,000 roommates.
