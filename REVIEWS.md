@@ -29,3 +29,36 @@ README.md or NOTES.md allows each of these, but each could hurt a resident.
 - Replacing a connection that was stalled, partway through a long line, or had 20,000 lines waiting.
 - The one-minute timeouts in real time, for silent, half-finished and stalled clients.
 - A group of 450 visiting a full lounge of 500, where everyone had 64 ties (0.1 s). Merging after 1,290 of 1,990 left at once. 1,900 visits to one host at once.
+
+## 2027-01-09, a second look, at cb80d5e
+All on the built server, over loopback. The code hasn't changed since the review above, so its two bugs are still open.
+
+### Bugs, worst first
+**3. Somebody who has fallen 1 MiB behind stays in their lounge for minutes, and replies to them are accepted and lost.**
+- **Input.** Use the default options. Ann reads steadily at 10 KB a second, and Bob reads everything at once. 17 others in their lounge each send four lines of `say` and 1,000 letters a second, for a minute. Ten seconds after they stop, Bob sends `where ann` and `reply ann still there?`.
+- **Right answer.** Bob gets `left ann` once her queue has overflowed, and then `error offline` for both. NOTES.md says that a resident who falls 1 MiB behind is dropped, and SPEC.md that a message reaches those who were in the lounge when it was accepted.
+- **What it did.** The last message that Ann ever got was sent at about 29 s, but `left ann` came at 170 s. Meanwhile Bob got `at ann 1` and `replied bob ann still there?`, and his later replies to her were accepted too. None reached her, and nothing warned him. She got `bye too-slow` at 207 s.
+- **Another input.** At 4 KB a second, with a 4 KB receive buffer and 30 s of talk, she stayed for six minutes after her last message. In that time the lounge heard a `say` of hers, which she didn't get herself.
+
+**4. A key such as `HTTP/1.1` gets the connection closed without a word.** This one is very minor.
+- **Input.** `hello ann HTTP/1.1`. The keys `HTTP/1.0` and `HTTP/2.0` do the same, while `http/1.1` and `HTTP/1.1-secret` work.
+- **Right answer.** `welcome ann`, since that's eight printable ASCII characters without spaces.
+- **What it did.** It sent nothing, and closed the connection.
+
+### For the owner to decide
+README.md or NOTES.md allows each of these, but each could hurt a resident.
+- **One client can stop all new groups until a restart.** It made 5,000 pairs under made-up names in 26 s, and hung up. The next two residents to agree got `too-many-groups`. Should a group whose members are all away expire?
+- **A stranger can keep my name until a restart.** Ann, who had a key but no group, quit. A stranger took `ann` with another key, paired it with a second name, and quit both. Ann then got `wrong-key`, with her key or without. Expiry would end this too.
+- **Roommates who never come back fill a group.** At `--limit 4`, two of a group of four left. Adding a third to the two who remained got `group-too-large`. They can only both send `alone` and start again. Should they be able to drop an absent member?
+- **A closed door doesn't stop pestering.** From another lounge, `together ann` and `alone` over and over sent Ann 35 `asked` lines in 10 s, and she has no way to stop them. Should a closed door refuse requests?
+- **Hanging up gets past the pace.** One client sent a hello and 19 messages, closed its sending side, and did it again every 20 ms. A listener got 1,602 messages in 10 s, where one allowance gives 70. Should each address have a limit?
+- **What's sent just before a replacement is lost without notice.** Bob's reply to Ann's unread connection was accepted. Her new connection didn't get it, and neither was told. Should a replacement be sent the latest lines?
+
+### What else was tried, and held
+- 96 random histories of 90 s in real time, at limits from 2 to 10, against a separate model of fading, where people arrive, the best split and when lounges merge. They had about 52,000 arrivals and 5,000 splits.
+- 400 splits at limits from 20 to 100, of chains, rings, trees and clusters with roommates. Every side had its quarter. Four trees of 60 or 100 people lost two exchanges where one would do, which README.md allows.
+- With 10,000 absent roommates and 1,990 connected: mass departures, merging and a shutdown. The longest wait was 0.6 s, and everyone got `bye shutdown`.
+- A group of 490 visiting a full lounge of 500, where all 1,000 people had 64 ties and 24-letter names (0.1 s).
+- Replacing a connection whose allowance was empty, singly and 400 at once. None was refilled.
+- Pastes of up to 700 KB, which took over two minutes at the pace, and later lines that look like HTTP or TLS.
+- 30,000 names arriving, replacing their connections, visiting and leaving. Memory leveled off at 21 MB.
