@@ -29,6 +29,15 @@ fn leave(session: Session) -> Output {
 }
 
 pub fn handle_connection(edit connection: Connection) fails EndReason {
+  // Nobody is called too slow unless their own socket was offered over 1 MiB more than it took.
+  claim before Connection.send(_, bytes) {
+    if bytes == "bye too-slow\n".bytes {
+      any Net.write_some(_, offered) returned outcome {
+        outcome is :sent(count) and offered.size - count > 1_048_576
+      }
+    }
+  }
+
   connection.mark_idle()
   hello = first_line(edit connection)
   connection.mark_idle()
