@@ -1170,6 +1170,54 @@ test "somebody who falls a megabyte behind gets an unbroken run of messages, and
   })
 }
 
+// Ann and Bob form a group, and Ann stops reading while 17 others each send four long lines a
+// second. Returns all that Bob hears before `left ann`.
+fn talk_until_ann_is_dropped() -> Text {
+  readers = [Text("bob")] + List.filled_by(17, i => "r{i}")
+  for name in readers { _ = send(name, "hello {name}\n") }
+  _ = send("ann", anns_hello)
+  pair_up("ann", "bob")
+  for name in readers + ["ann"] { discard_output([name]) }
+
+  var heard = List.filled(readers.size, Text(""))
+  for second in 0..20 {
+    tasks.each(edit heard, (i, so_far) => {
+      lines = "say {second.zero_pad(1000)}\n".repeat(if i == 0 { 0 } else { 4 })
+      so_far.add(write_bytes_until(readers[i], lines, 1s, _ => false).bytes().utf8_lossy())
+    })
+  }
+
+  expect heard.all(text => text == heard[0]) and heard[0].count("said ") == 20 * 17 * 4
+  expect heard[0].count("left ann\n") == 1
+  heard[0].cut_text("left ann\n").0
+}
+
+test "somebody who is dropped leaves at once, and gets all that was accepted until then" {
+  with_server([], () => {
+    accepted = talk_until_ann_is_dropped()
+    for line in ["where ann", "reply ann hi"] { expect_refused("bob", line, "offline") }
+    expect send("bob", "group\n") == "group ann bob\n"
+
+    reply = write_bytes_until("ann", "say late\n", 5s, so_far => so_far.is_closed())
+    expect reply.is_closed() and reply.bytes() == "{accepted}bye too-slow\n"
+    expect receive("bob") == ""
+  })
+}
+
+test "somebody who was dropped arrives afresh, and their old connection can't disturb that" {
+  with_server([], () => {
+    accepted = talk_until_ann_is_dropped()
+    expect refusal_of("hello ann wrong-one") == "error wrong-key"
+    greeting = send("ann-2", anns_hello)
+    expect greeting.starts_with("welcome ann\nlounge 1 ann bob r0 ") and greeting.count("\n") == 3
+    expect greeting.ends_with("\ngroup ann bob\n") and receive("bob") == "joined ann\n"
+
+    expect last_words("ann") == "{accepted}bye too-slow\n"
+    expect send("bob", "reply ann hi\n") == "replied bob ann hi\n"
+    expect receive("ann-2") == "replied bob ann hi\n"
+  })
+}
+
 test "messages reach somebody who is partway through a line that's too long" {
   with_server([], () => {
     connect(["ann", "bob"])
