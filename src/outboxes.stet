@@ -81,40 +81,23 @@ pub spec fn Outboxes.has_overflowed(self, name: Str) -> Bool {
   @by_name.get(name) is some(outbox) and outbox.has_overflowed
 }
 
-pub spec fn Outboxes.has_room(self, name: Str, line: [u8]) -> Bool {
-  not @has_overflowed(name) and @waiting(name).size + line.size <= 1_048_576
-}
-
 pub spec fn Outboxes.is_untouched(self, before: Outboxes, name: Str) -> Bool {
   identical(@by_name.get(name), before.by_name.get(name))
 }
 
-// Since `before`, this outbox has lost nothing, and if it had overflowed it has taken nothing.
+// Since `before`, this outbox has lost nothing.
 pub spec fn Outboxes.only_grew(self, before: Outboxes, name: Str) -> Bool {
-  if before.has_overflowed(name) {
-    @has_overflowed(name) and @waiting(name) == before.waiting(name)
-  } else {
-    before.waiting(name).is_prefix_of(@waiting(name))
-  }
+  before.waiting(name).is_prefix_of(@waiting(name))
 }
 
-// Since `before`, `line` alone was added to the end of this outbox, unless it had no room.
+// Since `before`, `line` alone was added to the end of this outbox.
 pub spec fn Outboxes.was_sent(self, before: Outboxes, name: Str, line: Str) -> Bool {
-  if before.has_room(name, line.bytes) {
-    not @has_overflowed(name) and @waiting(name) == before.waiting(name) + line.bytes
-  } else {
-    @has_overflowed(name) and @waiting(name) == before.waiting(name)
-  }
+  @waiting(name) == before.waiting(name) + line.bytes
 }
 
-// Since `before`, `line` was the first to be added to this outbox. If there was no room for it,
-// nothing was added.
+// Since `before`, `line` was the first to be added to this outbox.
 pub spec fn Outboxes.was_sent_first(self, before: Outboxes, name: Str, line: Str) -> Bool {
-  if before.has_room(name, line.bytes) {
-    (before.waiting(name) + line.bytes).is_prefix_of(@waiting(name))
-  } else {
-    @has_overflowed(name) and @waiting(name) == before.waiting(name)
-  }
+  (before.waiting(name) + line.bytes).is_prefix_of(@waiting(name))
 }
 
 pub fn Outboxes.send(edit self, edit tx: Tx, name: Str, line: Frozen<Text>) {
