@@ -239,10 +239,7 @@ pub fn Chat.leave(edit self, edit tx: Tx, session: Session, now: MonotonicTime) 
     @requests.has_none_about(name) and @invitations.has_none_about(name)
   }
 
-  claim if was_current {
-    result.text == (old @outboxes).waiting(name)
-      and result.has_overflowed == (old @outboxes).has_overflowed(name)
-  }
+  claim if was_current { result.text == (old @outboxes).waiting(name) }
 
   if not @sessions.is_current(session) { return @sessions.take_unsent(session.id) }
   name = session.name
@@ -528,8 +525,6 @@ pub fn Chat.has_output(self, name: Str) -> Bool { @outboxes.has_output(name) }
 pub fn Chat.take_output(edit self, name: Str) -> Output {
   // It gives all that was queued, in order, and leaves none of it to be given again.
   claim result.text == (old @outboxes).waiting(name) and @outboxes.waiting(name).size == 0
-  claim result.has_overflowed == (old @outboxes).has_overflowed(name)
-  claim @outboxes.has_overflowed(name) == result.has_overflowed
   claim every other: Text {
     other == name or @outboxes.is_untouched(old @outboxes, other)
   }

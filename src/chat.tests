@@ -475,9 +475,9 @@ test "a connection that leaves twice doesn't take out the next holder of its nam
   world.take_step(:say(0))
 }
 
-// Work takes no time in a test, but a copy of the backlog shows as memory: it would take about 400
+// Work takes no time in a test, but a copy of the outbox shows as memory: it would take about 400
 // KB.
-test "a new line doesn't copy a stalled reader's backlog" {
+test "a new line doesn't copy those that are waiting in an outbox" {
   with Shared = new(Settings { limit: 20, half_life: 5m, merge_after: 30s }) {
     shared_state.change(Shared, (chat, tx) => {
       _ = chat.arrive(edit tx, Session { name: "ann", id: 1 }, none, Clock.monotonic())

@@ -1,5 +1,6 @@
 // These tests run the real main on a simulated network and clock, so a wait takes no time and a
 // race can be repeated.
+import net
 import random
 import tasks
 import server/scenarios { checkpoint, close, send_sigterm, wait, write_bytes, write_bytes_until }
@@ -798,7 +799,7 @@ test "somebody who has fallen a megabyte behind starts afresh on a new connectio
     posted = fill_backlog(speakers: 70)
     expect send("ann-2", anns_hello).count("\n") == 2
     received = last_words("ann")
-    heard = received.strip_suffix("bye replaced\n") else panic("no goodbye")
+    heard = received.strip_suffix("bye too-slow\n") else panic("no goodbye")
     expect 1 << 20 < heard.size < posted.size and posted.starts_with(heard)
     expect send("ann-2", "say hi\n") == "said ann hi\n"
   })
@@ -1156,6 +1157,63 @@ test "somebody who stops reading holds nobody up, and is dropped" {
     expect heard == "said ann {"a".repeat(1000)}\n".repeat(100)
     wait(3m)
     expect receive("ann") == "left bob\n"
+  })
+}
+
+// A scene's own connections read all that there is, so a slow reader needs a socket.
+fn connect_slow_ann() -> net.Conn {
+  socket = net.connect("127.0.0.1", scenarios.port) catch _ { panic("the server is listening") }
+  expect Net.write(socket, "hello ann\n") is :sent
+  wait(1s)
+  socket
+}
+
+fn read_a_little(socket: net.Conn) {
+  var bytes = List<u8>()
+  while bytes.size < 50_000 { expect Net.read(socket, edit bytes, 10_000) is :ok(_) }
+}
+
+test "somebody who is behind is dropped once they have taken nothing for a minute, and no sooner" {
+  with_server([], () => {
+    ann = connect_slow_ann()
+    _ = fill_backlog(speakers: 18)
+    for _ in 0..2 {
+      wait(50s)
+      read_a_little(ann)
+    }
+
+    wait(58s)
+    expect not receive("r17").contains("left ann")
+    wait(3s)
+    expect receive("r17") == "left ann\n"
+  })
+}
+
+test "a shutdown gives somebody who is behind time to catch up" {
+  with_server([], () => {
+    connect(["ann"])
+    posted = fill_backlog(speakers: 10)
+    for i in 0..10 { close("r{i}") }
+    (heard, _) = tasks.all(
+      () => {
+        _ = tasks.sleep(2s)
+        last_words("ann")
+      },
+      () => send_sigterm(),
+    )
+    expect heard.starts_with(posted) and heard.ends_with("bye shutdown\n")
+  })
+}
+
+test "somebody who is behind, but reading, can still speak" {
+  with_server([], () => {
+    ann = connect_slow_ann()
+    _ = fill_backlog(speakers: 15)
+    discard_output(["r14"])
+    expect Net.write(ann, "say hi\n") is :sent
+    wait(1s)
+    read_a_little(ann)
+    expect receive("r14") == "said ann hi\n"
   })
 }
 

@@ -3,16 +3,13 @@
 import shared_state { Table, Tx, Visitor }
 import tasks
 
-const max_backlog_bytes = 1 << 20
 const output_added = tasks.Notify.new()
 
-// An outbox that has overflowed takes no more lines, so that its reader never sees a gap.
 type Outbox {
-  // By position. A List would be copied for each new line, so a stalled reader would slow everyone.
+  // By position. A List would be copied for each new line.
   lines: Table<Int, Frozen<Text>> = Table(),
   count: Size = 0,
   bytes: Size = 0,
-  has_overflowed: Bool = false,
   text: ProofOnly<List<u8>> = proof_only([]),  // All that has been sent since it was drained.
 }
   claim @text == joined(@lines, @count)
@@ -28,7 +25,7 @@ spec fn joined(lines: Table<Int, Frozen<Text>>, count: Int) -> [u8] {
 fn Outbox.visit(edit self, edit visitor: Visitor) { @lines.visit(edit visitor) }
 
 // What was taken from an outbox.
-pub data Output { text: Text = "", has_overflowed: Bool = false, was_replaced: Bool = false }
+pub data Output { text: Text = "", was_replaced: Bool = false }
 
 pub type Outboxes { by_name: Table<Text, Outbox> }
 
@@ -46,28 +43,25 @@ pub fn Outboxes.open(edit self, name: Str) { @by_name.put(name, Outbox {}) }
 pub fn Outboxes.close(edit self, name: Str) { @by_name.remove(name) }
 
 pub fn Outboxes.has_output(self, name: Str) -> Bool {
-  claim if @has_overflowed(name) or @waiting(name).size > 0 { result }
+  claim if @waiting(name).size > 0 { result }
 
-  outbox = @by_name.at(name)
-  outbox.has_overflowed or outbox.count > 0
+  @by_name.at(name).count > 0
 }
 
 // Empties an outbox, and returns what was in it.
 pub fn Outboxes.drain(edit self, name: Str) -> Output {
   claim result.text == (old self).waiting(name) and @waiting(name).size == 0
-  claim result.has_overflowed == (old self).has_overflowed(name)
-  claim @has_overflowed(name) == (old self).has_overflowed(name)
   claim every other: Text { other == name or @is_untouched(old self, other) }
 
   outbox = @by_name.at(name)
-  var output = Output { has_overflowed: outbox.has_overflowed }
+  var output = Output {}
   for at in 0..outbox.count {
     invariant output.text == joined(outbox.lines, at)
 
     output.text.add(outbox.lines.at(at).value)
   }
 
-  @by_name.put(name, Outbox { has_overflowed: output.has_overflowed })
+  @by_name.put(name, Outbox {})
   output
 }
 
@@ -75,10 +69,6 @@ pub fn Outboxes.drain(edit self, name: Str) -> Output {
 pub spec fn Outboxes.waiting(self, name: Str) -> [u8] {
   outbox = @by_name.get(name) else return []
   outbox.text
-}
-
-pub spec fn Outboxes.has_overflowed(self, name: Str) -> Bool {
-  @by_name.get(name) is some(outbox) and outbox.has_overflowed
 }
 
 pub spec fn Outboxes.is_untouched(self, before: Outboxes, name: Str) -> Bool {
@@ -105,15 +95,10 @@ pub fn Outboxes.send(edit self, edit tx: Tx, name: Str, line: Frozen<Text>) {
   claim every other: Text { other == name or @is_untouched(old self, other) }
 
   edit outbox = @by_name.at_to_edit(name)
-  if outbox.has_overflowed or outbox.bytes + line.value.size > max_backlog_bytes {
-    outbox.has_overflowed = true
-  } else {
-    outbox.lines.put(outbox.count, line)
-    outbox.count += 1
-    outbox.bytes += line.value.size
-    outbox.text = proof_only(outbox.text + line.value.bytes)
-  }
-
+  outbox.lines.put(outbox.count, line)
+  outbox.count += 1
+  outbox.bytes += line.value.size
+  outbox.text = proof_only(outbox.text + line.value.bytes)
   tx.wake_all(signal_for(name))
 }
 

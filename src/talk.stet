@@ -3,6 +3,7 @@ import net
 import shared_state { Tx }
 import tasks
 import server/listener { Connection, EndReason }
+import ./backlog { Backlog, wait_for_room }
 import ./chat { Chat, Shared }
 import ./outboxes { Output }
 import ./pace { Allowance }
@@ -55,18 +56,19 @@ pub fn handle_connection(edit connection: Connection) fails EndReason {
   session = copy presence.session
 
   connection.idle_timeout = forever  // A resident may only listen. TCP keepalive drops a dead one.
-  var interruption: EndReason? = none
-  converse(edit connection, session, allowance) catch reason { interruption = reason }
+  var backlog = Backlog(), interruption: EndReason? = none
+  converse(edit connection, edit backlog, session, allowance) catch reason { interruption = reason }
   _ = take allowance  // Before any goodbye, since the client may reconnect as soon as it has one.
   if interruption is some(:aborted) { fail EndReason.aborted }
 
-  // Whatever was accepted while this connection was in the lounge is still sent on it.
+  // The resident leaves before any wait for their socket. Whatever was accepted while this
+  // connection was in the lounge is still sent on it.
   unsent = leave(presence.session)
-  connection.send(unsent.text)
+  is_too_slow = backlog.is_too_large()
+  backlog.send_all(edit connection, unsent.text)
   if unsent.was_replaced { return connection.send(Notice.bye(:replaced).line()) }
-  if unsent.has_overflowed { return connection.send(Notice.bye(:too_slow).line()) }
+  if is_too_slow { return connection.send(Notice.bye(:too_slow).line()) }
   reason = interruption else return connection.send(Notice.bye(:quit).line())
-  connection.flush()
   connection.mark_idle()
   fail reason
 }
@@ -93,33 +95,50 @@ fn arrive(hello: Line, allowance: Allowance) -> Presence fails Refusal {
   presence
 }
 
-// Returns when the resident quits, their outbox overflows or this connection is replaced.
-fn converse(edit connection: Connection, session: Session, allowance: Allowance) fails EndReason {
+// Returns when the resident quits, their backlog is too large or this connection is replaced.
+fn converse(
+  edit connection: Connection,
+  edit backlog: Backlog,
+  session: Session,
+  allowance: Allowance,
+) fails EndReason {
   // Each piece that's taken from the outbox is handed to the connection once, before the next.
   claim before take_output(owner) {
-    owner == session and take_output.calls.size == Connection.send.calls.size
+    owner == session and take_output.calls.size == Backlog.send.calls.size
   }
 
-  claim before Connection.send(_, bytes) {
-    take_output.calls.size == Connection.send.calls.size + 1
+  claim before Backlog.send(_, _, text) {
+    take_output.calls.size == Backlog.send.calls.size + 1
       and last take_output returned output
-      and bytes == output.text
+      and text == output.text
   }
 
-  claim take_output.calls.size == Connection.send.calls.size
+  claim take_output.calls.size == Backlog.send.calls.size
 
   var waiting: Line? = none, is_skipping = false
   loop {
     output = take_output(session)
-    connection.send(output.text)
-    if output.has_overflowed or output.was_replaced { return }
+    is_reading = backlog.send(edit connection, output.text)
+    if backlog.is_too_large() or output.was_replaced { return }
+    if not is_reading {
+      wait_for_room(connection, outboxes.signal_for(session.name))
+      continue
+    }
+
     connection.mark_idle()
 
     // A line is read before it waits its turn, so that a client who has hung up is noticed at once.
-    line = waiting.take() else next_line(edit connection, session, edit is_skipping) else continue
+    line = waiting.take()
+      else next_line(edit connection, session, backlog, edit is_skipping)
+      else continue
     if allowance.try_spend() is :wait(delay) {
       waiting = line
-      pause(edit connection, delay, outboxes.signal_for(session.name), () => has_news(session))
+      pause(
+        edit connection,
+        delay,
+        outboxes.signal_for(session.name),
+        () => has_news(session, backlog),
+      )
       continue
     }
 
@@ -143,7 +162,6 @@ fn pause(
   signal: tasks.Notify,
   is_done: concurrent nonblocking fn() -> Bool,
 ) fails EndReason {
-  connection.flush()
   _ = connection.wait_for(signal, delay, is_done)
   if listener.is_draining() { fail EndReason.draining }
   if tasks.is_canceled() { fail EndReason.aborted }
@@ -153,10 +171,18 @@ type Line = whole(List<u8>) | too_long
 
 // Returns none if there may be something to send first. A line that's too long is dropped a piece
 // at a time, since `skip_line` would hold up the resident's messages until its end arrived.
-fn next_line(edit connection: Connection, session: Session, edit is_skipping: Bool) -> Line?
-    fails EndReason {
+fn next_line(
+  edit connection: Connection,
+  session: Session,
+  backlog: Backlog,
+  edit is_skipping: Bool,
+) -> Line? fails EndReason {
   signal = outboxes.signal_for(session.name)
-  line = connection.read_line_or(max_line_size, signal, () => has_news(session)) catch :too_long {
+  line = connection.read_line_or(
+    max_line_size,
+    signal,
+    () => has_news(session, backlog),
+  ) catch :too_long {
     connection.skip(max_line_size)
     was_skipping = replace(edit is_skipping, true)
     return if was_skipping { none } else { :too_long }
@@ -183,8 +209,13 @@ fn take_output(session: Session) -> Output {
     else Output { was_replaced: true }
 }
 
-fn has_news(session: Session) -> Bool {
-  shared_state.read(Shared, chat => not chat.is_current(session) or chat.has_output(session.name))
+// Whether there's anything to send, or the connection has been replaced.
+fn has_news(session: Session, backlog: Backlog) -> Bool {
+  not backlog.is_empty()
+    or shared_state.read(
+      Shared,
+      chat => not chat.is_current(session) or chat.has_output(session.name),
+    )
 }
 
 fn run(session: Session, command: Command) fails Refusal {
