@@ -520,6 +520,8 @@ fn Chat.lounge_of(self, name: Str) -> Lounge {
   @seating.lounge_of(name) else panic("everyone who is connected is in a lounge")
 }
 
+pub fn Chat.is_caught_up(self) -> Bool { @outboxes.are_caught_up() }
+
 pub fn Chat.has_output(self, name: Str) -> Bool { @outboxes.has_output(name) }
 
 pub fn Chat.take_output(edit self, name: Str) -> Output {

@@ -1228,6 +1228,23 @@ test "somebody who falls a megabyte behind gets an unbroken run of messages, and
   })
 }
 
+test "in a burst, those who read get every line, and nobody waits for Ann, who doesn't" {
+  set_time_limit(120s)
+  with_server(["--limit", "71"], () => {
+    names = List.filled_by(70, i => "r{i}")
+    connect(["ann"])
+    _ = tasks.map(names, name => write_bytes_until(name, "hello {name}\n", 5s, _ => false))
+    burst = "say {"a".repeat(1000)}\n".repeat(19)
+    heard = tasks.map(names, name => {
+      text = write_bytes_until(name, burst, 500ms, _ => false).bytes().utf8_lossy()
+      text.lines().map(line => copy line.first_bytes(9))
+    })
+
+    expect heard.all(lines => lines == heard[0]) and heard[0].size == 70 * 19 + 1
+    expect heard[0].filter(line => not line.starts_with("said ")) == ["left ann"]
+  })
+}
+
 // Ann and Bob form a group, and Ann stops reading while 17 others each send four long lines a
 // second. Returns all that Bob hears before `left ann`.
 fn talk_until_ann_is_dropped() -> Text {

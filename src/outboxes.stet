@@ -3,6 +3,9 @@
 import shared_state { Table, Tx, Visitor }
 import tasks
 
+// An outbox that holds more than this is overdue: its connection's task hasn't had a turn lately.
+const overdue_bytes = 256 << 10
+
 const output_added = tasks.Notify.new()
 
 type Outbox {
@@ -27,20 +30,34 @@ fn Outbox.visit(edit self, edit visitor: Visitor) { @lines.visit(edit visitor) }
 // What was taken from an outbox.
 pub data Output { text: Text = "", was_replaced: Bool = false }
 
-pub type Outboxes { by_name: Table<Text, Outbox> }
+pub type Outboxes { by_name: Table<Text, Outbox> = Table(), overdue: Table<Text, Bool> = Table() }
+  claim every name: Text { @overdue.has(name) == (@waiting(name).size > overdue_bytes) }
 
-pub fn Outboxes.new() -> Outboxes { Outboxes { by_name: Table() } }
+pub fn Outboxes.new() -> Outboxes { Outboxes {} }
 
 pub fn Outboxes.visit(edit self, edit visitor: Visitor) {
   @by_name.visit_with_rows(edit visitor, Outbox.visit)
+  @overdue.visit(edit visitor)
 }
 
 // What a resident's task waits on to learn that their outbox has changed.
 pub fn signal_for(name: Str) -> tasks.Notify { output_added.derive_from_text(name) }
 
-pub fn Outboxes.open(edit self, name: Str) { @by_name.put(name, Outbox {}) }
+pub fn Outboxes.open(edit self, name: Str) {
+  @by_name.put(name, Outbox {})
+  @overdue.remove(name)
+}
 
-pub fn Outboxes.close(edit self, name: Str) { @by_name.remove(name) }
+pub fn Outboxes.close(edit self, name: Str) {
+  @by_name.remove(name)
+  @overdue.remove(name)
+}
+
+pub fn Outboxes.are_caught_up(self) -> Bool {
+  claim result == every name: Text { @waiting(name).size <= 262_144 }
+
+  not @overdue.any((_, _) => true)
+}
 
 pub fn Outboxes.has_output(self, name: Str) -> Bool {
   claim if @waiting(name).size > 0 { result }
@@ -61,7 +78,7 @@ pub fn Outboxes.drain(edit self, name: Str) -> Output {
     output.text.add(outbox.lines.at(at).value)
   }
 
-  @by_name.put(name, Outbox {})
+  @open(name)
   output
 }
 
@@ -99,6 +116,7 @@ pub fn Outboxes.send(edit self, edit tx: Tx, name: Str, line: Frozen<Text>) {
   outbox.count += 1
   outbox.bytes += line.value.size
   outbox.text = proof_only(outbox.text + line.value.bytes)
+  if outbox.bytes > overdue_bytes { @overdue.put(name, true) }
   tx.wake_all(signal_for(name))
 }
 

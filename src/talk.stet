@@ -47,6 +47,8 @@ pub fn handle_connection(edit connection: Connection) fails EndReason {
     pause(edit connection, delay, tasks.Notify.new(), () => false)
   }
 
+  while not is_caught_up() { give_way() }
+
   // A bad first line closes the connection, since the client may be speaking some other protocol.
   presence = arrive(hello, allowance) catch refusal {
     _ = take allowance
@@ -131,6 +133,12 @@ fn converse(
     line = waiting.take()
       else next_line(edit connection, session, backlog, edit is_skipping)
       else continue
+    if not is_caught_up() {
+      waiting = line
+      give_way()
+      continue
+    }
+
     if allowance.try_spend() is :wait(delay) {
       waiting = line
       pause(
@@ -163,6 +171,16 @@ fn pause(
   is_done: concurrent nonblocking fn() -> Bool,
 ) fails EndReason {
   _ = connection.wait_for(signal, delay, is_done)
+  check_not_stopping()
+}
+
+// Lets the other connections' tasks run.
+fn give_way() fails EndReason {
+  _ = tasks.sleep(0s)
+  check_not_stopping()
+}
+
+fn check_not_stopping() fails EndReason {
   if listener.is_draining() { fail EndReason.draining }
   if tasks.is_canceled() { fail EndReason.aborted }
 }
@@ -208,6 +226,11 @@ fn take_output(session: Session) -> Output {
   as_resident(session, (chat, _) => chat.take_output(session.name))
     else Output { was_replaced: true }
 }
+
+// No line is carried out while the server is behind with anybody's outbox, or it could come to
+// offer a prompt reader more at once than any socket takes. Nobody waits for a slow reader, whose
+// task goes on emptying their outbox into its backlog.
+fn is_caught_up() -> Bool { shared_state.read(Shared, chat => chat.is_caught_up()) }
 
 // Whether there's anything to send, or the connection has been replaced.
 fn has_news(session: Session, backlog: Backlog) -> Bool {
