@@ -7,6 +7,9 @@ import server/listener { Connection, EndReason }
 const max_bytes = 1 << 20
 const write_timeout = 60s
 
+// A socket that takes this much at one turn is keeping up. Even the smallest holds more.
+const brisk_bytes = 16 << 10
+
 pub type Backlog {
   bytes: List<u8> = [],
   stuck_since: MonotonicTime? = none,  // Since when the socket has taken none of them.
@@ -27,7 +30,17 @@ pub fn Backlog.is_too_large(self) -> Bool {
 // nothing for a minute.
 pub fn Backlog.send(edit self, edit connection: Connection, text: Str) -> Bool fails EndReason {
   @bytes.extend(text)
-  @is_empty() or @offer(edit connection) > 0
+  if @is_empty() { return true }
+  var count = @offer(edit connection)
+  if count == 0 { return false }
+
+  // A small socket can't take much at once, however promptly it's read. So while it keeps up, it's
+  // offered more at each of this task's turns.
+  while count >= brisk_bytes and not @is_empty() and tasks.sleep(0s) is :woke {
+    count = @offer(edit connection)
+  }
+
+  true
 }
 
 // Returns how many bytes the socket took.
