@@ -480,6 +480,33 @@ test "a closed door doesn't pass to the next holder of a free name" {
   })
 }
 
+// After one reply between Eve and Ann, a split parts them, and Ann closes her door.
+fn with_eve_split_from_ann(speaker: Str, addressee: Str, scenario: fn()) {
+  with_server(["--limit", "4", "--merge-after", "1h"], () => {
+    connect(["ann", "bob", "cat", "eve"])
+    exchange_replies([(speaker, addressee)])
+    for _ in 0..3 { exchange_replies([("ann", "bob"), ("bob", "cat")]) }
+    expect send("dan", "hello dan\n") == "welcome dan\nlounge 2 dan eve\n"
+    expect send("ann", "door closed\n").ends_with("door closed\n")
+    expect send("eve", "quit\n").ends_with("bye quit\n")
+    scenario()
+  })
+}
+
+test "my own reply doesn't seat me with somebody whose door is closed, until they open it" {
+  with_eve_split_from_ann("eve", "ann", () => {
+    expect send("eve-2", "hello eve\nquit\n") == "welcome eve\nlounge 2 dan eve\nbye quit\n"
+    expect send("ann", "door open\n") == "door open\n"
+    expect send("eve-3", "hello eve\n") == "welcome eve\nlounge 1 ann bob cat eve\n"
+  })
+}
+
+test "their reply to me seats me with somebody whose door is closed" {
+  with_eve_split_from_ann("ann", "eve", () => {
+    expect send("eve-2", "hello eve\n") == "welcome eve\nlounge 1 ann bob cat eve\n"
+  })
+}
+
 fn invite(host: Str, guest: Str) {
   expect send(host, "invite {guest}\n").ends_with("invited {host} {guest}\n")
   expect receive(guest).ends_with("invited {host} {guest}\n")
