@@ -97,11 +97,13 @@ fn World.take_step(edit self, step: Step) {
   var tx = Tx.for_test()
   match step {
     :arrive(person) if not @views.has("r{person}") => {
+      crowd = @crowd_to_join("r{person}")
       @sessions["r{person}"] = @new_session("r{person}")
       expect @chat.arrive(edit tx, @sessions["r{person}"], key_for("r{person}"), @now) is none
       @views["r{person}"] = View { group: Set.of([Text("r{person}")]) }
       @deliver()
       expect (@views["r{person}"].latest.last() == "door closed") == @closed.has("r{person}")
+      @expect_joined("r{person}", crowd)
     }
     :replace(person) if @views.has("r{person}") => @replace("r{person}")
     :end_replaced(which) if not @replaced.is_empty() => {
@@ -150,6 +152,30 @@ fn World.take_step(edit self, step: Step) {
   @deliver()
   @expect_rules()
   if step is :pass(seconds) and seconds >= 30 { @expect_nothing_to_merge() }
+}
+
+// Those in the lounge that a newcomer should go to, by the rule in README.md.
+fn World.crowd_to_join(self, name: Text) -> Set<Text> {
+  if @connected_with(name).keys() is [roommate, ..] { return @views[roommate].members }
+  exchanges = @chat.ties.active(Set.of(@views.keys() + [name]), @now)
+  best = @views.values().min_by(view => {
+    pull = exchanges.sum(exchange => {
+      ties.Exchange { speaker, addressee, strength } = exchange
+      is_to_me = addressee == name and view.members.has(speaker)
+      is_from_me = speaker == name and view.members.has(addressee)
+      if is_to_me or (is_from_me and not @closed.has(addressee)) { strength } else { 0 }
+    })
+
+    (-pull, view.members.size, view.lounge.to_int() else panic("it's a number"))
+  })
+
+  copy best?.members else Set()
+}
+
+// If their lounge was full, it has split, and the newcomer is with some of them or alone.
+fn World.expect_joined(self, name: Text, crowd: Set<Text>) {
+  others = @views[name].members.difference(Set.of([name]))
+  expect if crowd.size < @limit { others == crowd } else { crowd.has_all(others) }
 }
 
 // It leaves the model of groups, doors, requests and invitations alone, as the chat has to.
