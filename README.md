@@ -81,7 +81,7 @@ Only the sender hears of a refusal, which is the first of these that applies:
 | `invite` | `bad-name`, `yourself`, `offline`, `too-many-invitations` |
 
 ## Who goes where
-- **Arriving.** You join your roommates, or else those you've been talking to, or else the emptiest lounge.
+- **Arriving.** You join your roommates, or else those you've been talking to, or else the emptiest lounge. Your own replies and visits to somebody whose door is closed count for nothing in that, though theirs to you still count.
 - **Splitting.** A lounge splits in the same step that would take it past its limit. Groups stay whole, and each side gets at least a quarter of the people where groups allow. Within that, the server cuts as little recent conversation as it can find, and the smaller side moves. With up to 21 groups and single people it tries every split, and with more it uses a local search, which may miss the best. But if an allowed split would cut no conversation at all, it finds one.
 - **Visiting.** You and your connected roommates join your host. If that splits their lounge, you all stay on one side with the host and the host's connected roommates, whatever that cuts. The smaller side still moves, even if it's the host's, to the lowest number that was unused before the visit. Each visitor is moved once, straight to where they end up, and anyone else who's moved gets the cause `split`. A visit counts as one reply from you to the host, and binds you no further.
 - **Merging.** Two lounges merge if together they'd be at most three quarters full (7 people at a limit of 10), or if one has a single person and the other has a seat. Each must have been empty enough to merge for `--merge-after`.

@@ -187,7 +187,7 @@ pub fn Chat.arrive(
     @welcome(edit tx, name)
 
     var next = copy @seating.value
-    placement.admit(edit next, name, @ties, now)
+    placement.admit(edit next, name, @doors, @ties, now)
     @reseat(edit tx, next, :split, now)
   }
 

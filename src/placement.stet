@@ -1,11 +1,12 @@
 // Chooses the lounge that somebody joins, and splits it if that would take it past its limit.
+import ./doors { Doors }
 import ./partition { Crowd, Link }
 import ./protocol { Cause, Refusal }
 import ./seating { Group, Lounge, Seating, people_in }
 import ./ties { Ties }
 
 // A resident joins their roommates, or those that they've been talking to, or the emptiest lounge.
-pub fn admit(edit seating: Seating, name: Str, ties: Ties, now: MonotonicTime) {
+pub fn admit(edit seating: Seating, name: Str, doors: Doors, ties: Ties, now: MonotonicTime) {
   claim seating.is_present(name) and seating.joined_nobody(old seating)
   claim every other: Text {
     other == name or seating.is_present(other) == (old seating).is_present(other)
@@ -18,7 +19,7 @@ pub fn admit(edit seating: Seating, name: Str, ties: Ties, now: MonotonicTime) {
 
   with_roommates = seating.group_with(name).filter_map(roommate => seating.lounge_of(roommate))
   home = with_roommates.first()
-    else best_lounge(seating, Set.of([copy name]), seating.sizes(), ties, now)
+    else best_lounge(seating, Set.of([copy name]), seating.sizes(), ties, now, doors)
   annex = seating.arrive(name)
   if home is some(lounge) { _ = settle(edit seating, annex, lounge, ties, now) }
 }
@@ -61,20 +62,29 @@ pub fn visit(edit seating: Seating, visitor: Str, host: Str, ties: Ties, now: Mo
 }
 
 // Of the lounges whose sizes are given, returns the one that `party` talks with most. If that's a
-// tie, as it is for strangers, it returns the emptiest.
+// tie, as it is for strangers, it returns the emptiest. What the party said to somebody whose door
+// is closed in `doors` doesn't count. Only an arrival passes those.
 pub fn best_lounge(
   seating: Seating,
   party: Set<Text>,
   sizes: Map<Lounge, Int>,
   ties: Ties,
   now: MonotonicTime,
+  doors: Doors = Doors(),
 ) -> Lounge? {
   claim if result is some(lounge) { sizes.has(lounge) } else { sizes.is_empty() }
 
   var pulls = Map.of(sizes.keys(), lounge => (lounge, 0))
   for name in seating.everyone().difference(party) {
     if seating.lounge_of(name) is some(lounge) and pulls.has(lounge) {
-      for member in party { pulls[lounge] += ties.between(member, name, now) }
+      is_open = doors.door_of(name) is :open
+      for member in party {
+        pulls[lounge] += if is_open {
+          ties.between(member, name, now)
+        } else {
+          ties.strength(name, member, now)
+        }
+      }
     }
   }
 

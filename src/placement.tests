@@ -34,7 +34,7 @@ test "an arrival splits a full lounge where a search of every division would" (
 ) {
   names = List.filled_by(limit + 1, person => "r{person}")
   var seating = Seating(limit), ties = Ties(5m), now = Clock.monotonic()
-  for name in names[..limit] { admit(edit seating, name, ties, now) }
+  for name in names[..limit] { admit(edit seating, name, Doors(), ties, now) }
   for (first, second) in roommates.first_items(3) {
     (one, other) = (names[first % limit], names[second % limit])
     if not seating.are_together(one, other) { _ = unite(edit seating, one, other, ties, now) }
@@ -45,7 +45,7 @@ test "an arrival splits a full lounge where a search of every division would" (
     ties.record_reply(names[speaker % names.size], names[addressee % names.size], now)
   }
 
-  admit(edit seating, names[limit], ties, now)
+  admit(edit seating, names[limit], Doors(), ties, now)
   leavers = Set.of(names).difference(seating.members(Lounge(1)))
   expect seating.sizes().size == 2 and 2 * leavers.size <= names.size
   expect rank(names, leavers, ties, now)
@@ -62,7 +62,7 @@ test "a visit splits a lounge where a search of every division that keeps me wit
   names = List.filled_by(limit + 1 + extra_visitors % 3 % limit, person => "r{person}")
   (host, visitor) = (names[0], names[limit])
   var seating = Seating(limit), ties = Ties(5m), now = Clock.monotonic()
-  for name in names[..limit] { admit(edit seating, name, ties, now) }
+  for name in names[..limit] { admit(edit seating, name, Doors(), ties, now) }
   for (first, second) in roommates.first_items(3) {
     (one, other) = (names[first % limit], names[second % limit])
     if not seating.are_together(one, other) { _ = unite(edit seating, one, other, ties, now) }
@@ -94,7 +94,7 @@ test "a visit splits a lounge where a search of every division that keeps me wit
 test "a party of several groups is kept whole, though each is talking to someone else" {
   var seating = Seating(3), ties = Ties(5m)
   now = Clock.monotonic()
-  for name in ["ann", "bob"] { admit(edit seating, name, ties, now) }
+  for name in ["ann", "bob"] { admit(edit seating, name, Doors(), ties, now) }
   annex = seating.arrive("cat")
   seating.merge(seating.arrive("dan"), annex)
   ties.record_reply("cat", "ann", now)
@@ -108,7 +108,7 @@ test "a lounge of 200 in twenty separate conversations is split between them" {
   var seating = Seating(200), ties = Ties(5m), rng = random.new(1)
   var names = List.filled_by(200, person => "r{person}")
   now = Clock.monotonic()
-  for name in names { admit(edit seating, name, ties, now) }
+  for name in names { admit(edit seating, name, Doors(), ties, now) }
 
   rng.shuffle(edit names)
   for circle in names.chunks(10) {
@@ -119,6 +119,6 @@ test "a lounge of 200 in twenty separate conversations is split between them" {
     }
   }
 
-  admit(edit seating, "newcomer", ties, now)
+  admit(edit seating, "newcomer", Doors(), ties, now)
   expect rank(names + ["newcomer"], seating.members(Lounge(2)), ties, now) == (0, 0)
 }

@@ -74,7 +74,7 @@ pub fn Ties.between(self, one: Str, other: Str, now: MonotonicTime) -> Int {
   @strength(one, other, now) + @strength(other, one, now)
 }
 
-fn Ties.strength(self, speaker: Str, addressee: Str, now: MonotonicTime) -> Int {
+pub fn Ties.strength(self, speaker: Str, addressee: Str, now: MonotonicTime) -> Int {
   ties = @by_speaker.get(speaker) else return 0
   tie = ties.get(addressee) else return 0
   tie.strength_at(now, @half_life)
