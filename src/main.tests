@@ -993,6 +993,25 @@ test "a 33rd open request is refused, with a warning of what `alone` would do" {
   })
 }
 
+test "a request to somebody who has become my roommate no longer counts among my 32" {
+  with_server(["--limit", "40"], () => {
+    others = List.filled_by(32, i => "u{i}")
+    for other in others { _ = send(other, "hello {other}\n") }
+    connect(["bob", "yan", "zed", "ann"])
+    for other in others {
+      expect send("ann", "together {other}\n") == "asked ann {other}\n"
+    }
+
+    pair_up("bob", "u0")
+    _ = send("bob", "together ann\n")
+    expect send("ann", "together bob\n") == "asked bob ann\ngroup ann bob u0\n"
+    expect send("ann", "together zed\n") == "asked ann zed\n"
+    expect_refused("ann", "together yan", "too-many-requests")
+    expect send("u1", "together ann\n").ends_with("group ann bob u0 u1\n")
+    expect send("ann", "together yan\n") == "group ann bob u0 u1\nasked ann yan\n"
+  })
+}
+
 test "when two accept at once and only one fits, one is refused" {
   with_server(["--limit", "2"], () => {
     connect(["ann", "bob", "cat"])
