@@ -45,6 +45,10 @@ pub type Chat {
   claim every pub method except [ask_together] {
     @requests.opened_none(old @requests) and @seating.joined_nobody((old @seating).value)
   }
+  // No request is left open between roommates.
+  claim every pub method {
+    if not (old self).has_request_between_roommates() { not @has_request_between_roommates() }
+  }
   // Only `invite` opens an invitation, and only these others end one.
   claim every pub method except [invite] { @invitations.opened_none(old @invitations) }
   claim every pub method except [invite, leave, visit, set_door] {
@@ -71,6 +75,14 @@ spec fn Chat.kept_doors(self, before: Chat) -> Bool {
   every name: Text {
     if before.seating.knows(name) and @seating.knows(name) {
       @doors.door_of(name) == before.doors.door_of(name)
+    }
+  }
+}
+
+spec fn Chat.has_request_between_roommates(self) -> Bool {
+  any one: Text {
+    any other: Text {
+      one != other and @requests.has(one, other) and @seating.are_together(one, other)
     }
   }
 }
@@ -262,6 +274,15 @@ pub fn Chat.ask_together(edit self, edit tx: Tx, name: Str, other: Str, now: Mon
   claim @told_movers_first(old self, :together, Set())
     or @told_movers_first(old self, :split, Set())
   claim @requests.opened_only(old @requests, name, other)
+
+  // It ends no request unless its two people are now roommates.
+  claim every one: Text {
+    every asked: Text {
+      if (old @requests).has(one, asked) {
+        @requests.has(one, asked) or @seating.are_together(one, asked)
+      }
+    }
+  }
 
   // It takes both people's consent, and joins no groups but theirs.
   spec before = (old @seating).value

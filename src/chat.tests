@@ -235,7 +235,10 @@ fn World.ask(edit self, one: Text, other: Text) {
 
   @chat.ask_together(edit tx, one, other, @now)
   @asked.add((one, other))
-  if is_answer { @groups = regrouped }
+  if is_answer {
+    @groups = regrouped
+    @asked.retain(((asker, asked)) => not united.has(asker) or not united.has(asked))
+  }
 }
 
 fn World.connected_with(self, name: Str) -> Set<Text> {
@@ -361,6 +364,8 @@ fn World.expect_rules(self) {
   known = roommates_in(@groups).union(Set.of(@views.keys()))
   expect seating.known_count(@chat.seating.value) == known.size + @strangers
   expect name_keys.holders(@chat.keys) == known and doors.holders(@chat.doors) == @closed
+  expect requests.open_pairs(@chat.requests) == @asked
+  expect requests.open_pairs(@chat.invitations) == @invited
   expect sessions.kept_count(@chat.sessions) == @views.size + @replaced.size
   for name, view in @views {
     expect @chat.is_current(@sessions[name])

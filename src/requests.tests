@@ -1,3 +1,12 @@
+pub fn open_pairs(requests: Requests) -> Set<(Text, Text)> {
+  var pairs = Set<(Text, Text)>()
+  requests.by_asker.each((asker, open) => {
+    for asked in open { pairs.add((asker, asked)) }
+  })
+
+  pairs
+}
+
 test "an asker's quota counts only the requests that are open" {
   var requests = Requests()
   for i in 0..max_open_per_asker { expect requests.add("eve", "r{i}") }
