@@ -319,9 +319,10 @@ pub fn Chat.ask_together(edit self, edit tx: Tx, name: Str, other: Str, now: Mon
 
   var next = copy @seating.value
   cause = placement.unite(edit next, name, other, @ties, now)
-  @requests.remove(other, name)
+  group = next.group_with(name)
+  @requests.forget_among(group)
   @reseat(edit tx, next, cause, now)
-  @announce_group(edit tx, @seating.group_with(name))
+  @announce_group(edit tx, group)
 }
 
 pub fn Chat.leave_group(edit self, edit tx: Tx, name: Str, now: MonotonicTime) {

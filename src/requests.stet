@@ -40,6 +40,7 @@ pub spec fn Requests.has_none_about(self, name: Str) -> Bool {
 pub fn Requests.add(edit self, asker: Str, asked: Str) -> Bool fails Refusal {
   claim @opened_only(old self, asker, asked)
   claim if succeeds { @has(asker, asked) }
+  claim (old self).opened_none(self)  // It ends none.
 
   if @has(asker, asked) { return false }
   edit open = @by_asker.get_or_insert(asker, Set())
@@ -51,6 +52,27 @@ pub fn Requests.remove(edit self, asker: Str, asked: Str) {
   claim @opened_none(old self) and not @has(asker, asked)
 
   if edit @by_asker.get_to_edit(asker) is some(open) { open.swap_remove(asked) }
+}
+
+// Drops every request from one of `names` to another.
+pub fn Requests.forget_among(edit self, names: Set<Text>) {
+  claim every one: Text {
+    every other: Text {
+      @has(one, other) == ((old self).has(one, other) and not (names.has(one) and names.has(other)))
+    }
+  }
+
+  for name in names {
+    invariant every one: Text {
+      every other: Text {
+        @has(one, other)
+          == ((old self).has(one, other)
+            and not (names.has(one) and not _rest.has(one) and names.has(other)))
+      }
+    }
+
+    if edit @by_asker.get_to_edit(name) is some(open) { open.retain(asked => not names.has(asked)) }
+  }
 }
 
 // Drops every request from `asker`.

@@ -174,6 +174,8 @@ fn Seating.roommate_count(self) -> Size {
 
 // Returns everyone in a resident's group, present or not.
 pub fn Seating.group_with(self, name: Str) -> Set<Text> {
+  claim every other: Text { result.has(other) == @are_together(name, other) }
+
   group = @group_of(name)
   Set.of(@residents.filter((_, one) => one.group == group).keys())
 }
