@@ -720,6 +720,30 @@ test "my key replaces my connection, and nobody else hears of it" {
   })
 }
 
+test "a key may look like a version of HTTP" {
+  key = each("HTTP/1.0", "HTTP/1.1", "HTTP/2.0")
+  with_server([], () => {
+    expect send("ann", "hello ann {key}\n") == "welcome ann\nlounge 1 ann\n"
+    expect refusal_of("hello ann HTTP/0.9") == "error name-taken"
+    expect send("ann-2", "hello ann {key}\r\n") == "welcome ann\nlounge 1 ann\n"
+    expect last_words("ann") == "bye replaced\n"
+  })
+}
+
+// A web page chooses the method, the path and the body of what its visitor's browser sends.
+test "an HTTP request is closed at its first line, and none of the rest is carried out" {
+  method = each("POST", "GET", "hello")
+  target = each("/", "*", "/ann", "http://ann/", "ann:80", "/{"a".repeat(2000)}")
+  with_server([], () => {
+    connect(["ann"])
+    request = "{method} {target} HTTP/1.1\r\n\r\nhello eve\nsay hi\n"
+    reply = write_bytes("browser", request, 1s)
+    expect reply.is_closed() and receive("ann") == ""
+    lines = reply.bytes().utf8_lossy().lines().map(line => copy line)
+    expect lines.size <= 1 and lines.all(line => line.starts_with("error "))
+  })
+}
+
 test "any other hello under a connected name is refused, and its holder hears nothing" {
   with_keys(() => {
     for hello in ["ann", "ann Ann-secret", "ann cat-secret", "bob", "bob ann-secret"] {
