@@ -673,6 +673,26 @@ test "a key is 8 to 64 printable ASCII characters without spaces" {
   })
 }
 
+// Words that begin or end a first line in other protocols.
+const protocol_words = [
+  "HTTP/1.1", "HTTP/2.0", "RTSP/1.0", "SIP/2.0", "SSH-2.0-", "GET", "PROXY", "/",
+]
+
+test "every good key is let in, whatever else its hello looks like" (seed: u64) {
+  with_server([], () => {
+    var rng = random.new(seed), key = ""
+    while key.size < 8 or (key.size < 56 and rng.below(3) == 0) {
+      if rng.below(4) == 0 {
+        key.push_char(Char(u8(0x21 + rng.below(94))))
+      } else {
+        key.add(protocol_words[rng.below(protocol_words.size)])
+      }
+    }
+
+    expect send("ann", "hello ann {key}\n") == "welcome ann\nlounge 1 ann\n"
+  })
+}
+
 test "a name is free once its holder is neither connected nor in a group" {
   with_server([], () => {
     pair_up_and_lose_bob("hello bob Secret-12")
