@@ -16,6 +16,9 @@ pub const options: listener.Options = listener.Options {
   memory_per_connection: 256 << 10,
   read_timeout: 60s,
   shutdown_timeout: 4s,
+  // Otherwise the listener takes `hello ann HTTP/1.1` for a request. A real one is still closed,
+  // as any bad first line is, since no request's target is a name.
+  http: true,
   limits: tasks.Limits { cpu: :per_slice(10s), memory: 16 << 20 },
 }
 
