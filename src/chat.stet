@@ -542,7 +542,16 @@ fn Chat.lounge_of(self, name: Str) -> Lounge {
   @seating.lounge_of(name) else panic("everyone who is connected is in a lounge")
 }
 
-pub fn Chat.is_caught_up(self) -> Bool { @outboxes.are_caught_up() }
+// Whether nobody in `name`'s lounge has an overdue outbox.
+pub fn Chat.is_caught_up_around(self, name: Str) -> Bool {
+  claim result == every other: Text {
+    @seating.lounge_of(other) != @seating.lounge_of(name)
+      or @outboxes.waiting(other).size <= 262_144
+  }
+
+  lounge = @seating.lounge_of(name)
+  not @outboxes.any_overdue(other => @seating.lounge_of(other) == lounge)
+}
 
 pub fn Chat.has_output(self, name: Str) -> Bool { @outboxes.has_output(name) }
 

@@ -53,10 +53,8 @@ pub fn Outboxes.close(edit self, name: Str) {
   @overdue.remove(name)
 }
 
-pub fn Outboxes.are_caught_up(self) -> Bool {
-  claim result == every name: Text { @waiting(name).size <= 262_144 }
-
-  not @overdue.any((_, _) => true)
+pub fn Outboxes.any_overdue(self, is_among: fn(Text) -> Bool) -> Bool {
+  @overdue.any((name, _) => is_among(name))
 }
 
 pub fn Outboxes.has_output(self, name: Str) -> Bool {

@@ -1,12 +1,13 @@
-test "the server is behind until every overdue outbox has been drained or closed" {
+test "an outbox is overdue until it's drained or closed" {
   var outboxes = Outboxes(), tx = Tx.for_test()
   names = Set.of<Text>(["ann", "bob"])
   for name in names { outboxes.open(name) }
   outboxes.send_to_all(edit tx, names, Frozen.of("a".repeat(overdue_bytes)))
-  expect outboxes.are_caught_up()
+  expect not outboxes.any_overdue(_ => true)
 
   outboxes.send_to_all(edit tx, names, Frozen.of("b"))
-  expect outboxes.drain("ann").text.size == overdue_bytes + 1 and not outboxes.are_caught_up()
+  expect outboxes.drain("ann").text.size == overdue_bytes + 1
+  expect not outboxes.any_overdue(name => name == "ann") and outboxes.any_overdue(_ => true)
   outboxes.close("bob")
-  expect outboxes.are_caught_up()
+  expect not outboxes.any_overdue(_ => true)
 }

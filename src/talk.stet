@@ -50,8 +50,6 @@ pub fn handle_connection(edit connection: Connection) fails EndReason {
     pause(edit connection, delay, tasks.Notify.new(), () => false)
   }
 
-  while not is_caught_up() { give_way() }
-
   // A bad first line closes the connection, since the client may be speaking some other protocol.
   presence = arrive(hello, allowance) catch refusal {
     _ = take allowance
@@ -120,7 +118,7 @@ fn converse(
 
   claim take_output.calls.size == Backlog.send.calls.size
 
-  var waiting: Line? = none, is_skipping = false
+  var waiting: Input? = none, is_skipping = false
   loop {
     output = take_output(session)
     is_reading = backlog.send(edit connection, output.text)
@@ -133,17 +131,17 @@ fn converse(
     connection.mark_idle()
 
     // A line is read before it waits its turn, so that a client who has hung up is noticed at once.
-    line = waiting.take()
-      else next_line(edit connection, session, backlog, edit is_skipping)
+    input = waiting.take()
+      else next_line(edit connection, session, backlog, edit is_skipping).map(interpret)
       else continue
-    if not is_caught_up() {
-      waiting = line
+    if not is_caught_up_for(session, input) {
+      waiting = input
       give_way()
       continue
     }
 
     if allowance.try_spend() is :wait(delay) {
-      waiting = line
+      waiting = input
       pause(
         edit connection,
         delay,
@@ -153,16 +151,21 @@ fn converse(
       continue
     }
 
-    {
-      :whole(bytes) = line else fail Refusal.too_long
-      if bytes.trim().is_empty() { continue }
-      command = protocol.parse_command(bytes)
-      if command is :quit { return }
-      run(session, command)
-    } catch refusal {
-      refuse(session, refusal)
+    match input {
+      :blank => {}
+      :bad(refusal) => refuse(session, refusal)
+      :command(:quit) => return
+      :command(command) => run(session, command) catch refusal { refuse(session, refusal) }
     }
   }
+}
+
+type Input = command(Command) | bad(Refusal) | blank
+
+fn interpret(line: Line) -> Input {
+  :whole(bytes) = line else return :bad(:too_long)
+  if bytes.trim().is_empty() { return :blank }
+  :command(protocol.parse_command(bytes) catch refusal { return :bad(refusal) })
 }
 
 // Takes no line for a while, or until `is_done`. It fails as soon as the connection is reset, so
@@ -230,10 +233,18 @@ fn take_output(session: Session) -> Output {
     else Output { was_replaced: true }
 }
 
-// No line is carried out while the server is behind with anybody's outbox, or it could come to
-// offer a prompt reader more at once than any socket takes. Nobody waits for a slow reader, whose
-// task goes on emptying their outbox into its backlog.
-fn is_caught_up() -> Bool { shared_state.read(Shared, chat => chat.is_caught_up()) }
+// A line isn't carried out while the server is behind in a lounge that it may add to, or the server
+// could come to offer a prompt reader more at once than any socket takes. Nobody waits for a slow
+// reader, whose task goes on emptying their outbox into its backlog. Arriving and leaving don't
+// wait at all, since they add little but a name.
+fn is_caught_up_for(session: Session, input: Input) -> Bool {
+  shared_state.read(Shared, chat => {
+    chat.is_caught_up_around(session.name) and match input {
+      :command(:together(other) | :visit(other) | :invite(other)) => chat.is_caught_up_around(other)
+      else => true
+    }
+  })
+}
 
 // Whether there's anything to send, or the connection has been replaced.
 fn has_news(session: Session, backlog: Backlog) -> Bool {
