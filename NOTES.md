@@ -1,7 +1,7 @@
 # Notes
 
 ## Open questions
-None.
+- Should a closed door count in the split that an arrival causes? Rule 16 says that nobody's own replies decide where they arrive, but splits are to use the whole record. Today the door counts in choosing the lounge. If that's mine for another reason and it's full, their replies to me can still put them on my side of the split.
 
 ## Rules that always hold
 1. While I'm connected, I'm in exactly one lounge.
@@ -17,6 +17,9 @@ None.
 11. While my door is closed, nobody outside my lounge succeeds with `where` or `visit` on me unless they hold my open invitation.
 12. Only the key that I gave replaces my connection.
 13. Replacing my connection moves nobody, and nobody else hears of it.
+14. If I read what I'm sent as it comes, I'm never dropped as too slow.
+15. Once I've been dropped, nobody goes on seeing me in the lounge.
+16. While my door is closed, nobody's own replies or visits to me decide where they arrive.
 
 ## Other rules
 - A group can't be larger than a lounge, counting its absent members. The request that would make it so is refused.
@@ -35,10 +38,11 @@ None.
 - An emptied lounge joins the one that it has talked with most, or else the emptiest. Lounge numbers are used again.
 - Capitals in a name are read as lower case.
 - Whatever follows a good name in a hello is judged as a key, so a control character there gets `bad-key` and not `bad-text`. Spaces around a key are ignored.
-- What was queued for a replaced connection is sent there, before `bye replaced`, and never to the new one. If it had fallen 1 MiB behind, its goodbye is still `bye replaced`, and the new one starts afresh.
+- What was queued for a replaced connection is sent there, before `bye replaced`, and never to the new one.
 - A replaced connection's lines that haven't been carried out are dropped, even a `quit`.
 - The reply record goes by name, so whoever takes a free name also gets its ties.
-- A client's line has at most 1,024 bytes, and no control characters, which include tabs and the marks that set the direction of text. A bad first line closes the connection. After that a bad line is only refused, and a blank one is ignored.
+- A client's line has at most 1,024 bytes, and no control characters, which include tabs and the marks that set the direction of text. A bad first line gets an `error` and closes the connection, even if it's HTTP or TLS. After that a bad line is only refused, and a blank one is ignored.
 - A line that's blank or refused counts as one toward the pace, however long it is. A connection that never finishes a first line takes no allowance.
-- A resident is dropped if they fall 1 MiB behind, take nothing that's waiting for a minute, or stop for a minute in the middle of a line. They may listen in silence for as long as they like, but a new connection has a minute to say hello.
-- At most 2,000 connections are open at once. A replaced one counts until it's closed, which takes up to a minute if it has stopped reading.
+- Besides falling 1 MiB behind, a resident is dropped if they take nothing that's waiting for a minute, or stop for a minute in the middle of a line. They may listen in silence for as long as they like, but a new connection has a minute to say hello.
+- While a resident's connection takes nothing that's waiting, their own lines wait too.
+- At most 2,000 connections are open at once. A replaced or dropped one counts until it's closed, which takes up to a minute if it has stopped reading.

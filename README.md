@@ -34,7 +34,7 @@ Lines are UTF-8, and end with LF or CR LF.
 | `hello NAME`, `hello NAME KEY` | Begin. A name is 1 to 24 of `a-z`, `0-9`, `_` and `-`. A key is 8 to 64 printable ASCII characters without spaces, and its capitals matter |
 | `say TEXT` | Speak to your lounge |
 | `reply NAME TEXT` | Do the same in answer to somebody there, which helps to keep you with them |
-| `together NAME` | Ask to stay together. Once they ask you too, your groups become one |
+| `together NAME` | Ask to stay together. Once they ask you too, your groups become one, and any other requests within the new group end without notice |
 | `alone` | Leave your group, and drop the requests from and to you |
 | `where NAME` | Find somebody's lounge, or your own |
 | `visit NAME` | Go to their lounge, with your connected roommates |
@@ -89,12 +89,20 @@ Only the sender hears of a refusal, which is the first of these that applies:
 ## The pace
 Each connection has an allowance of 20 lines, which refills at five a second. When it's empty, lines wait their turn. A connection that ends leaves behind what remains of its allowance, which goes on refilling and is dropped once full. When a connection's first line comes, it takes over the emptiest allowance left behind, or a full one if there's none, whatever its name or address. That first line counts too, accepted or refused, so a newcomer may wait up to a fifth of a second. If that line replaces your connection, the two then trade allowances, so you go on with the one that you had.
 
+## Falling behind
+You're dropped as too slow when your connection leaves over 1 MiB of what it has been offered. What the server hasn't yet got round to sending never counts: a burst's lines wait for the server to catch up, so they may take longer to deliver. Nobody waits for a slow reader.
+
+If you're dropped you leave at once, just as if you had disconnected, and no more of your lines are carried out. You're still sent all that was accepted while you were in the lounge, and then `bye too-slow`, unless you take nothing for a minute. Your next hello is an ordinary arrival.
+
 ## Limits
 - A name without a key is anybody's while its holder is away, and so is their place in their group.
 - Keys travel unencrypted, and whoever has yours can replace your connection.
+- Wrong keys aren't limited, since that would let a stranger lock you out. So a key should be long and random.
 - What was sent to a connection that had died isn't sent again to its replacement.
 - While 2,000 connections are open, a new one gets `bye full`, even if it would have replaced one of them.
 - At most 10,000 people may be in groups of two or more, connected or not. A group is never forgotten to make room, so somebody who fills those places blocks new groups.
+- Groups don't expire. A stranger can keep a free name by putting it in one, and absent roommates can't be removed, except by the rest sending `alone` and starting again.
+- A closed door doesn't stop requests to stay together.
 - A visit to a full lounge splits it, whatever the doors of the others there, so one resident can have many moved.
 - Many connections at once get an allowance each. A newcomer who takes over a flooder's allowance also leaves the flooder a full one.
 - A connection whose lines are still waiting hasn't ended, even if its client has hung up. So a flooder who hangs up without waiting for answers counts as many connections at once.
@@ -107,20 +115,19 @@ Each rule here is proved, apart from what follows "Only tested". Lines for you w
 - **Roommates.** Those who are connected share a lounge. Connected or not, they stay in each other's group until one of them sends `alone`, which takes only its sender out.
 - **Keys.** An absent roommate's name is given to just those who bring the key that the roommate came with, or none if they had none. No command changes that key meanwhile, and a refused arrival changes nothing. Only tested: that your name is freed and your key forgotten once you're neither connected nor in a group.
 - **Replacing a connection.** While you're connected, a hello under your name is accepted just when you gave a key and it brings that key. That moves nobody, tells nobody else, and changes no key, group, door, request or invitation. Your whole queue is set aside for the old connection. Only tested: what each connection is then sent, and that the server tells the old one from the new, so that the old one can no longer speak for you or take you out when it ends.
-- **Consent.** Two groups become one only when a member of each has sent `together` to the other, and the first request is still open. That's enough, if both are connected, a lounge could hold everyone and there are places for them among the 10,000 roommates. Nobody can open a request for somebody else, and leaving or `alone` drops those from and to you. Only tested: that there are never more than 10,000 roommates.
+- **Consent.** Two groups become one only when a member of each has sent `together` to the other, and the first request is still open. That's enough, if both are connected, a lounge could hold everyone and there are places for them among the 10,000 roommates. Nobody can open a request for somebody else, and leaving or `alone` drops those from and to you. No request stays open between roommates, and `together` ends no other. Only tested: that there are never more than 10,000 roommates.
 - **Visits.** A visit is accepted just when the host is connected in another lounge, their door lets you in, and a lounge could hold you both and your connected roommates. It ends with you and your host in one lounge, even if it takes a split, and changes no group. A refused one changes nothing. Only tested: which refusal is given, which side moves and to what number, that nobody else moves, and that the visit counts as a reply.
-- **Doors.** While your door is closed, nobody outside your lounge succeeds with `where` or `visit` on you unless they hold your open invitation. They can still be seated with you by reconnecting. Everyone else's `where` gives your true lounge while you're connected. Only your own `door` command changes your door while you're connected or in a group. Only tested: that it starts open, and is forgotten with your key.
+- **Doors.** While your door is closed, nobody outside your lounge succeeds with `where` or `visit` on you unless they hold your open invitation. Everyone else's `where` gives your true lounge while you're connected. Only your own `door` command changes your door while you're connected or in a group. Only tested: that it starts open and is forgotten with your key, and that while it's closed nobody's own replies or visits to you choose the lounge that they arrive in.
 - **Invitations.** Only your own `invite` opens an invitation from you, and only for the guest that you name. It ends with their accepted visit, when either of you leaves, or when you send `door closed`. Only tested: that nothing else ends it, and the limit of 32.
 - **Messages.** An accepted message is added once to the end of the queue of everyone then in the speaker's lounge, and to nobody else's.
 - **Queues.** No command removes or reorders what's in your queue, except that replacing your connection sets it aside. While you're in the chat, what's taken from it is handed to your connection once and in order. Only tested: that it's taken at all, that the rest is sent when you leave, and that it reaches the network.
+- **Slow readers.** You're never sent `bye too-slow` unless your own connection was offered over 1 MiB more than it took. No line is left out of your queue for lack of room. Only tested: that a burst waits for the server to catch up, so that a prompt reader isn't offered that much at once; and that somebody who does fall behind is dropped at once, which bounds what's kept for them.
 - **Moves.** Whichever command moves you, the first line that it queues for you is `moved`, with your old and new lounges. So it comes after all that you were sent in the old lounge, and before anything from the new one. It names the right cause for an arrival, a merge and a visit. Only tested: the cause when groups unite.
 - **Merging.** A round of merges joins only pairs that the rule under "Who goes where" allows, and goes on until no such pair is left. Only tested: that a round is run and takes effect every second, which lounges have waited long enough for it, and which partner is chosen.
 - **Allowances.** A connection's allowance is left behind just as it stands. A newcomer's has no more whole lines than any left behind that's still refilling. Nobody's arrival, line or leaving changes another connection's, except that a trade exchanges two as they stand. Only tested: that only a replaced connection and its replacement trade, that each line waits its turn, that every ending leaves its allowance behind, and that it stays there until it's taken or full.
 
-The rules about messages and moves have one exception. A line that would take your queue past 1 MiB isn't queued, and nor is any later one, so you're dropped and never see a gap. It isn't proved that this happens only to slow readers, and in a very large, busy lounge it has happened to prompt ones (see REVIEWS.md).
-
 The proofs are about commands that finish. Overflows, indexes and a few lookups are checked at run time, and a failed check would undo that command and end its connection, or skip that round of merges. The proofs also rely on Stet's `shared_state` to commit each command whole, one at a time.
 
-Also only tested: that each line, including a hello and its key, is read correctly and runs the right command under its sender's name; that `moved` goes to nobody who stayed, beyond the step that sends it; the other notices; which lounge you arrive in; fading; timeouts; and that a new line doesn't copy a stalled reader's backlog.
+Also only tested: that each line, including a hello and its key, is read correctly and runs the right command under its sender's name; that `moved` goes to nobody who stayed, beyond the step that sends it; the other notices; which lounge you arrive in; fading; timeouts; and that a new line doesn't copy those already in a queue.
 
-The tests include races on a simulated network, random histories checked against what residents were told, small splits checked against a search of every division, large ones against crowds whose best split is known, and, on the built server, 2,000 residents arriving or visiting at once, 1,000 replacing their connections at once and 10,000 roommates.
+The tests include races on a simulated network, random histories checked against what residents were told, small splits checked against a search of every division, large ones against crowds whose best split is known, and, on the built server, 2,000 residents arriving or visiting at once, 1,000 replacing their connections at once, bursts of up to 9,500 messages in a lounge of 500, and 10,000 roommates.
