@@ -1,6 +1,6 @@
 # Lounges
 
-A chat server that divides a crowded lounge along its conversations and joins quiet lounges together, keeping people with those they talk to. Friends can find and visit each other. It keeps everything in memory, and has no accounts or encryption.
+A chat server that divides a crowded lounge along its conversations and joins quiet lounges together, keeping people with those they talk to. Friends can find and visit each other. It keeps everything in memory, so nothing survives a restart. It has no accounts or encryption.
 
     stet build
     tmp/main --listen 127.0.0.1:7000 --limit 4
@@ -103,6 +103,7 @@ If you're dropped you leave at once, just as if you had disconnected, and no mor
 - At most 10,000 people may be in groups of two or more, connected or not. A group is never forgotten to make room, so somebody who fills those places blocks new groups.
 - Groups don't expire. A stranger can keep a free name by putting it in one, and absent roommates can't be removed, except by the rest sending `alone` and starting again.
 - A closed door doesn't stop requests to stay together.
+- A closed door counts in choosing the lounge that somebody arrives in, and not in a split that their arrival causes. So if they're sent to your lounge for another reason and it's full, their own replies to you can still put them on your side of the split.
 - A visit to a full lounge splits it, whatever the doors of the others there, so one resident can have many moved.
 - Many connections at once get an allowance each. A newcomer who takes over a flooder's allowance also leaves the flooder a full one.
 - A connection whose lines are still waiting hasn't ended, even if its client has hung up. So a flooder who hangs up without waiting for answers counts as many connections at once.
