@@ -4,31 +4,16 @@ import net
 import random
 import tasks
 import server/scenarios { checkpoint, close, send_sigterm, wait, write_bytes, write_bytes_until }
+import ./scenes/helpers {
+  anns_hello, connect, discard_output, exchange_replies, expect_heard, expect_refused, fill_backlog,
+  five, last_words, pair_up, pair_up_and_lose_bob, receive, refusal_of, send, three, with_keys,
+  with_two_lounges,
+}
 
 with scenarios
 
-fn with_server(flags: [Str], scenario: fn()) {
+pub fn with_server(flags: [Str], scenario: fn()) {
   scenarios.run(main, settings: ["--listen", "127.0.0.1:8090"] + flags, scenario)
-}
-
-// Sends text on the named connection, which stays open, and returns what arrives within a second.
-fn send(connection: Str, text: Str) -> Text {
-  write_bytes(connection, text, 1s).bytes().utf8_lossy()
-}
-
-fn receive(connection: Str) -> Text { send(connection, "") }
-
-// Connects each resident under their own name, and discards what they're told of the arrivals.
-fn connect(names: [Str]) {
-  for name in names {
-    expect send(name, "hello {name}\n").starts_with("welcome {name}\n")
-  }
-
-  discard_output(names)
-}
-
-fn discard_output(names: [Str]) {
-  for name in names { _ = write_bytes(name, "", 10ms) }
 }
 
 test "a message reaches the speaker and the listeners, but not someone who comes later" {
@@ -173,13 +158,6 @@ test "a reply is refused unless its addressee would hear it" {
   })
 }
 
-// Has the first of each pair reply to the second.
-fn exchange_replies(pairs: [(Str, Str)]) {
-  for (speaker, addressee) in pairs {
-    expect send(speaker, "reply {addressee} hi\n").ends_with("replied {speaker} {addressee} hi\n")
-  }
-}
-
 test "a crowded lounge splits between its conversations, and everyone is told" {
   with_server(["--limit", "5"], () => {
     names = ["ann", "bob", "cat", "dan", "eve"]
@@ -265,11 +243,6 @@ test "lounges that have emptied merge after a while, and everyone is told" {
   })
 }
 
-fn pair_up(one: Str, other: Str) {
-  expect send(one, "together {other}\n").ends_with("asked {one} {other}\n")
-  expect send(other, "together {one}\n").contains("\ngroup ")
-}
-
 test "roommates stay together through a split, though each is talking to someone else" {
   with_server(["--limit", "4"], () => {
     connect(["ann", "bob", "cat", "dan"])
@@ -329,29 +302,6 @@ test "whoever leaves a group leaves the rest of it together" {
     expect send("ann", "alone\n") == "group ann\n"
     for name in ["bob", "cat"] { expect receive(name) == "group bob cat\n" }
   })
-}
-
-const five = ["ann", "bob", "cat", "dan", "eve"]
-
-// Starts with Ann, Bob and Cat in lounge 1, and Dan and Eve in lounge 2.
-fn with_two_lounges(scenario: fn()) {
-  with_server(["--limit", "4", "--merge-after", "1h"], () => {
-    connect(five[..4])
-    exchange_replies([("ann", "bob"), ("bob", "cat")])
-    expect send("eve", "hello eve\n") == "welcome eve\nlounge 2 dan eve\n"
-    discard_output(five)
-    scenario()
-  })
-}
-
-// The refusal has to be all that the sender gets.
-fn expect_refused(name: Str, line: Str, code: Str) {
-  answer = send(name, "{line}\n")
-  expect answer.starts_with("error {code} ") and answer.count("\n") == 1
-}
-
-fn expect_heard(names: [Str], text: Str) {
-  for name in names { expect receive(name) == text }
 }
 
 test "`where` gives the lounge of anybody who is connected, and only the asker hears" {
@@ -606,23 +556,6 @@ test "a 33rd open invitation is refused, and requests to stay together are count
   })
 }
 
-// Returns the first two words of the answer to a first line, which has to close the connection.
-fn refusal_of(hello: Str) -> Text {
-  reply = write_bytes("stranger", "{hello}\n", 1s)
-  expect reply.is_closed()
-  close("stranger")
-  reply.bytes().utf8_lossy().words().list().first_items(2).join(" ")
-}
-
-// Ann and Bob form a group, and Bob quits.
-fn pair_up_and_lose_bob(bobs_hello: Str) {
-  expect send("bob", "{bobs_hello}\n").starts_with("welcome bob\n")
-  connect(["ann"])
-  pair_up("ann", "bob")
-  expect send("bob", "quit\n") == "bye quit\n"
-  expect receive("ann") == "group ann bob\nleft bob\n"
-}
-
 test "an absent roommate's name is kept for whoever has their key" {
   with_server([], () => {
     pair_up_and_lose_bob("hello bob Secret-12")
@@ -701,28 +634,6 @@ test "a name is free once its holder is neither connected nor in a group" {
     expect send("bob-2", "quit\n") == "bye quit\n"
     expect send("bob-3", "hello bob\n") == "welcome bob\nlounge 1 ann bob\n"
   })
-}
-
-const three = ["ann", "bob", "cat"]
-const anns_hello = "hello ann ann-secret\n"
-
-// Starts with Ann, Bob and Cat in lounge 1. Bob gave no key.
-fn with_keys(scenario: fn()) {
-  with_server(["--limit", "4", "--merge-after", "1h"], () => {
-    for at, hello in [anns_hello, "hello bob\n", "hello cat cat-secret\n"] {
-      expect send(three[at], hello).starts_with("welcome {three[at]}\n")
-    }
-
-    discard_output(three)
-    scenario()
-  })
-}
-
-// Returns all that the connection has yet to read. The server has to close it.
-fn last_words(connection: Str) -> Text {
-  reply = write_bytes_until(connection, "", 5s, so_far => so_far.is_closed())
-  expect reply.is_closed()
-  reply.bytes().utf8_lossy()
 }
 
 test "my key replaces my connection, and nobody else hears of it" {
@@ -841,18 +752,6 @@ test "a connection that's partway through a line is replaced at once" {
     wait(3m)
     expect_heard(["ann-2", "bob", "cat"], "")
   })
-}
-
-// Has newcomers say about 19 KB each, and returns all that their lounge is sent.
-fn fill_backlog(speakers: Int) -> Text {
-  text = "a".repeat(1000)
-  var posted = ""
-  for i in 0..speakers {
-    _ = send("r{i}", "hello r{i}\n{"say {text}\n".repeat(19)}")
-    posted.add("joined r{i}\n{"said r{i} {text}\n".repeat(19)}")
-  }
-
-  posted
 }
 
 test "a connection that has stalled doesn't hold up its replacement, and keeps its own backlog" {

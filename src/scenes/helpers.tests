@@ -1,0 +1,114 @@
+// What the scenes in this folder share. A scene runs the real main on a simulated network and
+// clock, so a wait takes no time and a race can be repeated. Each connection goes by a name, which
+// is usually its resident's.
+import server/scenarios { close, write_bytes, write_bytes_until }
+import ../main { with_server }
+
+with scenarios
+
+// Sends text on the named connection, which stays open, and returns what arrives within a second.
+pub fn send(connection: Str, text: Str) -> Text {
+  write_bytes(connection, text, 1s).bytes().utf8_lossy()
+}
+
+pub fn receive(connection: Str) -> Text { send(connection, "") }
+
+pub fn discard_output(names: [Str]) {
+  for name in names { _ = write_bytes(name, "", 10ms) }
+}
+
+// Returns all that the connection has yet to read. The server has to close it.
+pub fn last_words(connection: Str) -> Text {
+  reply = write_bytes_until(connection, "", 5s, so_far => so_far.is_closed())
+  expect reply.is_closed()
+  reply.bytes().utf8_lossy()
+}
+
+// Returns the first two words of the answer to a first line, which has to close the connection.
+pub fn refusal_of(hello: Str) -> Text {
+  reply = write_bytes("stranger", "{hello}\n", 1s)
+  expect reply.is_closed()
+  close("stranger")
+  reply.bytes().utf8_lossy().words().list().first_items(2).join(" ")
+}
+
+// The refusal has to be all that the sender gets.
+pub fn expect_refused(name: Str, line: Str, code: Str) {
+  answer = send(name, "{line}\n")
+  expect answer.starts_with("error {code} ") and answer.count("\n") == 1
+}
+
+pub fn expect_heard(names: [Str], text: Str) {
+  for name in names { expect receive(name) == text }
+}
+
+// Connects each resident under their own name, and discards what they're told of the arrivals.
+pub fn connect(names: [Str]) {
+  for name in names {
+    expect send(name, "hello {name}\n").starts_with("welcome {name}\n")
+  }
+
+  discard_output(names)
+}
+
+// Has the first of each pair reply to the second.
+pub fn exchange_replies(pairs: [(Str, Str)]) {
+  for (speaker, addressee) in pairs {
+    expect send(speaker, "reply {addressee} hi\n").ends_with("replied {speaker} {addressee} hi\n")
+  }
+}
+
+pub fn pair_up(one: Str, other: Str) {
+  expect send(one, "together {other}\n").ends_with("asked {one} {other}\n")
+  expect send(other, "together {one}\n").contains("\ngroup ")
+}
+
+// Ann and Bob form a group, and Bob quits.
+pub fn pair_up_and_lose_bob(bobs_hello: Str) {
+  expect send("bob", "{bobs_hello}\n").starts_with("welcome bob\n")
+  connect(["ann"])
+  pair_up("ann", "bob")
+  expect send("bob", "quit\n") == "bye quit\n"
+  expect receive("ann") == "group ann bob\nleft bob\n"
+}
+
+// Has newcomers say about 19 KB each, and returns all that their lounge is sent.
+pub fn fill_backlog(speakers: Int) -> Text {
+  text = "a".repeat(1000)
+  var posted = ""
+  for i in 0..speakers {
+    _ = send("r{i}", "hello r{i}\n{"say {text}\n".repeat(19)}")
+    posted.add("joined r{i}\n{"said r{i} {text}\n".repeat(19)}")
+  }
+
+  posted
+}
+
+pub const five = ["ann", "bob", "cat", "dan", "eve"]
+
+// Starts with Ann, Bob and Cat in lounge 1, and Dan and Eve in lounge 2.
+pub fn with_two_lounges(scenario: fn()) {
+  with_server(["--limit", "4", "--merge-after", "1h"], () => {
+    connect(five[..4])
+    exchange_replies([("ann", "bob"), ("bob", "cat")])
+    expect send("eve", "hello eve\n") == "welcome eve\nlounge 2 dan eve\n"
+    discard_output(five)
+    scenario()
+  })
+}
+
+pub const three = ["ann", "bob", "cat"]
+
+pub const anns_hello = "hello ann ann-secret\n"
+
+// Starts with Ann, Bob and Cat in lounge 1. Bob gave no key.
+pub fn with_keys(scenario: fn()) {
+  with_server(["--limit", "4", "--merge-after", "1h"], () => {
+    for at, hello in [anns_hello, "hello bob\n", "hello cat cat-secret\n"] {
+      expect send(three[at], hello).starts_with("welcome {three[at]}\n")
+    }
+
+    discard_output(three)
+    scenario()
+  })
+}
