@@ -3,11 +3,11 @@
 import net
 import random
 import tasks
-import server/scenarios { checkpoint, close, send_sigterm, wait, write_bytes, write_bytes_until }
+import server/scenarios { checkpoint, close, send_sigterm, wait, write_bytes_until }
 import ./scenes/helpers {
-  anns_hello, connect, discard_output, exchange_replies, expect_heard, expect_refused, fill_backlog,
-  five, last_words, pair_up, pair_up_and_lose_bob, receive, refusal_of, send, three, with_keys,
-  with_two_lounges,
+  send_and_listen, split_off_dan_and_eve, turned_away, anns_hello, connect, discard_output,
+  exchange_replies, expect_heard, expect_refused, fill_backlog, five, last_words, pair_up,
+  pair_up_and_lose_bob, receive, refusal_of, send, three, with_keys, with_two_lounges,
 }
 
 with scenarios
@@ -28,8 +28,7 @@ test "a message reaches the speaker and the listeners, but not someone who comes
 test "a name is held until its connection ends" {
   with_server([], () => {
     connect(["ann"])
-    reply = write_bytes("other", "hello Ann\n", 1s)
-    expect reply.bytes().starts_with("error name-taken ") and reply.is_closed()
+    expect refusal_of("hello Ann") == "error name-taken"
 
     close("ann")
     wait(1s)
@@ -47,11 +46,10 @@ test "of those who ask for a name at once, one gets it" {
 
 test "a bad first line closes the connection, and a later one is only refused" {
   with_server([], () => {
-    reply = write_bytes("stranger", "say hi\nhello eve\n", 1s)
-    expect reply.bytes() == "error no-hello begin with: hello NAME\n" and reply.is_closed()
+    expect turned_away("say hi\nhello eve\n") == "error no-hello begin with: hello NAME\n"
 
     connect(["ann"])
-    expect send("ann", "\ndance\n").starts_with("error bad-command ")
+    expect_refused("ann", "\ndance", "bad-command")
     longest = "a".repeat(1020)
     expect send("ann", "say {longest}a\nsay {longest}\n")
       == "error too-long a line is at most 1024 bytes\nsaid ann {longest}\n"
@@ -82,8 +80,8 @@ test "a stranger has a minute in all to say hello, however it's spread out" {
 
 test "a first line that's too long is refused, and closes the connection" {
   with_server([], () => {
-    reply = write_bytes("stranger", "hello {"a".repeat(1019)}\n", 1s)
-    expect reply.bytes() == "error too-long a line is at most 1024 bytes\n" and reply.is_closed()
+    expect turned_away("hello {"a".repeat(1019)}\n")
+      == "error too-long a line is at most 1024 bytes\n"
   })
 }
 
@@ -102,7 +100,7 @@ test "somebody who stops for a minute in the middle of a line is dropped, though
 test "a shutdown during a flood gives everyone the same messages, and doesn't wait for the rest" {
   with_server([], () => {
     connect(["ann", "eve"])
-    early = write_bytes("eve", "say a\n".repeat(100), 1s).bytes().utf8_lossy()
+    early = send("eve", "say a\n".repeat(100))
     since = checkpoint()
     send_sigterm()
     expect since.exit_codes() == [0]
@@ -140,7 +138,7 @@ test "a lounge hears who comes and goes" {
 
 test "a message stays in its lounge" {
   with_server(["--limit", "2"], () => {
-    connect(["ann", "bob", "cat"])
+    connect(three)
     expect send("cat", "lounges\n") == "lounges 1:2 2:1\n"
     expect send("ann", "say psst\n") == "said ann psst\n"
     expect receive("bob") == "said ann psst\n" and receive("cat") == ""
@@ -149,28 +147,30 @@ test "a message stays in its lounge" {
 
 test "a reply is refused unless its addressee would hear it" {
   with_server(["--limit", "2"], () => {
-    connect(["ann", "bob", "cat"])
-    expect send("ann", "reply cat hi\n").starts_with("error elsewhere ")
-    expect send("ann", "reply dan hi\n").starts_with("error offline ")
-    expect send("ann", "reply ann hi\n").starts_with("error yourself ")
+    connect(three)
+    expect_refused("ann", "reply cat hi", "elsewhere")
+    expect_refused("ann", "reply dan hi", "offline")
+    expect_refused("ann", "reply ann hi", "yourself")
     expect send("ann", "reply bob hi\n") == "replied ann bob hi\n"
     expect receive("bob") == "replied ann bob hi\n" and receive("cat") == ""
   })
 }
 
-test "a crowded lounge splits between its conversations, and everyone is told" {
+// Starts with a full lounge of five, in which Ann, Cat and Eve talk, and so do Bob and Dan.
+fn with_two_conversations(scenario: fn()) {
   with_server(["--limit", "5"], () => {
-    names = ["ann", "bob", "cat", "dan", "eve"]
-    connect(names)
+    connect(five)
     exchange_replies([("ann", "cat"), ("eve", "cat"), ("bob", "dan")])
-    discard_output(names)
+    discard_output(five)
+    scenario()
+  })
+}
 
+test "a crowded lounge splits between its conversations, and everyone is told" {
+  with_two_conversations(() => {
     expect send("fay", "hello fay\n") == "welcome fay\nlounge 2 bob dan fay\n"
-    for name in ["bob", "dan"] {
-      expect receive(name) == "moved 1 2 split\nlounge 2 bob dan fay\n"
-    }
-
-    for name in ["ann", "cat", "eve"] { expect receive(name) == "went 2 bob dan\n" }
+    expect_heard(["bob", "dan"], "moved 1 2 split\nlounge 2 bob dan fay\n")
+    expect_heard(["ann", "cat", "eve"], "went 2 bob dan\n")
   })
 }
 
@@ -190,7 +190,7 @@ test "a split cuts a busy exchange that has faded before a slight one that's fre
 
 test "somebody who reconnects rejoins their conversation, and a stranger the emptiest lounge" {
   with_server(["--limit", "5"], () => {
-    connect(["ann", "bob", "cat", "dan", "eve"])
+    connect(five)
     exchange_replies([("ann", "bob"), ("cat", "bob"), ("cat", "dan")])
     connect(["fay"])
     _ = send("dan", "quit\n")
@@ -200,12 +200,8 @@ test "somebody who reconnects rejoins their conversation, and a stranger the emp
 }
 
 test "a message that races a split reaches the whole lounge before it, or one side after it" {
-  with_server(["--limit", "5"], () => {
-    names = ["ann", "bob", "cat", "dan", "eve", "fay"]
-    connect(names[..5])
-    exchange_replies([("ann", "cat"), ("eve", "cat"), ("bob", "dan")])
-    discard_output(names[..5])
-
+  with_two_conversations(() => {
+    names = five + ["fay"]
     lines = ["say hi\n", "say hi\n", "", "", "", "hello fay\n"]
     heard = simulate(
       only: [],
@@ -229,9 +225,8 @@ test "a message that races a split reaches the whole lounge before it, or one si
 
 test "lounges that have emptied merge after a while, and everyone is told" {
   with_server(["--limit", "4", "--merge-after", "20s"], () => {
-    connect(["ann", "bob", "cat", "dan"])
-    exchange_replies([("ann", "bob"), ("cat", "bob")])
-    connect(["eve"])
+    connect(three)
+    split_off_dan_and_eve()
     for name in ["cat", "eve"] { close(name) }
 
     wait(18s)
@@ -239,7 +234,7 @@ test "lounges that have emptied merge after a while, and everyone is told" {
     expect send("dan", "lounges\n") == "lounges 1:2 2:1\n"
     wait(4s)
     expect receive("dan") == "moved 2 1 merge\nlounge 1 ann bob dan\n"
-    for name in ["ann", "bob"] { expect receive(name) == "joined dan\n" }
+    expect_heard(["ann", "bob"], "joined dan\n")
   })
 }
 
@@ -253,12 +248,7 @@ test "roommates stay together through a split, though each is talking to someone
 }
 
 test "roommates in different lounges meet where there's room" {
-  with_server(["--limit", "4"], () => {
-    connect(["ann", "bob", "cat", "dan"])
-    exchange_replies([("ann", "bob"), ("cat", "bob")])
-    connect(["eve"])
-    discard_output(["ann", "dan"])
-
+  with_two_lounges(() => {
     expect send("eve", "together ann\ntogether ann\n") == "asked eve ann\nasked eve ann\n"
     expect send("ann", "group\n") == "asked eve ann\ngroup ann\n"
     expect send("ann", "together eve\n") == "joined eve\ngroup ann eve\n"
@@ -279,7 +269,8 @@ test "roommates in two full lounges cause a split, and no group outgrows a loung
     expect receive("bob") == "moved 1 3 split\nlounge 3 bob\n"
 
     _ = send("bob", "together ann\n")
-    expect send("ann", "together bob\n").starts_with("asked bob ann\nerror group-too-large ")
+    expect receive("ann") == "asked bob ann\n"
+    expect_refused("ann", "together bob", "group-too-large")
   })
 }
 
@@ -296,11 +287,11 @@ test "a roommate who reconnects gets into the group's lounge, even if it's full"
 
 test "whoever leaves a group leaves the rest of it together" {
   with_server([], () => {
-    connect(["ann", "bob", "cat"])
+    connect(three)
     for name in ["bob", "cat"] { pair_up(name, "ann") }
     discard_output(["bob", "cat"])
     expect send("ann", "alone\n") == "group ann\n"
-    for name in ["bob", "cat"] { expect receive(name) == "group bob cat\n" }
+    expect_heard(["bob", "cat"], "group bob cat\n")
   })
 }
 
@@ -539,8 +530,7 @@ test "an invitation is the guest's alone, though their roommates come along" {
 test "a 33rd open invitation is refused, and requests to stay together are counted apart" {
   with_server(["--limit", "50"], () => {
     others = List.filled_by(33, i => "r{i + 1}")
-    for other in others { _ = send(other, "hello {other}\n") }
-    connect(["ann"])
+    connect(others + ["ann"])
     for other in others[..32] { invite("ann", other) }
     discard_output(["r33"])
 
@@ -667,10 +657,9 @@ test "an HTTP request is closed at its first line, and none of the rest is carri
   target = each("/", "*", "/ann", "http://ann/", "ann:80", "/{"a".repeat(2000)}")
   with_server([], () => {
     connect(["ann"])
-    request = "{method} {target} HTTP/1.1\r\n\r\nhello eve\nsay hi\n"
-    reply = write_bytes("browser", request, 1s)
-    expect reply.is_closed() and receive("ann") == ""
-    lines = reply.bytes().utf8_lossy().lines().map(line => copy line)
+    answer = turned_away("{method} {target} HTTP/1.1\r\n\r\nhello eve\nsay hi\n")
+    expect receive("ann") == ""
+    lines = answer.lines()
     expect lines.size <= 1 and lines.all(line => line.starts_with("error "))
   })
 }
@@ -703,9 +692,7 @@ test "a new connection keeps my seat in a full lounge, my group and my door" {
 
 test "my requests and invitations stay open for a new connection, and aren't sent again" {
   with_keys(() => {
-    exchange_replies([("ann", "bob"), ("bob", "cat")])
-    connect(["dan"])
-    expect send("eve", "hello eve\n") == "welcome eve\nlounge 2 dan eve\n"
+    split_off_dan_and_eve()
     _ = send("ann", "door closed\ninvite dan\ntogether cat\n")
     discard_output(five)
 
@@ -736,7 +723,7 @@ test "a replacement can be replaced, and the key is forgotten when the last one 
 test "a replaced connection's waiting lines are dropped, even a `quit`" {
   rest = each("say late\n", "dance\n", "door closed\n", "quit\n")
   with_keys(() => {
-    _ = write_bytes_until("ann", "\n".repeat(30) + rest, 1s, _ => false)
+    _ = send_and_listen("ann", "\n".repeat(30) + rest, 1s)
     expect send("ann-2", anns_hello) == "welcome ann\nlounge 1 ann bob cat\n"
     expect last_words("ann") == "bye replaced\n"
     wait(5s)
@@ -923,8 +910,7 @@ test "asking a roommate again leaves no consent behind, and `alone` withdraws a 
 test "a 33rd open request is refused, with a warning of what `alone` would do" {
   with_server(["--limit", "40"], () => {
     others = List.filled_by(33, i => "r{i}")
-    for other in others { _ = send(other, "hello {other}\n") }
-    connect(["ann", "bob"])
+    connect(others + ["ann", "bob"])
     pair_up("ann", "bob")
     for other in others[..32] {
       expect send("ann", "together {other}\n").ends_with("asked ann {other}\n")
@@ -939,8 +925,7 @@ test "a 33rd open request is refused, with a warning of what `alone` would do" {
 test "a request to somebody who has become my roommate no longer counts among my 32" {
   with_server(["--limit", "40"], () => {
     others = List.filled_by(32, i => "u{i}")
-    for other in others { _ = send(other, "hello {other}\n") }
-    connect(["bob", "yan", "zed", "ann"])
+    connect(others + ["bob", "yan", "zed", "ann"])
     for other in others {
       expect send("ann", "together {other}\n") == "asked ann {other}\n"
     }
@@ -957,7 +942,7 @@ test "a request to somebody who has become my roommate no longer counts among my
 
 test "when two accept at once and only one fits, one is refused" {
   with_server(["--limit", "2"], () => {
-    connect(["ann", "bob", "cat"])
+    connect(three)
     _ = send("ann", "together bob\ntogether cat\n")
     replies =
       simulate(only: [], () => tasks.map(["bob", "cat"], name => send(name, "together ann\n")))
@@ -966,13 +951,25 @@ test "when two accept at once and only one fits, one is refused" {
   })
 }
 
+// Sends lines that end with `say z`, and returns all that arrives until that has come back.
+fn send_flood(connection: Str, lines: Str) -> Text {
+  reply =
+    write_bytes_until(connection, "{lines}say z\n", 20s, so_far => so_far.bytes().ends_with(" z\n"))
+  expect reply.bytes().ends_with(" z\n")
+  reply.bytes().utf8_lossy()
+}
+
+// A stay of 20 lines, which uses up an allowance.
+fn whole_allowance(name: Str) -> Text { "hello {name}\n{"say a\n".repeat(18)}quit\n" }
+
+// How many lines' turns have passed. Any exchange in a scene takes about 150 ms more.
+fn turns_since(start: scenarios.Checkpoint) -> Int { (checkpoint().at - start.at) / 200 }
+
 test "a flood is slowed to five lines a second, and none of it is lost" {
   with_server([], () => {
     connect(["eve"])
     since = checkpoint()
-    flood = "say a\n".repeat(69) + "say z\n"
-    reply = write_bytes_until("eve", flood, 20s, so_far => so_far.bytes().ends_with("z\n"))
-    expect reply.bytes() == "said eve a\n".repeat(69) + "said eve z\n"
+    expect send_flood("eve", "say a\n".repeat(69)) == "said eve a\n".repeat(69) + "said eve z\n"
     expect 10_000 <= checkpoint().at - since.at <= 10_500
   })
 }
@@ -980,8 +977,8 @@ test "a flood is slowed to five lines a second, and none of it is lost" {
 test "a flood of lines that are too long is slowed too" {
   with_server([], () => {
     connect(["eve"])
-    reply = write_bytes_until("eve", "{"a".repeat(1025)}\n".repeat(40), 1s, _ => false)
-    expect 24 <= reply.bytes().utf8_lossy().count("error too-long ") <= 25
+    answers = send_and_listen("eve", "{"a".repeat(1025)}\n".repeat(40), 1s)
+    expect 24 <= answers.count("error too-long ") <= 25
   })
 }
 
@@ -1001,12 +998,9 @@ test "lines of every kind are read at the same pace" (kinds: [LineKind; 29]) {
   with_server([], () => {
     connect(["eve"])
     since = checkpoint()
-    flood = kinds.map(kind => "{kind.line}\n").join("") + "say z\n"
-    reply = write_bytes_until("eve", flood, 20s, so_far => so_far.bytes().ends_with("said eve z\n"))
-    expect reply.bytes().utf8_lossy().lines().size == 1 + kinds.count(kind => kind != :blank)
-
-    // Ten lines are beyond the burst. Any exchange in a scene takes about 150 ms more.
-    expect (checkpoint().at - since.at) / 200 == 10
+    answers = send_flood("eve", kinds.map(kind => "{kind.line}\n").join(""))
+    expect answers.lines().size == 1 + kinds.count(kind => kind != :blank)
+    expect turns_since(since) == 10  // Ten lines are beyond the burst.
   })
 }
 
@@ -1016,15 +1010,8 @@ fn reconnect_for_two_seconds(lines: fn(Int) -> Text) -> Int {
   deadline = Clock.monotonic() + 2s
   var answered = 0, turn = 0
   while Clock.monotonic() < deadline {
-    reply = write_bytes_until(
-      "flooder-{turn}",
-      lines(turn),
-      deadline - Clock.monotonic(),
-      so_far => so_far.is_closed(),
-    )
-    answered += reply.bytes()
-      .utf8_lossy()
-      .lines()
+    answers = send_and_listen("flooder-{turn}", lines(turn), deadline - Clock.monotonic())
+    answered += answers.lines()
       .count(line => line.cut(' ').0 is "welcome" | "error" | "bye" or line.starts_with("said r"))
     turn += 1
   }
@@ -1037,10 +1024,10 @@ test "reconnecting doesn't escape the pace, or slow somebody who is already in" 
     connect(["ann"])
     wait(5s)
     (answered, heard) = tasks.all(
-      () => reconnect_for_two_seconds(turn => "hello r{turn}\n{"say a\n".repeat(18)}quit\n"),
+      () => reconnect_for_two_seconds(turn => whole_allowance("r{turn}")),
       () => {
         _ = tasks.sleep(1s)
-        write_bytes_until("ann", "say z\n".repeat(20), 150ms, _ => false).bytes().utf8_lossy()
+        send_and_listen("ann", "say z\n".repeat(20), 150ms)
       },
     )
     expect 29 <= answered <= 30
@@ -1053,10 +1040,9 @@ test "replacing my connection doesn't refill my allowance" {
     wait(5s)
     since = checkpoint()
     for turn in 0..4 {
-      flood = "{anns_hello}{"say a\n".repeat(19)}say z\n"
-      reply = write_bytes_until("ann-{turn}", flood, 20s, so_far => so_far.bytes().ends_with("z\n"))
-      expect reply.bytes().utf8_lossy().count("said ann ") == 20
-      expect (checkpoint().at - since.at) / 200 == 20 * turn
+      answers = send_flood("ann-{turn}", anns_hello + "say a\n".repeat(19))
+      expect answers.count("said ann ") == 20
+      expect turns_since(since) == 20 * turn
     }
   })
 }
@@ -1065,14 +1051,14 @@ test "replacing my connection doesn't give me a flooder's allowance, or the floo
   with_keys(() => {
     wait(5s)
     since = checkpoint()
-    _ = send("eve", "hello eve\n{"say a\n".repeat(18)}quit\n")
+    _ = send("eve", whole_allowance("eve"))
     burst = "say z\n".repeat(20)
-    mine = write_bytes_until("ann-2", anns_hello + burst, 250ms, _ => false)
-    expect mine.bytes().utf8_lossy().count("said ann z\n") == 20
+    mine = send_and_listen("ann-2", anns_hello + burst, 250ms)
+    expect mine.count("said ann z\n") == 20
 
     // The flooder's allowance pays for both hellos, and for these 21 lines.
-    theirs = write_bytes_until("eve-2", "hello eve\n{burst}quit\n", 9s, reply => reply.is_closed())
-    expect theirs.bytes().ends_with("bye quit\n") and (checkpoint().at - since.at) / 200 == 23
+    theirs = last_words("eve-2", "hello eve\n{burst}quit\n")
+    expect theirs.ends_with("bye quit\n") and turns_since(since) == 23
   })
 }
 
@@ -1080,7 +1066,7 @@ test "a refused hello is held to the pace too" {
   with_server([], () => {
     connect(["ann"])
     wait(5s)
-    _ = send("eve", "hello eve\n{"say a\n".repeat(18)}quit\n")
+    _ = send("eve", whole_allowance("eve"))
     expect 9 <= reconnect_for_two_seconds(_ => "hello ann\n") <= 10
   })
 }
@@ -1089,7 +1075,7 @@ test "after a flood, the pace delays nobody in a crowd of newcomers by more than
   set_time_limit(120s)
   with_server([], () => {
     connect(["ann"])
-    _ = reconnect_for_two_seconds(turn => "hello r{turn}\n{"say a\n".repeat(18)}quit\n")
+    _ = reconnect_for_two_seconds(turn => whole_allowance("r{turn}"))
     for turn in 0..2 { close("flooder-{turn}") }
     replies = tasks.map_index(
       1999,
@@ -1119,7 +1105,7 @@ test "one connection after another is read at the pace of a single one" (visits:
     pair_up_and_lose_bob("hello bob")
     wait(5s)
     since = checkpoint()
-    _ = send("eve", "hello eve\n{"say a\n".repeat(18)}quit\n")
+    _ = send("eve", whole_allowance("eve"))
 
     var beyond_burst = 0
     for visit in visits {
@@ -1132,7 +1118,7 @@ test "one connection after another is read at the pace of a single one" (visits:
       )
       expect reply.bytes().contains(visit.last_answer)
       beyond_burst += visit.text.count("\n")
-      expect (checkpoint().at - since.at) / 200 == beyond_burst
+      expect turns_since(since) == beyond_burst
     }
   })
 }
@@ -1141,8 +1127,8 @@ test "somebody who stops reading holds nobody up, and is dropped" {
   with_server([], () => {
     connect(["ann", "bob"])
     flood = "say {"a".repeat(1000)}\n".repeat(100)
-    heard = write_bytes_until("ann", flood[..50_250], 8s, _ => false).bytes()
-      + write_bytes_until("ann", flood[50_250..], 11s, _ => false).bytes()
+    heard =
+      send_and_listen("ann", flood[..50_250], 8s) + send_and_listen("ann", flood[50_250..], 11s)
     expect heard == "said ann {"a".repeat(1000)}\n".repeat(100)
     wait(3m)
     expect receive("ann") == "left bob\n"
@@ -1210,10 +1196,9 @@ test "somebody who falls a megabyte behind gets an unbroken run of messages, and
   with_server(["--limit", "71"], () => {
     connect(["bob"])
     posted = fill_backlog(speakers: 70)
-    reply = write_bytes_until("bob", "", 5s, _ => false)
-    received = reply.bytes()
+    received = last_words("bob")
     heard = received.strip_suffix("bye too-slow\n") else panic("no goodbye")
-    expect reply.is_closed() and heard.size > 1 << 20 and posted.bytes.starts_with(heard)
+    expect heard.size > 1 << 20 and posted.starts_with(heard)
   })
 }
 
@@ -1222,10 +1207,10 @@ test "in a burst, those who read get every line, and nobody waits for Ann, who d
   with_server(["--limit", "71"], () => {
     names = List.filled_by(70, i => "r{i}")
     connect(["ann"])
-    _ = tasks.map(names, name => write_bytes_until(name, "hello {name}\n", 5s, _ => false))
+    _ = tasks.map(names, name => send_and_listen(name, "hello {name}\n", 5s))
     burst = "say {"a".repeat(1000)}\n".repeat(19)
     heard = tasks.map(names, name => {
-      text = write_bytes_until(name, burst, 500ms, _ => false).bytes().utf8_lossy()
+      text = send_and_listen(name, burst, 500ms)
       text.lines().map(line => copy line.first_bytes(9))
     })
 
@@ -1238,16 +1223,16 @@ test "in a burst, those who read get every line, and nobody waits for Ann, who d
 // second. Returns all that Bob hears before `left ann`.
 fn talk_until_ann_is_dropped() -> Text {
   readers = [Text("bob")] + List.filled_by(17, i => "r{i}")
-  for name in readers { _ = send(name, "hello {name}\n") }
+  connect(readers)
   _ = send("ann", anns_hello)
   pair_up("ann", "bob")
-  for name in readers + ["ann"] { discard_output([name]) }
+  discard_output(readers + ["ann"])
 
   var heard = List.filled(readers.size, Text(""))
   for second in 0..20 {
     tasks.each(edit heard, (i, so_far) => {
       lines = "say {second.zero_pad(1000)}\n".repeat(if i == 0 { 0 } else { 4 })
-      so_far.add(write_bytes_until(readers[i], lines, 1s, _ => false).bytes().utf8_lossy())
+      so_far.add(send_and_listen(readers[i], lines, 1s))
     })
   }
 
@@ -1262,8 +1247,7 @@ test "somebody who is dropped leaves at once, and gets all that was accepted unt
     for line in ["where ann", "reply ann hi"] { expect_refused("bob", line, "offline") }
     expect send("bob", "group\n") == "group ann bob\n"
 
-    reply = write_bytes_until("ann", "say late\n", 5s, so_far => so_far.is_closed())
-    expect reply.is_closed() and reply.bytes() == "{accepted}bye too-slow\n"
+    expect last_words("ann", "say late\n") == "{accepted}bye too-slow\n"
     expect receive("bob") == ""
   })
 }

@@ -13,23 +13,35 @@ pub fn send(connection: Str, text: Str) -> Text {
 
 pub fn receive(connection: Str) -> Text { send(connection, "") }
 
-pub fn discard_output(names: [Str]) {
+// Returns all that arrives in the whole of `time`, or until the server closes the connection.
+// `send` would stop at the first pause.
+pub fn send_and_listen(connection: Str, text: Str, time: Duration) -> Text {
+  write_bytes_until(connection, text, time, _ => false).bytes().utf8_lossy()
+}
+
+pub fn discard_output(names: [Text]) {
   for name in names { _ = write_bytes(name, "", 10ms) }
 }
 
-// Returns all that the connection has yet to read. The server has to close it.
-pub fn last_words(connection: Str) -> Text {
-  reply = write_bytes_until(connection, "", 5s, so_far => so_far.is_closed())
+// Returns all that the connection has yet to read, after it sends any `text`. The server has to
+// close it.
+pub fn last_words(connection: Str, text: Str = "") -> Text {
+  reply = write_bytes_until(connection, text, 5s, so_far => so_far.is_closed())
   expect reply.is_closed()
   reply.bytes().utf8_lossy()
 }
 
-// Returns the first two words of the answer to a first line, which has to close the connection.
-pub fn refusal_of(hello: Str) -> Text {
-  reply = write_bytes("stranger", "{hello}\n", 1s)
+// Sends text on a new connection, which the server has to close at once, and returns the answer.
+pub fn turned_away(text: Str) -> Text {
+  reply = write_bytes("stranger", text, 1s)
   expect reply.is_closed()
   close("stranger")
-  reply.bytes().utf8_lossy().words().list().first_items(2).join(" ")
+  reply.bytes().utf8_lossy()
+}
+
+// Returns the first two words of the answer to a first line that's turned away.
+pub fn refusal_of(hello: Str) -> Text {
+  turned_away("{hello}\n").words().list().first_items(2).join(" ")
 }
 
 // The refusal has to be all that the sender gets.
@@ -38,12 +50,12 @@ pub fn expect_refused(name: Str, line: Str, code: Str) {
   expect answer.starts_with("error {code} ") and answer.count("\n") == 1
 }
 
-pub fn expect_heard(names: [Str], text: Str) {
+pub fn expect_heard(names: [Text], text: Str) {
   for name in names { expect receive(name) == text }
 }
 
 // Connects each resident under their own name, and discards what they're told of the arrivals.
-pub fn connect(names: [Str]) {
+pub fn connect(names: [Text]) {
   for name in names {
     expect send(name, "hello {name}\n").starts_with("welcome {name}\n")
   }
@@ -84,20 +96,26 @@ pub fn fill_backlog(speakers: Int) -> Text {
   posted
 }
 
-pub const five = ["ann", "bob", "cat", "dan", "eve"]
+pub const three: List<Text> = ["ann", "bob", "cat"]
+pub const five: List<Text> = ["ann", "bob", "cat", "dan", "eve"]
+
+// Takes Ann, Bob and Cat, who are in lounge 1 at a limit of 4. They stay there, and Dan and Eve end
+// up in lounge 2.
+pub fn split_off_dan_and_eve() {
+  connect(["dan"])
+  exchange_replies([("ann", "bob"), ("bob", "cat")])
+  expect send("eve", "hello eve\n") == "welcome eve\nlounge 2 dan eve\n"
+  discard_output(five)
+}
 
 // Starts with Ann, Bob and Cat in lounge 1, and Dan and Eve in lounge 2.
 pub fn with_two_lounges(scenario: fn()) {
   with_server(["--limit", "4", "--merge-after", "1h"], () => {
-    connect(five[..4])
-    exchange_replies([("ann", "bob"), ("bob", "cat")])
-    expect send("eve", "hello eve\n") == "welcome eve\nlounge 2 dan eve\n"
-    discard_output(five)
+    connect(three)
+    split_off_dan_and_eve()
     scenario()
   })
 }
-
-pub const three = ["ann", "bob", "cat"]
 
 pub const anns_hello = "hello ann ann-secret\n"
 
