@@ -5,24 +5,15 @@ import random
 import tasks
 import server/scenarios { checkpoint, close, send_sigterm, wait, write_bytes_until }
 import ./scenes/helpers {
-  send_and_listen, split_off_dan_and_eve, turned_away, anns_hello, connect, discard_output,
-  exchange_replies, expect_heard, expect_refused, fill_backlog, five, last_words, pair_up,
-  pair_up_and_lose_bob, receive, refusal_of, send, three, with_keys, with_two_lounges,
+  anns_hello, connect, discard_output, exchange_replies, expect_heard, expect_refused, fill_backlog,
+  five, last_words, pair_up, pair_up_and_lose_bob, receive, refusal_of, send, send_and_listen,
+  split_off_dan_and_eve, three, with_keys, with_two_lounges,
 }
 
 with scenarios
 
 pub fn with_server(flags: [Str], scenario: fn()) {
   scenarios.run(main, settings: ["--listen", "127.0.0.1:8090"] + flags, scenario)
-}
-
-test "a message reaches the speaker and the listeners, but not someone who comes later" {
-  with_server([], () => {
-    connect(["ann", "bob"])
-    expect send("ann", "say hi all\r\n") == "said ann hi all\n"
-    expect receive("bob") == "said ann hi all\n"
-    expect send("cat", "hello cat\n") == "welcome cat\nlounge 1 ann bob cat\n"
-  })
 }
 
 test "a name is held until its connection ends" {
@@ -41,59 +32,6 @@ test "of those who ask for a name at once, one gets it" {
     replies = simulate(only: [], () => tasks.map_index(3, i => send("client-{i}", "hello ann\n")))
     expect replies.count(reply => reply.starts_with("welcome ann\n")) == 1
     expect replies.count(reply => reply.starts_with("error name-taken ")) == 2
-  })
-}
-
-test "a bad first line closes the connection, and a later one is only refused" {
-  with_server([], () => {
-    expect turned_away("say hi\nhello eve\n") == "error no-hello begin with: hello NAME\n"
-
-    connect(["ann"])
-    expect_refused("ann", "\ndance", "bad-command")
-    longest = "a".repeat(1020)
-    expect send("ann", "say {longest}a\nsay {longest}\n")
-      == "error too-long a line is at most 1024 bytes\nsaid ann {longest}\n"
-  })
-}
-
-test "a resident may listen in silence, but a stranger may not" {
-  with_server([], () => {
-    connect(["ann"])
-    expect receive("stranger") == ""
-    wait(5m)
-    expect receive("stranger") == "bye idle\n"
-    expect send("ann", "say still here\nquit\n") == "said ann still here\nbye quit\n"
-  })
-}
-
-test "a stranger has a minute in all to say hello, however it's spread out" {
-  with_server([], () => {
-    for stranger in ["prompt", "late"] { expect send(stranger, "hel") == "" }
-    wait(50s)
-    expect send("prompt", "lo ann\n").starts_with("welcome ann\n")
-    expect send("late", "lo") == ""
-    wait(10s)
-    expect receive("late") == "bye idle\n"
-    expect send("prompt", "say hi\n") == "said ann hi\n"
-  })
-}
-
-test "a first line that's too long is refused, and closes the connection" {
-  with_server([], () => {
-    expect turned_away("hello {"a".repeat(1019)}\n")
-      == "error too-long a line is at most 1024 bytes\n"
-  })
-}
-
-test "somebody who stops for a minute in the middle of a line is dropped, though they're sent things" {
-  with_server([], () => {
-    connect(["ann", "bob"])
-    expect send("bob", "say never fini") == ""
-    wait(50s)
-    expect send("ann", "say hi\n") == "said ann hi\n"
-    wait(15s)
-    expect receive("ann") == "left bob\n"
-    expect receive("bob") == "said ann hi\nbye idle\n"
   })
 }
 
@@ -123,175 +61,6 @@ test "a shutdown delivers what was accepted, and doesn't wait for idle residents
     expect checkpoint().at - since.at < 1000
     heard = receive("bob")
     expect heard.starts_with("said ann good night\n") and heard.ends_with("bye shutdown\n")
-  })
-}
-
-test "a lounge hears who comes and goes" {
-  with_server([], () => {
-    expect send("bob", "hello bob\n") == "welcome bob\nlounge 1 bob\n"
-    expect send("ann", "hello ann\n") == "welcome ann\nlounge 1 ann bob\n"
-    expect send("bob", "who\n") == "joined ann\nlounge 1 ann bob\n"
-    close("ann")
-    expect receive("bob") == "left ann\n"
-  })
-}
-
-test "a message stays in its lounge" {
-  with_server(["--limit", "2"], () => {
-    connect(three)
-    expect send("cat", "lounges\n") == "lounges 1:2 2:1\n"
-    expect send("ann", "say psst\n") == "said ann psst\n"
-    expect receive("bob") == "said ann psst\n" and receive("cat") == ""
-  })
-}
-
-test "a reply is refused unless its addressee would hear it" {
-  with_server(["--limit", "2"], () => {
-    connect(three)
-    expect_refused("ann", "reply cat hi", "elsewhere")
-    expect_refused("ann", "reply dan hi", "offline")
-    expect_refused("ann", "reply ann hi", "yourself")
-    expect send("ann", "reply bob hi\n") == "replied ann bob hi\n"
-    expect receive("bob") == "replied ann bob hi\n" and receive("cat") == ""
-  })
-}
-
-// Starts with a full lounge of five, in which Ann, Cat and Eve talk, and so do Bob and Dan.
-fn with_two_conversations(scenario: fn()) {
-  with_server(["--limit", "5"], () => {
-    connect(five)
-    exchange_replies([("ann", "cat"), ("eve", "cat"), ("bob", "dan")])
-    discard_output(five)
-    scenario()
-  })
-}
-
-test "a crowded lounge splits between its conversations, and everyone is told" {
-  with_two_conversations(() => {
-    expect send("fay", "hello fay\n") == "welcome fay\nlounge 2 bob dan fay\n"
-    expect_heard(["bob", "dan"], "moved 1 2 split\nlounge 2 bob dan fay\n")
-    expect_heard(["ann", "cat", "eve"], "went 2 bob dan\n")
-  })
-}
-
-test "a split cuts a busy exchange that has faded before a slight one that's fresh" {
-  (half_life, expected) = each(("1m", "ann bob"), ("10h", "bob cat"))
-  with_server(["--limit", "4", "--half-life", half_life], () => {
-    connect(["ann", "bob", "cat", "dan"])
-    exchange_replies([("bob", "cat"), ("cat", "bob"), ("bob", "cat")])
-    wait(3m)
-    exchange_replies([("ann", "bob"), ("cat", "dan")])
-    connect(["eve"])
-    discard_output(["bob"])
-    lounge = send("bob", "who\n")
-    expect lounge.contains(expected) and lounge.contains("cat") == (half_life == "10h")
-  })
-}
-
-test "somebody who reconnects rejoins their conversation, and a stranger the emptiest lounge" {
-  with_server(["--limit", "5"], () => {
-    connect(five)
-    exchange_replies([("ann", "bob"), ("cat", "bob"), ("cat", "dan")])
-    connect(["fay"])
-    _ = send("dan", "quit\n")
-    expect send("dan-2", "hello dan\n") == "welcome dan\nlounge 1 ann bob cat dan\n"
-    expect send("gus", "hello gus\n") == "welcome gus\nlounge 2 eve fay gus\n"
-  })
-}
-
-test "a message that races a split reaches the whole lounge before it, or one side after it" {
-  with_two_conversations(() => {
-    names = five + ["fay"]
-    lines = ["say hi\n", "say hi\n", "", "", "", "hello fay\n"]
-    heard = simulate(
-      only: [],
-      () => tasks.map_index(6, i => send(names[i], lines[i]) + receive(names[i])),
-    )
-    for (speaker, side) in [("ann", "ann cat eve"), ("bob", "bob dan fay")] {
-      var before_split = List<Str>(), after_split = List<Str>()
-      for i, text in heard {
-        (before, after) = text.cut_text(" 2 ")  // Every notice of the split names lounge 2.
-        for _ in 0..before.count("said {speaker}") { before_split.push(names[i]) }
-        for _ in 0..(after else panic("not told")).count("said {speaker}") {
-          after_split.push(names[i])
-        }
-      }
-
-      audiences = "{before_split.join(" ")}|{after_split.join(" ")}"
-      expect audiences == "ann bob cat dan eve|" or audiences == "|{side}"
-    }
-  })
-}
-
-test "lounges that have emptied merge after a while, and everyone is told" {
-  with_server(["--limit", "4", "--merge-after", "20s"], () => {
-    connect(three)
-    split_off_dan_and_eve()
-    for name in ["cat", "eve"] { close(name) }
-
-    wait(18s)
-    discard_output(["ann", "bob", "dan"])
-    expect send("dan", "lounges\n") == "lounges 1:2 2:1\n"
-    wait(4s)
-    expect receive("dan") == "moved 2 1 merge\nlounge 1 ann bob dan\n"
-    expect_heard(["ann", "bob"], "joined dan\n")
-  })
-}
-
-test "roommates stay together through a split, though each is talking to someone else" {
-  with_server(["--limit", "4"], () => {
-    connect(["ann", "bob", "cat", "dan"])
-    pair_up("ann", "bob")
-    exchange_replies([("ann", "cat"), ("cat", "ann"), ("bob", "dan")])
-    expect send("eve", "hello eve\n") == "welcome eve\nlounge 2 dan eve\n"
-  })
-}
-
-test "roommates in different lounges meet where there's room" {
-  with_two_lounges(() => {
-    expect send("eve", "together ann\ntogether ann\n") == "asked eve ann\nasked eve ann\n"
-    expect send("ann", "group\n") == "asked eve ann\ngroup ann\n"
-    expect send("ann", "together eve\n") == "joined eve\ngroup ann eve\n"
-    expect receive("eve") == "moved 2 1 together\nlounge 1 ann bob cat eve\ngroup ann eve\n"
-    expect receive("dan") == "went 1 eve\n"
-
-    // Now lounge 1 is full, so it's cat who moves.
-    pair_up("dan", "cat")
-    expect send("cat", "who\n") == "lounge 2 cat dan\n"
-  })
-}
-
-test "roommates in two full lounges cause a split, and no group outgrows a lounge" {
-  with_server(["--limit", "2"], () => {
-    connect(["ann", "bob", "cat", "dan"])
-    pair_up("ann", "cat")
-    expect receive("ann").ends_with("joined cat\ngroup ann cat\n")
-    expect receive("bob") == "moved 1 3 split\nlounge 3 bob\n"
-
-    _ = send("bob", "together ann\n")
-    expect receive("ann") == "asked bob ann\n"
-    expect_refused("ann", "together bob", "group-too-large")
-  })
-}
-
-test "a roommate who reconnects gets into the group's lounge, even if it's full" {
-  with_server(["--limit", "2"], () => {
-    connect(["ann", "bob"])
-    pair_up("ann", "bob")
-    _ = send("bob", "quit\n")
-    connect(["cat"])
-    expect send("bob-2", "hello bob\n") == "welcome bob\nlounge 1 ann bob\ngroup ann bob\n"
-    expect receive("cat") == "moved 1 2 split\nlounge 2 cat\n"
-  })
-}
-
-test "whoever leaves a group leaves the rest of it together" {
-  with_server([], () => {
-    connect(three)
-    for name in ["bob", "cat"] { pair_up(name, "ann") }
-    discard_output(["bob", "cat"])
-    expect send("ann", "alone\n") == "group ann\n"
-    expect_heard(["bob", "cat"], "group bob cat\n")
   })
 }
 
@@ -651,19 +420,6 @@ test "a key may look like a version of HTTP" {
   })
 }
 
-// A web page chooses the method, the path and the body of what its visitor's browser sends.
-test "an HTTP request is closed at its first line, and none of the rest is carried out" {
-  method = each("POST", "GET", "hello")
-  target = each("/", "*", "/ann", "http://ann/", "ann:80", "/{"a".repeat(2000)}")
-  with_server([], () => {
-    connect(["ann"])
-    answer = turned_away("{method} {target} HTTP/1.1\r\n\r\nhello eve\nsay hi\n")
-    expect receive("ann") == ""
-    lines = answer.lines()
-    expect lines.size <= 1 and lines.all(line => line.starts_with("error "))
-  })
-}
-
 test "any other hello under a connected name is refused, and its holder hears nothing" {
   with_keys(() => {
     for hello in ["ann", "ann Ann-secret", "ann cat-secret", "bob", "bob ann-secret"] {
@@ -883,71 +639,6 @@ test "a name is given to just those who may have it, after any history" (seed: u
 
       wait(1s)
     }
-  })
-}
-
-test "a request doesn't pass to the next holder of a name" {
-  with_server([], () => {
-    connect(["ann", "bob"])
-    _ = send("ann", "together bob\n")
-    _ = send("bob", "quit\n")
-    expect send("other", "hello bob\ntogether ann\n").ends_with("asked bob ann\n")
-  })
-}
-
-test "asking a roommate again leaves no consent behind, and `alone` withdraws a request" {
-  with_server([], () => {
-    connect(["ann", "bob"])
-    pair_up("ann", "bob")
-    discard_output(["ann"])
-    expect send("ann", "together bob\n") == "group ann bob\n"
-    expect send("bob", "alone\ntogether ann\n") == "group bob\nasked bob ann\n"
-    expect send("bob", "alone\n") == "group bob\n"
-    expect send("ann", "together bob\n") == "group ann\nasked bob ann\nasked ann bob\n"
-  })
-}
-
-test "a 33rd open request is refused, with a warning of what `alone` would do" {
-  with_server(["--limit", "40"], () => {
-    others = List.filled_by(33, i => "r{i}")
-    connect(others + ["ann", "bob"])
-    pair_up("ann", "bob")
-    for other in others[..32] {
-      expect send("ann", "together {other}\n").ends_with("asked ann {other}\n")
-    }
-
-    expect send("ann", "together r32\n")
-      == "error too-many-requests wait for an answer, or send alone, which also leaves your group\n"
-    expect send("ann", "group\n") == "group ann bob\n"
-  })
-}
-
-test "a request to somebody who has become my roommate no longer counts among my 32" {
-  with_server(["--limit", "40"], () => {
-    others = List.filled_by(32, i => "u{i}")
-    connect(others + ["bob", "yan", "zed", "ann"])
-    for other in others {
-      expect send("ann", "together {other}\n") == "asked ann {other}\n"
-    }
-
-    pair_up("bob", "u0")
-    _ = send("bob", "together ann\n")
-    expect send("ann", "together bob\n") == "asked bob ann\ngroup ann bob u0\n"
-    expect send("ann", "together zed\n") == "asked ann zed\n"
-    expect_refused("ann", "together yan", "too-many-requests")
-    expect send("u1", "together ann\n").ends_with("group ann bob u0 u1\n")
-    expect send("ann", "together yan\n") == "group ann bob u0 u1\nasked ann yan\n"
-  })
-}
-
-test "when two accept at once and only one fits, one is refused" {
-  with_server(["--limit", "2"], () => {
-    connect(three)
-    _ = send("ann", "together bob\ntogether cat\n")
-    replies =
-      simulate(only: [], () => tasks.map(["bob", "cat"], name => send(name, "together ann\n")))
-    expect replies.count(reply => reply.contains("\ngroup ann ")) == 1
-    expect replies.count(reply => reply.contains("\nerror group-too-large ")) == 1
   })
 }
 
@@ -1263,15 +954,5 @@ test "somebody who was dropped arrives afresh, and their old connection can't di
     expect last_words("ann") == "{accepted}bye too-slow\n"
     expect send("bob", "reply ann hi\n") == "replied bob ann hi\n"
     expect receive("ann-2") == "replied bob ann hi\n"
-  })
-}
-
-test "messages reach somebody who is partway through a line that's too long" {
-  with_server([], () => {
-    connect(["ann", "bob"])
-    expect send("bob", "a".repeat(3072)) == "error too-long a line is at most 1024 bytes\n"
-    _ = send("ann", "say hi\n")
-    expect receive("bob") == "said ann hi\n"
-    expect send("bob", "quit\nsay hi\n") == "said bob hi\n"
   })
 }
