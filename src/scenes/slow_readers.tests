@@ -1,0 +1,150 @@
+// Residents who fall behind, and what the others see of it.
+import net
+import tasks
+import server/scenarios { wait }
+import ../main { with_server }
+import ./helpers {
+  anns_hello, connect, discard_output, expect_refused, fill_backlog, last_words, pair_up, receive,
+  refusal_of, send, send_and_listen,
+}
+
+with scenarios
+
+// A scene's own connections read all that there is, so a slow reader needs a socket.
+fn connect_slow_ann() -> net.Conn {
+  socket = net.connect("127.0.0.1", scenarios.port) catch _ { panic("the server is listening") }
+  expect Net.write(socket, "hello ann\n") is :sent
+  wait(1s)
+  socket
+}
+
+fn read_a_little(socket: net.Conn) {
+  var bytes = List<u8>()
+  while bytes.size < 50_000 { expect Net.read(socket, edit bytes, 10_000) is :ok(_) }
+}
+
+// Ann and Bob form a group, and Ann stops reading while 17 others each send four long lines a
+// second. Returns all that Bob hears before `left ann`.
+fn talk_until_ann_is_dropped() -> Text {
+  readers = [Text("bob")] + List.filled_by(17, i => "r{i}")
+  connect(readers)
+  _ = send("ann", anns_hello)
+  pair_up("ann", "bob")
+  discard_output(readers + ["ann"])
+
+  var heard = List.filled(readers.size, Text(""))
+  for second in 0..20 {
+    tasks.each(edit heard, (i, so_far) => {
+      lines = "say {second.zero_pad(1000)}\n".repeat(if i == 0 { 0 } else { 4 })
+      so_far.add(send_and_listen(readers[i], lines, 1s))
+    })
+  }
+
+  expect heard.all(text => text == heard[0]) and heard[0].count("said ") == 20 * 17 * 4
+  expect heard[0].count("left ann\n") == 1
+  heard[0].cut_text("left ann\n").0
+}
+
+test "somebody who stops reading holds nobody up, and is dropped" {
+  with_server([], () => {
+    connect(["ann", "bob"])
+    flood = "say {"a".repeat(1000)}\n".repeat(100)
+    heard =
+      send_and_listen("ann", flood[..50_250], 8s) + send_and_listen("ann", flood[50_250..], 11s)
+    expect heard == "said ann {"a".repeat(1000)}\n".repeat(100)
+    wait(3m)
+    expect receive("ann") == "left bob\n"
+  })
+}
+
+test "somebody who is behind is dropped once they have taken nothing for a minute, and no sooner" {
+  with_server([], () => {
+    ann = connect_slow_ann()
+    _ = fill_backlog(speakers: 18)
+    for _ in 0..2 {
+      wait(50s)
+      read_a_little(ann)
+    }
+
+    wait(58s)
+    expect not receive("r17").contains("left ann")
+    wait(3s)
+    expect receive("r17") == "left ann\n"
+  })
+}
+
+test "somebody who is behind, but reading, can still speak" {
+  with_server([], () => {
+    ann = connect_slow_ann()
+    _ = fill_backlog(speakers: 15)
+    discard_output(["r14"])
+    expect Net.write(ann, "say hi\n") is :sent
+    wait(1s)
+    read_a_little(ann)
+    expect receive("r14") == "said ann hi\n"
+  })
+}
+
+test "somebody who falls a megabyte behind gets an unbroken run of messages, and then a goodbye" {
+  with_server(["--limit", "71"], () => {
+    connect(["bob"])
+    posted = fill_backlog(speakers: 70)
+    received = last_words("bob")
+    heard = received.strip_suffix("bye too-slow\n") else panic("no goodbye")
+    expect heard.size > 1 << 20 and posted.starts_with(heard)
+  })
+}
+
+test "in a burst, those who read get every line, and nobody waits for Ann, who doesn't" {
+  set_time_limit(120s)
+  with_server(["--limit", "71"], () => {
+    names = List.filled_by(70, i => "r{i}")
+    connect(["ann"])
+    _ = tasks.map(names, name => send_and_listen(name, "hello {name}\n", 5s))
+    burst = "say {"a".repeat(1000)}\n".repeat(19)
+    heard = tasks.map(names, name => {
+      text = send_and_listen(name, burst, 500ms)
+      text.lines().map(line => copy line.first_bytes(9))
+    })
+
+    expect heard.all(lines => lines == heard[0]) and heard[0].size == 70 * 19 + 1
+    expect heard[0].filter(line => not line.starts_with("said ")) == ["left ann"]
+  })
+}
+
+test "somebody who is dropped leaves at once, and gets all that was accepted until then" {
+  with_server([], () => {
+    accepted = talk_until_ann_is_dropped()
+    for line in ["where ann", "reply ann hi"] { expect_refused("bob", line, "offline") }
+    expect send("bob", "group\n") == "group ann bob\n"
+
+    expect last_words("ann", "say late\n") == "{accepted}bye too-slow\n"
+    expect receive("bob") == ""
+  })
+}
+
+test "somebody who was dropped arrives afresh, and their old connection can't disturb that" {
+  with_server([], () => {
+    accepted = talk_until_ann_is_dropped()
+    expect refusal_of("hello ann wrong-one") == "error wrong-key"
+    greeting = send("ann-2", anns_hello)
+    expect greeting.starts_with("welcome ann\nlounge 1 ann bob r0 ") and greeting.count("\n") == 3
+    expect greeting.ends_with("\ngroup ann bob\n") and receive("bob") == "joined ann\n"
+
+    expect last_words("ann") == "{accepted}bye too-slow\n"
+    expect send("bob", "reply ann hi\n") == "replied bob ann hi\n"
+    expect receive("ann-2") == "replied bob ann hi\n"
+  })
+}
+
+test "somebody who has fallen a megabyte behind starts afresh on a new connection" {
+  with_server(["--limit", "71"], () => {
+    _ = send("ann", anns_hello)
+    posted = fill_backlog(speakers: 70)
+    expect send("ann-2", anns_hello).count("\n") == 2
+    received = last_words("ann")
+    heard = received.strip_suffix("bye too-slow\n") else panic("no goodbye")
+    expect 1 << 20 < heard.size < posted.size and posted.starts_with(heard)
+    expect send("ann-2", "say hi\n") == "said ann hi\n"
+  })
+}
