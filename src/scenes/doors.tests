@@ -4,7 +4,7 @@ import server/scenarios
 import ../main { with_server }
 import ./helpers {
   connect, discard_output, exchange_replies, expect_heard, expect_refused, five, pair_up, receive,
-  send, with_two_lounges,
+  send, send_and_listen, three, with_two_lounges,
 }
 
 with scenarios
@@ -74,6 +74,38 @@ test "my own reply doesn't seat me with somebody whose door is closed, until the
 test "their reply to me seats me with somebody whose door is closed" {
   with_eve_split_from_ann("ann", "eve", () => {
     expect send("eve-2", "hello eve\n") == "welcome eve\nlounge 1 ann bob cat eve\n"
+  })
+}
+
+test "a closed door doesn't count in the split that an arrival causes" {
+  with_server(["--limit", "4", "--merge-after", "1h"], () => {
+    connect(three + ["eve"])
+    exchange_replies([("eve", "ann")])
+    expect send("eve", "quit\n") == "bye quit\n"
+    connect(["dan"])
+    exchange_replies([("bob", "cat"), ("bob", "dan")])
+    expect send("ann", "door closed\n").ends_with("door closed\n")
+
+    expect send("eve-2", "hello eve\n") == "welcome eve\nlounge 2 ann eve\n"
+    expect receive("ann") == "moved 1 2 split\nlounge 2 ann eve\n"
+    expect receive("bob") == "went 2 ann\n"
+  })
+}
+
+test "a closed door doesn't count in choosing the lounge to merge with" {
+  with_server(["--limit", "4", "--merge-after", "20s"], () => {
+    connect(three + ["eve"])
+    exchange_replies([("eve", "ann")])
+    for _ in 0..3 { exchange_replies([("ann", "bob"), ("bob", "cat")]) }
+    connect(["dan", "fay", "gus", "hal"])
+    exchange_replies([("dan", "fay"), ("eve", "hal")])
+    expect send("gus", "visit dan\n").ends_with("visited gus dan\n")
+    expect send("ann", "door closed\n").ends_with("door closed\n")
+    for name in ["hal", "fay"] { expect send(name, "quit\n").ends_with("bye quit\n") }
+    expect send("eve", "who\nlounges\n").ends_with("lounge 3 eve\nlounges 1:3 2:2 3:1\n")
+
+    expect send_and_listen("eve", "", 18s) == ""
+    expect send_and_listen("eve", "", 4s) == "moved 3 1 merge\nlounge 1 ann bob cat eve\n"
   })
 }
 

@@ -1,7 +1,9 @@
 // What the scenes in this folder share. A scene runs the real main on a simulated network and
 // clock, so a wait takes no time and a race can be repeated. Each connection goes by a name, which
 // is usually its resident's.
-import server/scenarios { close, write_bytes, write_bytes_until }
+import net
+import tasks
+import server/scenarios { close, wait, write_bytes, write_bytes_until }
 import ../main { with_server }
 
 with scenarios
@@ -61,6 +63,25 @@ pub fn connect(names: [Text]) {
   }
 
   discard_output(names)
+}
+
+// A scene's own connections read all that there is at each write, and can't be half closed. So some
+// scenes need a plain socket.
+pub fn connect_ann_by_socket() -> net.Conn {
+  socket = net.connect("127.0.0.1", scenarios.port) catch _ { panic("the server is listening") }
+  expect Net.write(socket, "hello ann\n") is :sent
+  wait(1s)
+  socket
+}
+
+// Returns all that a plain socket has yet to read. The server has to close it.
+pub fn read_to_end(socket: net.Conn) -> Text {
+  var bytes = List<u8>()
+  loop {
+    outcome = tasks.limit_waits(5s, () => Net.read(socket, edit bytes, 1 << 20))
+    if outcome is :closed { return bytes.utf8_lossy() }
+    expect outcome is :ok(_)
+  }
 }
 
 // Has the first of each pair reply to the second.

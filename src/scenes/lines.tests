@@ -1,7 +1,10 @@
 // Lines that are bad, too long or never finished, and connections that stay silent.
 import server/scenarios { wait }
 import ../main { with_server }
-import ./helpers { connect, expect_refused, receive, send, turned_away }
+import ./helpers {
+  connect, connect_ann_by_socket, expect_refused, read_to_end, receive, send, send_and_listen,
+  turned_away,
+}
 
 with scenarios
 
@@ -78,5 +81,29 @@ test "somebody who stops for a minute in the middle of a line is dropped, though
     wait(15s)
     expect receive("ann") == "left bob\n"
     expect receive("bob") == "said ann hi\nbye idle\n"
+  })
+}
+
+test "a line that has no ending when its client stops sending isn't carried out" {
+  with_server([], () => {
+    ann = connect_ann_by_socket()
+    connect(["bob"])
+    expect Net.write(ann, "say one\nsay two") is :sent
+    _ = Net.shutdown(ann)
+    expect read_to_end(ann) == "welcome ann\nlounge 1 ann\njoined bob\nsaid ann one\n"
+    expect send_and_listen("bob", "", 5s) == "said ann one\nleft ann\n"
+  })
+}
+
+test "commands are in lower case, and text may have a joiner but no tab or mark of direction" {
+  with_server([], () => {
+    connect(["ann"])
+    for line in ["SAY hi", "door CLOSED", "hello bob"] {
+      expect_refused("ann", line, "bad-command")
+    }
+
+    for line in ["say a\tb", "say a\u{200f}b"] { expect_refused("ann", line, "bad-text") }
+    expect send("ann", "say a\u{200d}b\n") == "said ann a\u{200d}b\n"
+    expect send("ann", "door\n") == "door open\n"
   })
 }

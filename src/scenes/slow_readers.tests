@@ -4,32 +4,22 @@ import tasks
 import server/scenarios { wait }
 import ../main { with_server }
 import ./helpers {
-  anns_hello, connect, discard_output, expect_refused, fill_backlog, last_words, pair_up, receive,
-  refusal_of, send, send_and_listen,
+  anns_hello, connect, connect_ann_by_socket, discard_output, expect_refused, fill_backlog,
+  last_words, pair_up, read_to_end, receive, refusal_of, send, send_and_listen,
 }
 
 with scenarios
-
-// A scene's own connections read all that there is, so a slow reader needs a socket.
-fn connect_slow_ann() -> net.Conn {
-  socket = net.connect("127.0.0.1", scenarios.port) catch _ { panic("the server is listening") }
-  expect Net.write(socket, "hello ann\n") is :sent
-  wait(1s)
-  socket
-}
 
 fn read_a_little(socket: net.Conn) {
   var bytes = List<u8>()
   while bytes.size < 50_000 { expect Net.read(socket, edit bytes, 10_000) is :ok(_) }
 }
 
-// Ann and Bob form a group, and Ann stops reading while 17 others each send four long lines a
-// second. Returns all that Bob hears before `left ann`.
+// Takes Ann and Bob, who are connected. Ann stops reading while 17 others each send four long lines
+// a second. Returns all that Bob hears before `left ann`.
 fn talk_until_ann_is_dropped() -> Text {
   readers = [Text("bob")] + List.filled_by(17, i => "r{i}")
-  connect(readers)
-  _ = send("ann", anns_hello)
-  pair_up("ann", "bob")
+  connect(readers[1..])
   discard_output(readers + ["ann"])
 
   var heard = List.filled(readers.size, Text(""))
@@ -59,7 +49,7 @@ test "somebody who stops reading holds nobody up, and is dropped" {
 
 test "somebody who is behind is dropped once they have taken nothing for a minute, and no sooner" {
   with_server([], () => {
-    ann = connect_slow_ann()
+    ann = connect_ann_by_socket()
     _ = fill_backlog(speakers: 18)
     for _ in 0..2 {
       wait(50s)
@@ -75,7 +65,7 @@ test "somebody who is behind is dropped once they have taken nothing for a minut
 
 test "somebody who is behind, but reading, can still speak" {
   with_server([], () => {
-    ann = connect_slow_ann()
+    ann = connect_ann_by_socket()
     _ = fill_backlog(speakers: 15)
     discard_output(["r14"])
     expect Net.write(ann, "say hi\n") is :sent
@@ -112,9 +102,19 @@ test "in a burst, those who read get every line, and nobody waits for Ann, who d
   })
 }
 
-test "somebody who is dropped leaves at once, and gets all that was accepted until then" {
+// Starts when Ann, who gave a key and is Bob's roommate, has been dropped. The scenario is given
+// all that was accepted until then.
+fn with_roommate_dropped(scenario: fn(Str)) {
   with_server([], () => {
-    accepted = talk_until_ann_is_dropped()
+    _ = send("ann", anns_hello)
+    connect(["bob"])
+    pair_up("ann", "bob")
+    scenario(talk_until_ann_is_dropped())
+  })
+}
+
+test "somebody who is dropped leaves at once, and gets all that was accepted until then" {
+  with_roommate_dropped(accepted => {
     for line in ["where ann", "reply ann hi"] { expect_refused("bob", line, "offline") }
     expect send("bob", "group\n") == "group ann bob\n"
 
@@ -124,8 +124,7 @@ test "somebody who is dropped leaves at once, and gets all that was accepted unt
 }
 
 test "somebody who was dropped arrives afresh, and their old connection can't disturb that" {
-  with_server([], () => {
-    accepted = talk_until_ann_is_dropped()
+  with_roommate_dropped(accepted => {
     expect refusal_of("hello ann wrong-one") == "error wrong-key"
     greeting = send("ann-2", anns_hello)
     expect greeting.starts_with("welcome ann\nlounge 1 ann bob r0 ") and greeting.count("\n") == 3
@@ -146,5 +145,34 @@ test "somebody who has fallen a megabyte behind starts afresh on a new connectio
     heard = received.strip_suffix("bye too-slow\n") else panic("no goodbye")
     expect 1 << 20 < heard.size < posted.size and posted.starts_with(heard)
     expect send("ann-2", "say hi\n") == "said ann hi\n"
+  })
+}
+
+test "somebody who is dropped outside a group loses their key, their door and their requests" {
+  with_server([], () => {
+    _ = send("ann", anns_hello)
+    connect(["bob"])
+    expect send("ann", "door closed\ntogether bob\n") == "joined bob\ndoor closed\nasked ann bob\n"
+    _ = talk_until_ann_is_dropped()
+
+    greeting = send("ann-2", "hello ann\n")
+    expect greeting.starts_with("welcome ann\nlounge 1 ann bob r0 ") and greeting.count("\n") == 2
+    expect send("ann-2", "door\n") == "door open\n"
+    expect send("bob", "together ann\n") == "joined ann\nasked bob ann\n"
+    expect send("bob", "group\n") == "group bob\n"
+  })
+}
+
+test "a `quit` waits until its connection takes more, and its goodbye comes after the rest" {
+  with_server([], () => {
+    ann = connect_ann_by_socket()
+    connect(["bob"])
+    posted = fill_backlog(speakers: 10)
+    expect receive("bob") == posted
+    expect Net.write(ann, "quit\n") is :sent
+    expect send_and_listen("bob", "", 2s) == ""
+
+    expect read_to_end(ann) == "welcome ann\nlounge 1 ann\njoined bob\n{posted}bye quit\n"
+    expect receive("bob") == "left ann\n"
   })
 }
