@@ -2,7 +2,8 @@
 // stays in hers with Bob.
 import net
 import tasks
-import ./pairs { Client, pair_up, pair_up_and_quit, pairs_at_once, request }
+import ./client { arrive }
+import ./pairs { ask, hear, pair_up, pair_up_and_quit, pairs_at_once, request }
 import ./server { with_server }
 
 fn all_places_taken(port: net.Port) {
@@ -12,24 +13,24 @@ fn all_places_taken(port: net.Port) {
   var (eve, fay) = pair_up(port, "eve", "fay")
 
   refusal = "error too-many-groups the server can't remember any more roommates"
-  var gus = Client(port, "gus"), hal = Client(port, "hal")
+  var gus = arrive(port, "gus"), hal = arrive(port, "hal")
   request(edit gus, edit hal)
-  hal.ask("together gus", refusal)
+  ask(edit hal, "together gus", refusal)
 
   // Uniting two groups adds nobody.
   request(edit cat, edit eve)
-  eve.ask("together cat", "group cat dan eve fay")
-  dan.hear("group cat dan eve fay")
-  fay.hear("group cat dan eve fay")
+  ask(edit eve, "together cat", "group cat dan eve fay")
+  hear(edit dan, "group cat dan eve fay")
+  hear(edit fay, "group cat dan eve fay")
 
-  fay.ask("alone", "group fay")
-  hal.ask("together gus", refusal)
-  eve.hear("group cat dan eve")
-  eve.ask("alone", "group eve")
-  hal.ask("together gus", "group gus hal")
+  ask(edit fay, "alone", "group fay")
+  ask(edit hal, "together gus", refusal)
+  hear(edit eve, "group cat dan eve")
+  ask(edit eve, "alone", "group eve")
+  ask(edit hal, "together gus", "group gus hal")
 
-  var ann = Client(port, "ann")
-  ann.ask("group", "group ann bob")
+  var ann = arrive(port, "ann")
+  ask(edit ann, "group", "group ann bob")
 }
 
 fn main() { with_server([], all_places_taken) }

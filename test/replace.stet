@@ -3,67 +3,52 @@
 // reach everyone in its lounge once, on one connection or the other, and nothing else may be heard.
 import net
 import tasks
+import ./client { Client }
 import ./server { with_server }
 
 const resident_count = 1000
 
 // A resident's name is their number.
-type Client { socket: net.Conn, lounge: Text = "", heard: List<Text> = [] }
+type Resident { client: Client, lounge: Text = "", heard: List<Text> = [] }
 
-fn connect(port: net.Port, me: Int) -> net.Conn {
-  socket = net.connect("127.0.0.1", port)
-  socket.add("hello {me} key-for-{me}\n".bytes)
-  socket
+fn connect(port: net.Port, me: Int) -> Client {
+  client = Client(port, "{me}")
+  client.send("hello {me} key-for-{me}\n")
+  client
 }
 
-// Returns all that comes, up to a moment when the last whole line starts with `start`.
-fn read_until(socket: net.Conn, start: Str) -> List<Text> {
-  var bytes = List<u8>()
-  loop {
-    bytes.extend(tasks.limit_waits(60s, () => socket.next()) else panic("the server hung up"))
-    whole = bytes.strip_suffix("\n") else continue
-    (before, last) = whole.cut_last('\n')
-    if (last else before).starts_with(start) {
-      return bytes.utf8_lossy().lines().map(line => copy line)
-    }
-  }
+// Returns all that was waiting to be read. The answer to `door` marks the end of it.
+fn catch_up(edit client: Client) -> List<Text> {
+  client.send("door\n")
+  client.lines_before("door open")
 }
 
 fn replace_everyone(port: net.Port) {
-  var clients = List.filled_by(resident_count, me => Client { socket: connect(port, me) })
-  tasks.each(edit clients, (_, client) => {
-    if client.socket.next() is none { panic("the server hung up") }
-  })
-
-  tasks.each(edit clients, (_, client) => {
-    client.socket.add("who\ndoor\n".bytes)
-    lines = read_until(client.socket, "door open")
-    client.lounge = lines[lines.size - 2]
+  var residents = List.filled_by(resident_count, me => Resident { client: connect(port, me) })
+  tasks.each(edit residents, (me, resident) => { _ = resident.client.lines_before("welcome {me}") })
+  tasks.each(edit residents, (_, resident) => {
+    resident.client.send("who\n")
+    resident.lounge = catch_up(edit resident.client).last() else panic("`who` wasn't answered")
   })
 
   started = Clock.monotonic()
-  tasks.each(edit clients, (me, client) => {
-    client.socket.add("say hi\n".bytes)
-    var bytes = List<u8>()
-    while not bytes.contains("said {me} hi\n") {
-      bytes.extend(client.socket.next() else panic("the server hung up"))
-    }
-
-    first = replace(edit client.socket, connect(port, me))
-    while first.next() is some(more) { bytes.extend(more) }
-    heard = bytes.strip_suffix("bye replaced\n") else panic("no goodbye")
-    client.heard = heard.utf8_lossy().lines().map(line => copy line)
+  tasks.each(edit residents, (me, resident) => {
+    resident.client.send("say hi\n")
+    resident.heard = resident.client.lines_before("said {me} hi") + ["said {me} hi"]
+    var first = replace(edit resident.client, connect(port, me))
+    resident.heard.extend(first.last_lines())
+    if resident.heard.pop() != "bye replaced" { panic("no goodbye") }
   })
 
   Log.line("replaced everyone in {Clock.monotonic() - started}")
 
-  tasks.each(edit clients, (me, client) => {
-    client.socket.add("door\n".bytes)
-    lines = read_until(client.socket, "door open")
-    if lines[0] != "welcome {me}" or lines[1] != client.lounge { panic("a seat wasn't kept") }
-    client.heard.extend(lines[2..lines.size - 1])
-    expected = client.lounge.words().list()[2..].map(name => "said {name} hi")
-    if client.heard.sorted() != expected.sorted() { panic("a message went astray") }
+  tasks.each(edit residents, (me, resident) => {
+    lines = catch_up(edit resident.client)
+    if lines[0] != "welcome {me}" or lines[1] != resident.lounge { panic("a seat wasn't kept") }
+    resident.heard.extend(lines[2..])
+    expected = resident.lounge.words().list()[2..].map(name => "said {name} hi")
+    if resident.heard.sorted() != expected.sorted() { panic("a message went astray") }
+    if not catch_up(edit resident.client).is_empty() { panic("something else was heard") }
   })
 }
 

@@ -3,16 +3,16 @@
 // lounge. In a second rush, each of them visits a friend just before they talk.
 import net
 import tasks
+import ./client { Client }
 import ./server { with_server }
 
 const resident_count = 2000
 
 // A resident's name is their number.
-type Client {
-  socket: net.Conn,
-  unread: List<u8> = [],
+type Resident {
+  client: Client,
   members: Set<Int> = Set(),
-  audience: Set<Int> = Set(),  // The members when this client's own message came back.
+  audience: Set<Int> = Set(),  // The members when this resident's own message came back.
   heard: List<Int> = [],
   has_met_friend: Bool = false,
   has_ended: Bool = false,
@@ -23,7 +23,9 @@ fn number(name: Str) -> Int { name.to_int() else panic("a name that nobody gave"
 // The next resident in a circle of five.
 fn friend_of(me: Int) -> Int { me - me % 5 + (me + 1) % 5 }
 
-fn Client.learn(edit self, me: Int, line: Str) {
+// Reads one line, and learns from it.
+fn Resident.read_line(edit self, me: Int, limit: Int) {
+  line = @client.next_line()
   words = line.words().list()
   match words[0] {
     "welcome" | "moved" => {}
@@ -42,57 +44,45 @@ fn Client.learn(edit self, me: Int, line: Str) {
     "bye" if words[1] == "quit" => @has_ended = true
     else => panic("an unexpected line")
   }
-}
 
-fn Client.read_more(edit self, me: Int, limit: Int) {
-  @unread.extend(@socket.next() else panic("the server hung up"))
-  end = @unread.find_last('\n') else return
-  text = @unread[..end].utf8_lossy()
-  @unread.remove_range(0, end + 1)
-  for line in text.lines() {
-    @learn(me, line)
-    if @members.size > limit { panic("a lounge is over its limit") }
-  }
-}
-
-fn expect_turned_away(port: net.Port) {
-  socket = net.connect("127.0.0.1", port)
-  reply = socket.next() else panic("the server hung up with no goodbye")
-  if reply != "bye full\n".bytes { panic("one connection too many wasn't turned away") }
+  if @members.size > limit { panic("a lounge is over its limit") }
 }
 
 fn move_in(port: net.Port, limit: Int, with_visits: Bool) {
-  var clients =
-    List.filled_by(resident_count, _ => Client { socket: net.connect("127.0.0.1", port) })
+  var residents = List.filled_by(resident_count, me => Resident { client: Client(port, "{me}") })
   if with_visits {
-    tasks.each(edit clients, (me, client) => {
-      client.socket.add("hello {me}\n".bytes)
-      while client.members.is_empty() { client.read_more(me, limit) }
+    tasks.each(edit residents, (me, resident) => {
+      resident.client.send("hello {me}\n")
+      while resident.members.is_empty() { resident.read_line(me, limit) }
     })
   }
 
-  tasks.each(edit clients, (me, client) => {
+  tasks.each(edit residents, (me, resident) => {
     first_line = if with_visits { "visit {friend_of(me)}" } else { "hello {me}" }
     text = "x".repeat(if me % 10 == 0 { 1020 } else { 20 })
-    client.socket.add("{first_line}\nsay {text}\n".bytes)
-    while client.audience.is_empty() { client.read_more(me, limit) }
-    if client.has_met_friend != with_visits { panic("a visit didn't end with its host") }
+    resident.client.send("{first_line}\nsay {text}\n")
+    while resident.audience.is_empty() { resident.read_line(me, limit) }
+    if resident.has_met_friend != with_visits { panic("a visit didn't end with its host") }
   })
 
-  expect_turned_away(port)
+  var one_too_many = Client(port, "{resident_count}")
+  if one_too_many.last_lines() != ["bye full"] {
+    panic("one connection too many wasn't turned away")
+  }
 
-  tasks.each(edit clients, (me, client) => {
-    client.socket.add("quit\n".bytes)
-    while not client.has_ended { client.read_more(me, limit) }
+  tasks.each(edit residents, (me, resident) => {
+    resident.client.send("quit\n")
+    while not resident.has_ended { resident.read_line(me, limit) }
+    if not resident.client.last_lines().is_empty() { panic("a line came after the goodbye") }
   })
 
   var listeners = List.filled(resident_count, List<Int>())
-  for me, client in clients {
-    for speaker in client.heard { listeners[speaker].push(me) }
+  for me, resident in residents {
+    for speaker in resident.heard { listeners[speaker].push(me) }
   }
 
-  for me, client in clients {
-    if listeners[me] != client.audience.keys().sorted() { panic("a message went astray") }
+  for me, resident in residents {
+    if listeners[me] != resident.audience.keys().sorted() { panic("a message went astray") }
   }
 }
 
