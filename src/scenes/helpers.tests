@@ -67,9 +67,9 @@ pub fn connect(names: [Text]) {
 
 // A scene's own connections read all that there is at each write, and can't be half closed. So some
 // scenes need a plain socket.
-pub fn connect_ann_by_socket() -> net.Conn {
+pub fn connect_ann_by_socket(hello: Str = "hello ann\n") -> net.Conn {
   socket = net.connect("127.0.0.1", scenarios.port) catch _ { panic("the server is listening") }
-  expect Net.write(socket, "hello ann\n") is :sent
+  expect Net.write(socket, hello) is :sent
   wait(1s)
   socket
 }

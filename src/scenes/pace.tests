@@ -1,6 +1,6 @@
 // How fast lines are read, on one connection and from one to the next.
 import tasks
-import server/scenarios { checkpoint, close, wait, write_bytes_until }
+import server/scenarios { checkpoint, close, send_sigterm, wait, write_bytes_until }
 import ../main { with_server }
 import ./helpers {
   anns_hello, connect, last_words, pair_up_and_lose_bob, send, send_and_listen, with_keys,
@@ -177,5 +177,19 @@ test "one connection after another is read at the pace of a single one" (visits:
       beyond_burst += visit.text.count("\n")
       expect turns_since(since) == beyond_burst
     }
+  })
+}
+
+test "a shutdown says goodbye to a newcomer whose hello is waiting its turn" {
+  with_server([], () => {
+    _ = send("eve", whole_allowance("eve"))
+    (heard, _) = tasks.all(
+      () => last_words("ann", "hello ann\n"),
+      () => {
+        _ = tasks.sleep(20ms)
+        send_sigterm()
+      },
+    )
+    expect heard == "bye shutdown\n"
   })
 }

@@ -3,8 +3,9 @@ import tasks
 import server/scenarios { close, wait }
 import ../main { with_server }
 import ./helpers {
-  anns_hello, connect, discard_output, expect_heard, expect_refused, fill_backlog, five, last_words,
-  pair_up, receive, refusal_of, send, send_and_listen, split_off_dan_and_eve, with_keys,
+  anns_hello, connect, connect_ann_by_socket, discard_output, expect_heard, expect_refused,
+  fill_backlog, five, last_words, pair_up, read_to_end, receive, refusal_of, send, send_and_listen,
+  split_off_dan_and_eve, with_keys,
 }
 
 with scenarios
@@ -146,5 +147,16 @@ test "lines that race their connection's replacement are carried out before it, 
     expect second == "welcome ann\nlounge 1 ann bob cat\n"
     expect receive("bob") == said + if has_quit { "left ann\njoined ann\n" } else { "" }
     expect send("ann-2", "who\n") == "lounge 1 ann bob cat\n"
+  })
+}
+
+test "a stalled connection that's replaced is told so, even if it had sent `quit` or hung up" {
+  has_quit = each(true, false)
+  with_server([], () => {
+    ann = connect_ann_by_socket(anns_hello)
+    posted = fill_backlog(speakers: 10)
+    if has_quit { expect Net.write(ann, "quit\n") is :sent } else { _ = Net.shutdown(ann) }
+    expect send("ann-2", anns_hello).starts_with("welcome ann\n")
+    expect read_to_end(ann) == "welcome ann\nlounge 1 ann\n{posted}bye replaced\n"
   })
 }

@@ -10,9 +10,10 @@ import ./helpers {
 
 with scenarios
 
-fn read_a_little(socket: net.Conn) {
+fn read_a_little(socket: net.Conn) -> Text {
   var bytes = List<u8>()
   while bytes.size < 50_000 { expect Net.read(socket, edit bytes, 10_000) is :ok(_) }
+  bytes.utf8_lossy()
 }
 
 // Takes Ann and Bob, who are connected. Ann stops reading while 17 others each send four long lines
@@ -53,7 +54,7 @@ test "somebody who is behind is dropped once they have taken nothing for a minut
     _ = fill_backlog(speakers: 18)
     for _ in 0..2 {
       wait(50s)
-      read_a_little(ann)
+      _ = read_a_little(ann)
     }
 
     wait(58s)
@@ -70,7 +71,7 @@ test "somebody who is behind, but reading, can still speak" {
     discard_output(["r14"])
     expect Net.write(ann, "say hi\n") is :sent
     wait(1s)
-    read_a_little(ann)
+    _ = read_a_little(ann)
     expect receive("r14") == "said ann hi\n"
   })
 }
@@ -174,5 +175,21 @@ test "a `quit` waits until its connection takes more, and its goodbye comes afte
 
     expect read_to_end(ann) == "welcome ann\nlounge 1 ann\njoined bob\n{posted}bye quit\n"
     expect receive("bob") == "left ann\n"
+  })
+}
+
+test "somebody who is behind, and closes their sending side, still gets the rest" {
+  with_server([], () => {
+    ann = connect_ann_by_socket()
+    posted = fill_backlog(speakers: 15)
+    _ = Net.shutdown(ann)
+    var heard = ""
+    for _ in 0..2 {
+      heard.add(read_a_little(ann))
+      wait(2s)
+    }
+
+    expect receive("r14").ends_with("left ann\n")
+    expect heard + read_to_end(ann) == "welcome ann\nlounge 1 ann\n{posted}"
   })
 }
