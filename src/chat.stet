@@ -5,7 +5,7 @@ import ./announce
 import ./doors { Doors }
 import ./merging { Watch }
 import ./name_keys { NameKey, NameKeys }
-import ./outboxes { Outboxes, Output }
+import ./outboxes { Outboxes }
 import ./placement
 import ./protocol { Cause, Door, Notice, Refusal }
 import ./requests { Requests }
@@ -181,8 +181,8 @@ pub fn Chat.arrive(
   claim if succeeds and before.is_present(name) {
     result == (old @sessions).id_of(name)
       and result is some(id)
-      and @sessions.unsent(id).was_replaced
-      and @sessions.unsent(id).text == (old @outboxes).waiting(name)
+      and @sessions.unsent(id) is some(unsent)
+      and unsent == (old @outboxes).waiting(name)
   }
 
   name = session.name
@@ -231,9 +231,12 @@ fn Chat.remind(edit self, edit tx: Tx, name: Str) {
 
 pub fn Chat.is_current(self, session: Session) -> Bool { @sessions.is_current(session) }
 
-// Returns what the connection had yet to be sent. Its resident leaves too, unless it was replaced.
-// It's safe to repeat, as a cleanup has to be.
-pub fn Chat.leave(edit self, edit tx: Tx, session: Session, now: MonotonicTime) -> Output {
+// What a connection had yet to be sent when its session ended, and whether another had taken over.
+pub data SessionEnd { unsent: Text = "", was_replaced: Bool = false }
+
+// Ends a session. Its resident leaves too, unless it was replaced. It's safe to repeat, as a
+// cleanup has to be.
+pub fn Chat.leave(edit self, edit tx: Tx, session: Session, now: MonotonicTime) -> SessionEnd {
   spec name = session.name
   spec was_current = (old @sessions).is_current(session)
   claim if was_current { not @seating.is_present(name) }
@@ -242,7 +245,9 @@ pub fn Chat.leave(edit self, edit tx: Tx, session: Session, now: MonotonicTime) 
   }
 
   claim if not was_current { identical(self, Chat { ..old self, sessions: @sessions }) }
-  claim if not was_current { result == (old @sessions).unsent(session.id) }
+  spec set_aside = (old @sessions).unsent(session.id)
+  claim if not was_current { result.unsent == (set_aside else "") }
+  claim result.was_replaced == (not was_current and set_aside is not none)
   claim every one: Text {
     (was_current and one == name) or @sessions.id_of(one) == (old @sessions).id_of(one)
   }
@@ -251,9 +256,13 @@ pub fn Chat.leave(edit self, edit tx: Tx, session: Session, now: MonotonicTime) 
     @requests.has_none_about(name) and @invitations.has_none_about(name)
   }
 
-  claim if was_current { result.text == (old @outboxes).waiting(name) }
+  claim if was_current { result.unsent == (old @outboxes).waiting(name) }
 
-  if not @sessions.is_current(session) { return @sessions.take_unsent(session.id) }
+  if not @sessions.is_current(session) {
+    unsent = @sessions.take_unsent(session.id) else return SessionEnd {}
+    return SessionEnd { unsent, was_replaced: true }
+  }
+
   name = session.name
   @sessions.end(name)
   var next = copy @seating.value
@@ -265,7 +274,7 @@ pub fn Chat.leave(edit self, edit tx: Tx, session: Session, now: MonotonicTime) 
 
   unsent = @outboxes.drain(name)
   @outboxes.close(name)
-  unsent
+  SessionEnd { unsent }
 }
 
 // The first of two people to ask opens a request, and the second makes their groups one.
@@ -555,9 +564,9 @@ pub fn Chat.is_caught_up_around(self, name: Str) -> Bool {
 
 pub fn Chat.has_output(self, name: Str) -> Bool { @outboxes.has_output(name) }
 
-pub fn Chat.take_output(edit self, name: Str) -> Output {
+pub fn Chat.take_output(edit self, name: Str) -> Text {
   // It gives all that was queued, in order, and leaves none of it to be given again.
-  claim result.text == (old @outboxes).waiting(name) and @outboxes.waiting(name).size == 0
+  claim result == (old @outboxes).waiting(name) and @outboxes.waiting(name).size == 0
   claim every other: Text {
     other == name or @outboxes.is_untouched(old @outboxes, other)
   }

@@ -108,12 +108,12 @@ fn World.take_step(edit self, step: Step) {
     :replace(person) if @views.has("r{person}") => @replace("r{person}")
     :end_replaced(which) if not @replaced.is_empty() => {
       session = @replaced.remove(which % @replaced.size)
-      expect @chat.leave(edit tx, session, @now) == Output { was_replaced: true }
-      expect @chat.leave(edit tx, session, @now) == Output {}
+      expect @chat.leave(edit tx, session, @now) == SessionEnd { was_replaced: true }
+      expect @chat.leave(edit tx, session, @now) == SessionEnd {}
       @expect_told([], "")
     }
     :leave(person) if @views.has("r{person}") => {
-      expect @chat.leave(edit tx, @sessions["r{person}"], @now) == Output {}
+      expect @chat.leave(edit tx, @sessions["r{person}"], @now) == SessionEnd {}
       @views.swap_remove("r{person}")
       @invited.retain(((host, guest)) => host != "r{person}" and guest != "r{person}")
       @drop_requests("r{person}")
@@ -346,7 +346,7 @@ fn World.expect_visited(self, before: Map<Text, View>, name: Str, host: Str) {
 
 fn World.deliver(edit self) {
   for name, edit view in @views {
-    output = @chat.take_output(name).text
+    output = @chat.take_output(name)
     view.latest = output.lines().map(line => copy line)
     for line in output.lines() { view.learn(line) }
   }
@@ -501,7 +501,7 @@ test "a connection that leaves twice doesn't take out the next holder of its nam
   first = copy world.sessions["r0"]
   for step in [Step.leave(0), :arrive(0)] { world.take_step(step) }
 
-  expect world.chat.leave(edit tx, first, world.now) == Output {}
+  expect world.chat.leave(edit tx, first, world.now) == SessionEnd {}
   world.expect_told([], "")
   world.take_step(:say(0))
 }
@@ -523,6 +523,6 @@ test "a new line doesn't copy those that are waiting in an outbox" {
     })
 
     output = shared_state.change(Shared, (chat, _) => chat.take_output("ann"))
-    expect output == Output { text: "said ann a\n".repeat(50_000) + "said ann b\n".repeat(10) }
+    expect output == "said ann a\n".repeat(50_000) + "said ann b\n".repeat(10)
   }
 }

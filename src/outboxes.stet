@@ -27,9 +27,6 @@ spec fn joined(lines: Table<Int, Frozen<Text>>, count: Int) -> [u8] {
 
 fn Outbox.visit(edit self, edit visitor: Visitor) { @lines.visit(edit visitor) }
 
-// What was taken from an outbox.
-pub data Output { text: Text = "", was_replaced: Bool = false }
-
 pub type Outboxes { by_name: Table<Text, Outbox> = Table(), overdue: Table<Text, Bool> = Table() }
   claim every name: Text { @overdue.has(name) == (@waiting(name).size > overdue_bytes) }
 
@@ -64,16 +61,16 @@ pub fn Outboxes.has_output(self, name: Str) -> Bool {
 }
 
 // Empties an outbox, and returns what was in it.
-pub fn Outboxes.drain(edit self, name: Str) -> Output {
-  claim result.text == (old self).waiting(name) and @waiting(name).size == 0
+pub fn Outboxes.drain(edit self, name: Str) -> Text {
+  claim result == (old self).waiting(name) and @waiting(name).size == 0
   claim every other: Text { other == name or @is_untouched(old self, other) }
 
   outbox = @by_name.at(name)
-  var output = Output {}
+  var output = ""
   for at in 0..outbox.count {
-    invariant output.text == joined(outbox.lines, at)
+    invariant output == joined(outbox.lines, at)
 
-    output.text.add(outbox.lines.at(at).value)
+    output.add(outbox.lines.at(at).value)
   }
 
   @open(name)

@@ -6,7 +6,7 @@ test "an outbox is overdue until it's drained or closed" {
   expect not outboxes.any_overdue(_ => true)
 
   outboxes.send_to_all(edit tx, names, Frozen.of("b"))
-  expect outboxes.drain("ann").text.size == overdue_bytes + 1
+  expect outboxes.drain("ann").size == overdue_bytes + 1
   expect not outboxes.any_overdue(name => name == "ann") and outboxes.any_overdue(_ => true)
   outboxes.close("bob")
   expect not outboxes.any_overdue(_ => true)

@@ -4,8 +4,8 @@ import shared_state { Tx }
 import tasks
 import server/listener { Connection, EndReason }
 import ./backlog { Backlog, wait_for_room }
-import ./chat { Chat, Shared }
-import ./outboxes { Output }
+import ./chat { Chat, SessionEnd, Shared }
+import ./outboxes
 import ./pace { Allowance }
 import ./protocol { Command, Goodbye, Hello, Notice, Refusal, max_line_size }
 import ./sessions { Session }
@@ -28,7 +28,7 @@ const hello_timeout = 60s
 // However the connection ends, even in a panic, dropping this ends its session.
 unique type Presence { session: Session } cleanup leave(session)
 
-fn leave(session: Session) -> Output {
+fn leave(session: Session) -> SessionEnd {
   shared_state.change(Shared, (chat, tx) => chat.leave(edit tx, session, Clock.monotonic()))
 }
 
@@ -56,24 +56,41 @@ pub fn handle_connection(edit connection: Connection) fails EndReason {
     return connection.send(Notice.refused(refusal).line())
   }
 
-  session = copy presence.session
-
   connection.idle_timeout = forever  // A resident may only listen. TCP keepalive drops a dead one.
-  var backlog = Backlog(), interruption: EndReason? = none
-  converse(edit connection, edit backlog, session, allowance) catch reason { interruption = reason }
-  _ = take allowance  // Before any goodbye, since the client may reconnect as soon as it has one.
-  if interruption is some(:aborted) { fail EndReason.aborted }
+  var backlog = Backlog()
+  ending: Ending = :goodbye(
+    converse(edit connection, edit backlog, presence.session, allowance)
+  ) catch reason {
+    :interrupted(reason)
+  }
 
-  // The resident leaves before any wait for their socket. Whatever was accepted while this
-  // connection was in the lounge is still sent on it.
-  unsent = leave(presence.session)
-  is_too_slow = backlog.is_too_large()
-  backlog.send_all(edit connection, unsent.text)
-  if unsent.was_replaced { return connection.send(Notice.bye(:replaced).line()) }
-  if is_too_slow { return connection.send(Notice.bye(:too_slow).line()) }
-  reason = interruption else return connection.send(Notice.bye(:quit).line())
-  connection.mark_idle()
-  fail reason
+  _ = take allowance  // Before any goodbye, since the client may reconnect as soon as it has one.
+  see_off(edit connection, edit backlog, presence.session, ending)
+}
+
+// Why a resident's connection ends. An interruption goes back to the listener, which then calls
+// `send_goodbye`.
+type Ending = goodbye(Goodbye) | interrupted(EndReason)
+
+// Ends a session, and sends all that was accepted while it was in the lounge, and then its goodbye.
+fn see_off(edit connection: Connection, edit backlog: Backlog, session: Session, ending: Ending)
+    fails EndReason {
+  // Nothing more can be sent on an aborted connection, so its `Presence` does the leaving.
+  if ending is :interrupted(:aborted) { fail EndReason.aborted }
+
+  // The resident leaves before any wait for their socket, so that nobody goes on seeing them.
+  SessionEnd { unsent, was_replaced } = leave(session)
+  backlog.send_all(edit connection, unsent)
+
+  // A replacement may come during any wait, so `converse` can end for another reason before it has
+  // noticed. That reason came too late to count: a `quit`, say, didn't take the resident out.
+  match if was_replaced { Ending.goodbye(:replaced) } else { ending } {
+    :goodbye(goodbye) => connection.send(Notice.bye(goodbye).line())
+    :interrupted(reason) => {
+      connection.mark_idle()
+      fail reason
+    }
+  }
 }
 
 fn first_line(edit connection: Connection) -> Line fails EndReason {
@@ -98,13 +115,13 @@ fn arrive(hello: Line, allowance: Allowance) -> Presence fails Refusal {
   presence
 }
 
-// Returns when the resident quits, their backlog is too large or this connection is replaced.
+// Serves a resident until they quit, fall too far behind or are replaced, and returns which.
 fn converse(
   edit connection: Connection,
   edit backlog: Backlog,
   session: Session,
   allowance: Allowance,
-) fails EndReason {
+) -> Goodbye fails EndReason {
   // Each piece that's taken from the outbox is handed to the connection once, before the next.
   claim before take_output(owner) {
     owner == session and take_output.calls.size == Backlog.send.calls.size
@@ -112,17 +129,18 @@ fn converse(
 
   claim before Backlog.send(_, _, text) {
     take_output.calls.size == Backlog.send.calls.size + 1
-      and last take_output returned output
-      and text == output.text
+      and last take_output returned some(output)
+      and text == output
   }
 
-  claim take_output.calls.size == Backlog.send.calls.size
+  // The one call that gives no piece is the last, on a connection that has been replaced.
+  claim take_output.calls.size == Backlog.send.calls.size + Int(last take_output returned none)
 
   var waiting: Input? = none, is_skipping = false
   loop {
-    output = take_output(session)
-    is_reading = backlog.send(edit connection, output.text)
-    if backlog.is_too_large() or output.was_replaced { return }
+    output = take_output(session) else return :replaced
+    is_reading = backlog.send(edit connection, output)
+    if backlog.is_too_large() { return :too_slow }
     if not is_reading {
       wait_for_room(connection, outboxes.signal_for(session.name))
       continue
@@ -154,7 +172,7 @@ fn converse(
     match input {
       :blank => {}
       :bad(refusal) => refuse(session, refusal)
-      :command(:quit) => return
+      :command(:quit) => return :quit
       :command(command) => run(session, command) catch refusal { refuse(session, refusal) }
     }
   }
@@ -228,9 +246,9 @@ fn as_resident<R: Owned, E>(session: Session, act: fn(edit Chat, edit Tx) -> R f
   })
 }
 
-fn take_output(session: Session) -> Output {
+// Returns none if the connection has been replaced.
+fn take_output(session: Session) -> Text? {
   as_resident(session, (chat, _) => chat.take_output(session.name))
-    else Output { was_replaced: true }
 }
 
 // A line isn't carried out while the server is behind in a lounge that it may add to, or the server
