@@ -72,17 +72,14 @@ pub fn Backlog.send_all(edit self, edit connection: Connection, text: Str) fails
 
   _ = @send(edit connection, text)
   while not @is_empty() {
-    wait_for_room(connection, tasks.Notify.new())
+    wait_for_room(connection)
+    if tasks.is_canceled() { fail EndReason.aborted }
     _ = @send(edit connection, "")
   }
 }
 
-// Waits until `signal` is woken or the socket has room. The system only reports a lot of room, so
-// it also returns after a second, for `send` to find out whether there's a little.
-pub fn wait_for_room(connection: Connection, signal: tasks.Notify) fails EndReason {
-  _ = tasks.cancel_on_wake(signal, () => {
-    tasks.limit_waits(1s, () => Net.wait_for_any([], [connection.socket]))
-  })
-
-  if tasks.is_canceled() { fail EndReason.aborted }
+// Waits until the socket has room, or the wait is canceled. The system only reports a lot of room,
+// so it also returns after a second, for `send` to find out whether there's a little.
+pub fn wait_for_room(connection: Connection) {
+  _ = tasks.limit_waits(1s, () => Net.wait_for_any([], [connection.socket]))
 }

@@ -22,7 +22,9 @@ pub type Command =
   | group
   | who
   | lounges
-  | quit
+
+// Any line after the first. `quit` isn't a Command, since it's for the connection and not the chat.
+pub type Input = command(Command) | quit | blank | bad(Refusal)
 
 pub table Refusal      | code: Str              | explanation: Str {
   no_hello             | "no-hello"             | "begin with: hello NAME"
@@ -121,7 +123,13 @@ pub fn parse_hello(line: [u8]) -> Hello fails Refusal {
   Hello { name, key: NameKey.parse(key) else fail Refusal.bad_key }
 }
 
-pub fn parse_command(line: [u8]) -> Command fails Refusal {
+pub fn parse_input(line: [u8]) -> Input {
+  if line.trim().is_empty() { return :blank }
+  if line.trim_chars(" ") == "quit".bytes { return :quit }
+  :command(parse_command(line) catch refusal { return :bad(refusal) })
+}
+
+fn parse_command(line: [u8]) -> Command fails Refusal {
   match first_word(printable(line)) {
     ("say", text) if text != "" => :say(text)
     ("reply", rest) => {
@@ -139,7 +147,6 @@ pub fn parse_command(line: [u8]) -> Command fails Refusal {
     ("group", "") => :group
     ("who", "") => :who
     ("lounges", "") => :lounges
-    ("quit", "") => :quit
     else => fail Refusal.bad_command
   }
 }

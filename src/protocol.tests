@@ -26,8 +26,16 @@ test "whatever follows a good name is a key or a bad key" {
 test "commands are read" {
   expect parse_command("say  où est  la laverie? ") == :say("où est  la laverie?")
   expect parse_command("reply Bob floor 2") == :reply("bob", "floor 2")
-  expect parse_command("quit") == :quit
-  expect parse_command(each("say", "say  ", "reply bob", "quit now", "dance")) fails :bad_command
+  expect parse_command(each("say", "say  ", "reply bob", "dance")) fails :bad_command
+}
+
+test parse_input {
+  "who"      => :command(:who)
+  "quit"     => :quit
+  "  quit "  => :quit
+  "quit now" => :bad(:bad_command)
+  "quit\t"   => :bad(:bad_text)
+  " \t"      => :blank
 }
 
 test "`bad-command` lists the commands for reaching a friend" {

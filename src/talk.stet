@@ -7,7 +7,7 @@ import ./backlog { Backlog, wait_for_room }
 import ./chat { Chat, SessionEnd, Shared }
 import ./outboxes
 import ./pace { Allowance }
-import ./protocol { Command, Goodbye, Hello, Notice, Refusal, max_line_size }
+import ./protocol { Command, Goodbye, Hello, Input, Notice, Refusal, max_line_size }
 import ./sessions { Session }
 
 pub const options: listener.Options = listener.Options {
@@ -42,13 +42,9 @@ pub fn handle_connection(edit connection: Connection) fails EndReason {
     }
   }
 
-  connection.mark_idle()
   hello = first_line(edit connection)
-  connection.mark_idle()
   allowance = pace.take_over()
-  while allowance.try_spend() is :wait(delay) {
-    pause(edit connection, delay, tasks.Notify.new(), () => false)
-  }
+  wait_for_first_turn(edit connection, allowance)
 
   // A bad first line closes the connection, since the client may be speaking some other protocol.
   presence = arrive(hello, allowance) catch refusal {
@@ -58,9 +54,7 @@ pub fn handle_connection(edit connection: Connection) fails EndReason {
 
   connection.idle_timeout = forever  // A resident may only listen. TCP keepalive drops a dead one.
   var backlog = Backlog()
-  ending: Ending = :goodbye(
-    converse(edit connection, edit backlog, presence.session, allowance)
-  ) catch reason {
+  ending = converse(edit connection, edit backlog, presence.session, allowance) catch reason {
     :interrupted(reason)
   }
 
@@ -87,13 +81,17 @@ fn see_off(edit connection: Connection, edit backlog: Backlog, session: Session,
   match if was_replaced { Ending.goodbye(:replaced) } else { ending } {
     :goodbye(goodbye) => connection.send(Notice.bye(goodbye).line())
     :interrupted(reason) => {
+      // All has been sent. A failure in the middle of an answer would be a reset, with no goodbye.
       connection.mark_idle()
       fail reason
     }
   }
 }
 
-fn first_line(edit connection: Connection) -> Line fails EndReason {
+type FirstLine = whole(List<u8>) | too_long
+
+fn first_line(edit connection: Connection) -> FirstLine fails EndReason {
+  connection.mark_idle()  // A shutdown needn't wait for a hello, and can say goodbye at once.
   bytes = tasks.limit_waits(
     hello_timeout,
     () => connection.read_line(max_line_size),
@@ -104,7 +102,18 @@ fn first_line(edit connection: Connection) -> Line fails EndReason {
   :whole(bytes)
 }
 
-fn arrive(hello: Line, allowance: Allowance) -> Presence fails Refusal {
+// It fails as soon as the connection is reset, so that its allowance is there for a client that
+// reconnects.
+fn wait_for_first_turn(edit connection: Connection, allowance: Allowance) fails EndReason {
+  connection.mark_idle()  // The hello hasn't been taken up yet, so a shutdown owes it no answer.
+  while allowance.try_spend() is :wait(delay) {
+    // This is a sleep that notices a reset. The listener has none without a signal.
+    _ = connection.wait_for(tasks.Notify.new(), delay, () => false)
+    check_not_stopping()
+  }
+}
+
+fn arrive(hello: FirstLine, allowance: Allowance) -> Presence fails Refusal {
   :whole(bytes) = hello else fail Refusal.too_long
   Hello { name, key } = protocol.parse_hello(bytes)
   session = Session { name, id: allowance.id }
@@ -121,7 +130,7 @@ fn converse(
   edit backlog: Backlog,
   session: Session,
   allowance: Allowance,
-) -> Goodbye fails EndReason {
+) -> Ending fails EndReason {
   // Each piece that's taken from the outbox is handed to the connection once, before the next.
   claim before take_output(owner) {
     owner == session and take_output.calls.size == Backlog.send.calls.size
@@ -136,89 +145,79 @@ fn converse(
   // The one call that gives no piece is the last, on a connection that has been replaced.
   claim take_output.calls.size == Backlog.send.calls.size + Int(last take_output returned none)
 
-  var waiting: Input? = none, is_skipping = false
+  var reader = Reader {}
   loop {
-    output = take_output(session) else return :replaced
-    is_reading = backlog.send(edit connection, output)
-    if backlog.is_too_large() { return :too_slow }
-    if not is_reading {
-      wait_for_room(connection, outboxes.signal_for(session.name))
-      continue
+    if send_output(edit connection, edit backlog, session) is some(goodbye) {
+      return :goodbye(goodbye)
     }
 
+    // Without this, a shutdown would wait for a resident who is only listening.
     connection.mark_idle()
-
-    // A line is read before it waits its turn, so that a client who has hung up is noticed at once.
-    input = waiting.take()
-      else next_line(edit connection, session, backlog, edit is_skipping).map(interpret)
-      else continue
-    if not is_caught_up_for(session, input) {
-      waiting = input
-      give_way()
-      continue
-    }
-
-    if allowance.try_spend() is :wait(delay) {
-      waiting = input
-      pause(
-        edit connection,
-        delay,
-        outboxes.signal_for(session.name),
-        () => has_news(session, backlog),
-      )
-      continue
-    }
-
+    input = reader.next_input(edit connection, session, backlog, allowance) else continue
     match input {
       :blank => {}
       :bad(refusal) => refuse(session, refusal)
-      :command(:quit) => return :quit
+      :quit => return :goodbye(:quit)
       :command(command) => run(session, command) catch refusal { refuse(session, refusal) }
     }
   }
 }
 
-type Input = command(Command) | bad(Refusal) | blank
+// Sends the resident's outbox, and waits for as long as their socket takes none of it. Returns a
+// goodbye if the connection has to end.
+fn send_output(edit connection: Connection, edit backlog: Backlog, session: Session) -> Goodbye?
+    fails EndReason {
+  loop {
+    output = take_output(session) else return :replaced
+    is_reading = backlog.send(edit connection, output)
+    if backlog.is_too_large() { return :too_slow }
+    if is_reading { return none }
 
-fn interpret(line: Line) -> Input {
-  :whole(bytes) = line else return :bad(:too_long)
-  if bytes.trim().is_empty() { return :blank }
-  :command(protocol.parse_command(bytes) catch refusal { return :bad(refusal) })
+    // New lines end the wait too, since they count against a slow reader only once they're offered.
+    tasks.cancel_on_wake(outboxes.signal_for(session.name), () => wait_for_room(connection))
+    if tasks.is_canceled() { fail EndReason.aborted }
+  }
 }
 
-// Takes no line for a while, or until `is_done`. It fails as soon as the connection is reset, so
-// that its allowance is there for a client that reconnects.
-fn pause(
-  edit connection: Connection,
-  delay: Duration,
-  signal: tasks.Notify,
-  is_done: concurrent nonblocking fn() -> Bool,
-) fails EndReason {
-  _ = connection.wait_for(signal, delay, is_done)
-  check_not_stopping()
+// Where the reading of a resident's lines has got to. It stops whenever there's something to send.
+type Reader {
+  waiting: Input? = none,     // A line that has been read, and whose turn hasn't come.
+  is_skipping: Bool = false,  // Whether it's partway through a line that's too long.
 }
 
-// Lets the other connections' tasks run.
-fn give_way() fails EndReason {
-  _ = tasks.sleep(0s)
-  check_not_stopping()
-}
-
-fn check_not_stopping() fails EndReason {
-  if listener.is_draining() { fail EndReason.draining }
-  if tasks.is_canceled() { fail EndReason.aborted }
-}
-
-type Line = whole(List<u8>) | too_long
-
-// Returns none if there may be something to send first. A line that's too long is dropped a piece
-// at a time, since `skip_line` would hold up the resident's messages until its end arrived.
-fn next_line(
+// Returns the next line once its turn has come, or none if there may be something to send first. A
+// line is read before it waits its turn, so that a client who has hung up is noticed at once.
+fn Reader.next_input(
+  edit self,
   edit connection: Connection,
   session: Session,
   backlog: Backlog,
-  edit is_skipping: Bool,
-) -> Line? fails EndReason {
+  allowance: Allowance,
+) -> Input? fails EndReason {
+  input = @waiting.take() else try @read_input(edit connection, session, backlog)
+  if not is_caught_up_for(session, input) {
+    _ = tasks.sleep(0s)  // That lets the other connections' tasks catch up.
+  } else if allowance.try_spend() is :wait(delay) {
+    // Unlike a sleep, this notices a reset, so the allowance is there for a client that reconnects.
+    signal = outboxes.signal_for(session.name)
+    _ = connection.wait_for(signal, delay, () => has_news(session, backlog))
+  } else {
+    return input
+  }
+
+  check_not_stopping()
+  @waiting = input
+  none
+}
+
+// Returns none if there may be something to send first. A line that's too long is dropped a piece
+// at a time, since `skip_line` would hold up the resident's messages until its end arrived.
+fn Reader.read_input(
+  edit self,
+  edit connection: Connection,
+  session: Session,
+  backlog: Backlog,
+) -> Input? fails EndReason {
   signal = outboxes.signal_for(session.name)
   line = connection.read_line_or(
     max_line_size,
@@ -226,13 +225,19 @@ fn next_line(
     () => has_news(session, backlog),
   ) catch :too_long {
     connection.skip(max_line_size)
-    was_skipping = replace(edit is_skipping, true)
-    return if was_skipping { none } else { :too_long }
+    was_skipping = replace(edit @is_skipping, true)
+    return if was_skipping { none } else { :bad(:too_long) }
   }
 
   bytes = try line
-  was_skipping = replace(edit is_skipping, false)
-  if was_skipping { none } else { :whole(bytes) }
+  was_skipping = replace(edit @is_skipping, false)
+  if was_skipping { none } else { protocol.parse_input(bytes) }
+}
+
+// A read notices a shutdown by itself, but the waits for a line's turn don't.
+fn check_not_stopping() fails EndReason {
+  if listener.is_draining() { fail EndReason.draining }
+  if tasks.is_canceled() { fail EndReason.aborted }
 }
 
 // Changes the chat for a resident. It returns none, and does nothing, if their connection has been
@@ -288,7 +293,6 @@ fn run(session: Session, command: Command) fails Refusal {
     :group => chat.show_group(edit tx, name)
     :who => chat.show_lounge(edit tx, name)
     :lounges => chat.show_lounges(edit tx, name)
-    :quit => {}
   })
 }
 

@@ -11,8 +11,7 @@ test "a line waits for the server to catch up in the lounges that it reaches, an
     // Bob is in Ann's lounge, and Cat isn't.
     [ann, bob, cat] = sessions else panic("there are three")
     _ = take_output(ann)
-    outward =
-      ["together ann", "visit ann", "invite ann"].map(line => interpret(:whole(copy line.bytes)))
+    outward = ["together ann", "visit ann", "invite ann"].map(line => protocol.parse_input(line))
     expect not is_caught_up_for(ann, :command(:say("hi")))
       and is_caught_up_for(cat, :command(:say("hi")))
     expect not outward.any(input => is_caught_up_for(cat, input))
