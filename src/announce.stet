@@ -5,8 +5,29 @@ import ./outboxes { Outboxes }
 import ./protocol { Cause, Notice }
 import ./seating { Lounge, Seating }
 
-// `from` is none for somebody who has just connected, and `to` for somebody who has gone.
-data Move { name: Text, from: Lounge?, to: Lounge? }
+// Why people are moved. A visit can move others besides its visitors, by splitting a lounge.
+pub type Reason = split | merge | together | visit(visitors: Set<Text>)
+
+fn Reason.cause_for(self, name: Str) -> Cause {
+  match self {
+    :split => :split
+    :merge => :merge
+    :together => :together
+    :visit(visitors) => if visitors.has(name) { :visit } else { :split }
+  }
+}
+
+// The line that README.md promises somebody who is moved, for the claims.
+spec fn moved_line(name: Str, from: Lounge, to: Lounge, reason: Reason) -> Text {
+  cause: Cause = match reason {
+    :visit(visitors) if visitors.has(name) => :visit
+    :split | :visit(_) => :split
+    :merge => :merge
+    :together => :together
+  }
+
+  "moved {Int(from)} {Int(to)} {cause.name}\n"
+}
 
 // Between `earlier` and `later`, everyone whose lounge changed was told so before anything else.
 pub spec fn told_movers_first(
@@ -14,41 +35,45 @@ pub spec fn told_movers_first(
   later: Outboxes,
   before: Seating,
   after: Seating,
-  cause: Cause,
-  visitors: Set<Text>,
+  reason: Reason,
 ) -> Bool {
   every name: Text {
     if before.lounge_of(name) is some(from) and after.lounge_of(name) is some(to) and from != to {
-      why = if visitors.has(name) { Cause.visit } else { cause }
-      later.was_sent_first(earlier, name, "moved {Int(from)} {Int(to)} {why.name}\n")
+      later.was_sent_first(earlier, name, moved_line(name, from, to, reason))
     }
   }
 }
 
-// `cause` is for everyone who moved but the `visitors`.
-pub fn changes(
+pub fn tell_movers(
   edit outboxes: Outboxes,
   edit tx: Tx,
   before: Seating,
   after: Seating,
-  cause: Cause?,
-  visitors: Set<Text>,
+  reason: Reason,
 ) {
-  proved require cause is not none or after.moved_nobody(before)
+  // Everyone whose lounge changed is told from where to where, and nobody else is told that.
+  claim every name: Text {
+    if before.lounge_of(name) is some(from) and after.lounge_of(name) is some(to) and from != to {
+      outboxes.was_sent(old outboxes, name, moved_line(name, from, to, reason))
+    } else {
+      outboxes.is_untouched(old outboxes, name)
+    }
+  }
+
+  for name in after.everyone() {
+    if before.lounge_of(name) is some(from) and after.lounge_of(name) is some(to) and from != to {
+      outboxes.send(edit tx, name, Frozen.of(Notice.moved(from, to, reason.cause_for(name)).line()))
+    }
+  }
+}
+
+// Tells each lounge that has changed who came and who went.
+pub fn tell_lounges(edit outboxes: Outboxes, edit tx: Tx, before: Seating, after: Seating) {
   claim every name: Text { outboxes.only_grew(old outboxes, name) }
   claim every name: Text {
     after.is_present(name) or outboxes.is_untouched(old outboxes, name)
   }
 
-  claim if cause is some(why) {
-    told_movers_first(old outboxes, outboxes, before, after, why, visitors)
-  }
-
-  if cause is some(why) {
-    tell_movers(edit outboxes, edit tx, before, after, why, visitors)
-  }
-
-  spec told = outboxes
   moves = moves_between(before, after)
   var changed = Set<Lounge>()
   for move in moves {
@@ -57,38 +82,17 @@ pub fn changes(
   }
 
   for lounge in changed {
-    invariant every name: Text { outboxes.only_grew(told, name) }
-    invariant every name: Text { after.is_present(name) or outboxes.is_untouched(told, name) }
+    invariant every name: Text { outboxes.only_grew(old outboxes, name) }
+    invariant every name: Text {
+      after.is_present(name) or outboxes.is_untouched(old outboxes, name)
+    }
 
     tell_lounge(edit outboxes, edit tx, lounge, after.members(lounge), moves)
   }
 }
 
-fn tell_movers(
-  edit outboxes: Outboxes,
-  edit tx: Tx,
-  before: Seating,
-  after: Seating,
-  cause: Cause,
-  visitors: Set<Text>,
-) {
-  // Everyone whose lounge changed is told from where to where, and nobody else is told that.
-  claim every name: Text {
-    if before.lounge_of(name) is some(from) and after.lounge_of(name) is some(to) and from != to {
-      why = if visitors.has(name) { Cause.visit } else { cause }
-      outboxes.was_sent(old outboxes, name, "moved {Int(from)} {Int(to)} {why.name}\n")
-    } else {
-      outboxes.is_untouched(old outboxes, name)
-    }
-  }
-
-  for name in after.everyone() {
-    if before.lounge_of(name) is some(from) and after.lounge_of(name) is some(to) and from != to {
-      why = if visitors.has(name) { Cause.visit } else { cause }
-      outboxes.send(edit tx, name, Frozen.of(Notice.moved(from, to, why).line()))
-    }
-  }
-}
+// `from` is none for somebody who has just connected, and `to` for somebody who has gone.
+data Move { name: Text, from: Lounge?, to: Lounge? }
 
 fn moves_between(before: Seating, after: Seating) -> List<Move> {
   claim every move in result { move.to == after.lounge_of(move.name) }

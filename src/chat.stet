@@ -1,13 +1,13 @@
 // The state that all connections share, and what each command does to it. A command is one change,
 // which runs on a draft: nobody sees it half done, and if it fails or panics it leaves no trace.
 import shared_state { SharedState, Tx, Visitor }
-import ./announce
+import ./announce { Reason }
 import ./doors { Doors }
 import ./merging { Watch }
 import ./name_keys { NameKey, NameKeys }
 import ./outboxes { Outboxes }
 import ./placement
-import ./protocol { Cause, Door, Notice, Refusal }
+import ./protocol { Door, Notice, Refusal }
 import ./requests { Requests }
 import ./seating { Limit, Lounge, Seating }
 import ./sessions { Session, Sessions }
@@ -32,9 +32,12 @@ pub type Chat {
   claim every pub method except [arrive, leave] { @seating.has_same_people((old @seating).value) }
   // Nothing else changes which connection speaks for somebody.
   claim every pub method except [arrive, leave] { identical(@sessions, old @sessions) }
-  // Nothing parts roommates but their own wish. `reseat` is private, and its callers are covered.
-  claim every method except [leave_group, reseat] { @seating.kept_roommates((old @seating).value) }
-  claim every method except [leave_group, reseat] {
+  // Nothing parts roommates but their own wish. The other two are private, and their callers are
+  // covered.
+  claim every method except [leave_group, reseat, set_seating] {
+    @seating.kept_roommates((old @seating).value)
+  }
+  claim every method except [leave_group, reseat, set_seating] {
     @seating.remembered_roommates((old @seating).value)
   }
   // Nothing changes the key of somebody who is connected or has a roommate.
@@ -57,10 +60,12 @@ pub type Chat {
   // What's queued for somebody stays there, in order, until they take it or leave. `arrive` says
   // what becomes of it if their connection is replaced.
   claim every pub method except [take_output, arrive] { @kept_output(old self) }
-  // Whichever command moves somebody, the first line that it queues for them says so. A visit has
-  // two causes, so it makes this claim itself.
+  // Whichever command moves somebody, the first line that it queues for them says so. A visit's
+  // reason names its visitors, so it makes this claim itself.
   claim every pub method except [visit] {
-    any cause: Cause { @told_movers_first(old self, cause, Set()) }
+    @told_movers_first(old self, :split)
+      or @told_movers_first(old self, :merge)
+      or @told_movers_first(old self, :together)
   }
 
 spec fn Chat.kept_keys(self, before: Chat) -> Bool {
@@ -110,9 +115,9 @@ spec fn Chat.only_replaced(self, before: Chat, name: Str) -> Bool {
     }
 }
 
-spec fn Chat.told_movers_first(self, before: Chat, cause: Cause, visitors: Set<Text>) -> Bool {
+spec fn Chat.told_movers_first(self, before: Chat, reason: Reason) -> Bool {
   announce.told_movers_first(
-    before.outboxes, @outboxes, before.seating.value, @seating.value, cause, visitors,
+    before.outboxes, @outboxes, before.seating.value, @seating.value, reason,
   )
 }
 
@@ -161,7 +166,7 @@ pub fn Chat.arrive(
     if succeeds and other != name and @seating.are_together(name, other) { has_their_key }
   }
 
-  claim @told_movers_first(old self, :split, Set())
+  claim @told_movers_first(old self, :split)
   claim every other: Text {
     other == name or @seating.is_present(other) == (old @seating).is_present(other)
   }
@@ -204,7 +209,7 @@ pub fn Chat.arrive(
   }
 
   // Any moves have been announced by now, and the rest is only for `name`.
-  prove @told_movers_first(old self, :split, Set())
+  prove @told_movers_first(old self, :split)
   @remind(edit tx, name)
   replaced
 }
@@ -267,7 +272,7 @@ pub fn Chat.leave(edit self, edit tx: Tx, session: Session, now: MonotonicTime) 
   @sessions.end(name)
   var next = copy @seating.value
   next.leave(name)
-  @reseat(edit tx, next, none, now)
+  @set_seating(edit tx, next, now)
   @requests.forget(name)
   @invitations.forget(name)
   @release_name(name)
@@ -280,8 +285,7 @@ pub fn Chat.leave(edit self, edit tx: Tx, session: Session, now: MonotonicTime) 
 // The first of two people to ask opens a request, and the second makes their groups one.
 pub fn Chat.ask_together(edit self, edit tx: Tx, name: Str, other: Str, now: MonotonicTime)
     fails Refusal {
-  claim @told_movers_first(old self, :together, Set())
-    or @told_movers_first(old self, :split, Set())
+  claim @told_movers_first(old self, :together) or @told_movers_first(old self, :split)
   claim @requests.opened_only(old @requests, name, other)
 
   // It ends no request unless its two people are now roommates.
@@ -327,10 +331,10 @@ pub fn Chat.ask_together(edit self, edit tx: Tx, name: Str, other: Str, now: Mon
   }
 
   var next = copy @seating.value
-  cause = placement.unite(edit next, name, other, @ties, now)
+  reason = placement.unite(edit next, name, other, @ties, now)
   group = next.group_with(name)
   @requests.forget_among(group)
-  @reseat(edit tx, next, cause, now)
+  @reseat(edit tx, next, reason, now)
   @announce_group(edit tx, group)
 }
 
@@ -343,7 +347,7 @@ pub fn Chat.leave_group(edit self, edit tx: Tx, name: Str, now: MonotonicTime) {
   var next = copy @seating.value
   next.leave_group(name)
   @requests.forget(name)
-  @reseat(edit tx, next, none, now)
+  @set_seating(edit tx, next, now)
   @show_group(edit tx, name)
   @announce_group(edit tx, roommates)
   for roommate in roommates { @release_name(roommate) }
@@ -364,7 +368,7 @@ pub fn Chat.visit(edit self, edit tx: Tx, name: Str, host: Str, now: MonotonicTi
   claim if fails { identical(self, old self) }
   claim if succeeds { not @invitations.has(host, name) }
   claim @seating.has_same_groups(before)
-  claim @told_movers_first(old self, :split, before.present_with(name))
+  claim @told_movers_first(old self, :visit(before.present_with(name)))
 
   @check_addressee(name, host)
   if @lounge_of(host) == @lounge_of(name) { fail Refusal.already_here }
@@ -375,7 +379,7 @@ pub fn Chat.visit(edit self, edit tx: Tx, name: Str, host: Str, now: MonotonicTi
   placement.visit(edit next, name, host, @ties, now)
   @ties.record_reply(name, host, now)
   @invitations.remove(host, name)
-  @reseat(edit tx, next, :split, now, visitors)
+  @reseat(edit tx, next, :visit(visitors), now)
   @outboxes.send_to_all(edit tx, visitors, Frozen.of(Notice.visited(name, host).line()))
   @tell(edit tx, host, :visited(name, host))
 }
@@ -422,7 +426,7 @@ fn Chat.release_name(edit self, name: Str) {
 }
 
 pub fn Chat.merge_quiet_lounges(edit self, edit tx: Tx, now: MonotonicTime) {
-  claim @told_movers_first(old self, :merge, Set())
+  claim @told_movers_first(old self, :merge)
 
   due = @watch.due(now)
   if due.size < 2 { return }
@@ -431,26 +435,30 @@ pub fn Chat.merge_quiet_lounges(edit self, edit tx: Tx, now: MonotonicTime) {
   @reseat(edit tx, next, :merge, now)
 }
 
-// Every change of seating goes through here, so that it's announced. It needs a cause unless it
-// moves nobody. Any `visitors` are given the cause `visit` in its place.
-fn Chat.reseat(
-  edit self,
-  edit tx: Tx,
-  take next: Seating,
-  cause: Cause?,
-  now: MonotonicTime,
-  visitors: Set<Text> = Set(),
-) {
-  proved require cause is not none or next.moved_nobody(@seating.value)
+// Takes on a seating in which people may have been moved. They're told so before anything else.
+fn Chat.reseat(edit self, edit tx: Tx, take next: Seating, reason: Reason, now: MonotonicTime) {
   claim identical(@seating.value, next)
   claim every name: Text { @outboxes.only_grew(old @outboxes, name) }
   claim every name: Text {
     next.is_present(name) or @outboxes.is_untouched(old @outboxes, name)
   }
 
-  claim if cause is some(why) { @told_movers_first(old self, why, visitors) }
+  claim @told_movers_first(old self, reason)
 
-  announce.changes(edit @outboxes, edit tx, @seating.value, next, cause, visitors)
+  announce.tell_movers(edit @outboxes, edit tx, @seating.value, next, reason)
+  @set_seating(edit tx, next, now)
+}
+
+// Every change of seating goes through here, so that the lounges hear of it. One that moves
+// anybody has to come by way of `reseat`, as Chat's last claim requires.
+fn Chat.set_seating(edit self, edit tx: Tx, take next: Seating, now: MonotonicTime) {
+  claim identical(@seating.value, next)
+  claim every name: Text { @outboxes.only_grew(old @outboxes, name) }
+  claim every name: Text {
+    next.is_present(name) or @outboxes.is_untouched(old @outboxes, name)
+  }
+
+  announce.tell_lounges(edit @outboxes, edit tx, @seating.value, next)
   @watch = Frozen.of(@watch.updated(next, now))
   @seating = Frozen.of(next)
 }

@@ -1,7 +1,8 @@
 // Chooses the lounge that somebody joins, and splits it if that would take it past its limit.
+import ./announce { Reason }
 import ./doors { Doors }
 import ./partition { Crowd, Link }
-import ./protocol { Cause, Refusal }
+import ./protocol { Refusal }
 import ./seating { Group, Lounge, Seating, people_in }
 import ./ties { Ties }
 
@@ -26,7 +27,7 @@ pub fn admit(edit seating: Seating, name: Str, doors: Doors, ties: Ties, now: Mo
 
 // Makes one group of two, and brings it together in whichever of their lounges has room. If neither
 // has, one of them splits.
-pub fn unite(edit seating: Seating, one: Str, other: Str, ties: Ties, now: MonotonicTime) -> Cause
+pub fn unite(edit seating: Seating, one: Str, other: Str, ties: Ties, now: MonotonicTime) -> Reason
     fails Refusal {
   claim seating.has_same_people(old seating)
   claim if succeeds { seating.are_together(one, other) }

@@ -217,12 +217,6 @@ pub spec fn Seating.has_same_groups(self, before: Seating) -> Bool {
   every name: Text { @group_of(name) == before.group_of(name) }
 }
 
-pub spec fn Seating.moved_nobody(self, before: Seating) -> Bool {
-  every name: Text {
-    if before.is_present(name) and @is_present(name) { @lounge_of(name) == before.lounge_of(name) }
-  }
-}
-
 // Any two who were roommates `before`, and are connected now, are still roommates and share a
 // lounge.
 pub spec fn Seating.kept_roommates(self, before: Seating) -> Bool {
