@@ -29,9 +29,9 @@ pub type Chat {
   outboxes: Outboxes = Outboxes(),
 }
   // Only connecting and disconnecting change who has a lounge.
-  claim every pub method except [arrive, leave] { @seating.has_same_people((old @seating).value) }
+  claim every pub method except [connect, leave] { @seating.has_same_people((old @seating).value) }
   // Nothing else changes which connection speaks for somebody.
-  claim every pub method except [arrive, leave] { identical(@sessions, old @sessions) }
+  claim every pub method except [connect, leave] { identical(@sessions, old @sessions) }
   // Nothing parts roommates but their own wish. The other two are private, and their callers are
   // covered.
   claim every method except [leave_group, reseat, set_seating] {
@@ -57,9 +57,9 @@ pub type Chat {
   claim every pub method except [invite, leave, visit, set_door] {
     identical(@invitations, old @invitations)
   }
-  // What's queued for somebody stays there, in order, until they take it or leave. `arrive` says
+  // What's queued for somebody stays there, in order, until they take it or leave. `connect` says
   // what becomes of it if their connection is replaced.
-  claim every pub method except [take_output, arrive] { @kept_output(old self) }
+  claim every pub method except [take_output, connect] { @kept_output(old self) }
   // Whichever command moves somebody, the first line that it queues for them says so. A visit's
   // reason names its visitors, so it makes this claim itself.
   claim every pub method except [visit] {
@@ -107,14 +107,6 @@ spec fn Chat.kept_output(self, before: Chat) -> Bool {
   }
 }
 
-// Since `before`, nothing has changed but `name`'s connection and what's queued for them.
-spec fn Chat.only_replaced(self, before: Chat, name: Str) -> Bool {
-  identical(self, Chat { ..before, sessions: @sessions, outboxes: @outboxes })
-    and every other: Text {
-      other == name or @outboxes.is_untouched(before.outboxes, other)
-    }
-}
-
 spec fn Chat.told_movers_first(self, before: Chat, reason: Reason) -> Bool {
   announce.told_movers_first(
     before.outboxes, @outboxes, before.seating.value, @seating.value, reason,
@@ -143,9 +135,9 @@ pub fn new(settings: Settings) -> SharedState<Chat> {
   shared_state.new(Chat(settings), Chat.visit_tables)
 }
 
-// If somebody is connected under the name, their key replaces their connection with this one. It
-// returns the id of the session that it replaced.
-pub fn Chat.arrive(
+// Answers a hello. If somebody is connected under the name, their key replaces their connection
+// with this one, and it returns the id of the session that it replaced. Otherwise they arrive.
+pub fn Chat.connect(
   edit self,
   edit tx: Tx,
   session: Session,
@@ -160,58 +152,87 @@ pub fn Chat.arrive(
   claim (fails :name_taken) == is_taken
   claim if fails { identical(self, old self) }
   claim if succeeds { @seating.is_present(name) and @keys.key_of(name) == key }
+  claim if succeeds { @sessions.id_of(name) == session.id }
 
   // Nobody gets into a group without the key of the roommate whose name they give.
   claim every other: Text {
     if succeeds and other != name and @seating.are_together(name, other) { has_their_key }
   }
 
-  claim @told_movers_first(old self, :split)
-  claim every other: Text {
-    other == name or @seating.is_present(other) == (old @seating).is_present(other)
-  }
-
-  claim if not before.is_present(name) { @kept_output(old self) }
-  claim every other: Text { other == name or @outboxes.only_grew(old @outboxes, other) }
-
   // Nobody loses their connection but to the key that they gave.
-  claim if succeeds { @sessions.id_of(name) == session.id }
   claim every one: Text {
     if before.is_present(one) and @sessions.id_of(one) != (old @sessions).id_of(one) {
       one == name and key is not none and key == (old @keys).key_of(one)
     }
   }
 
-  claim if succeeds and before.is_present(name) { @only_replaced(old self, name) }
+  claim if succeeds and not before.is_present(name) { @only_arrived(old self, name) }
   claim if succeeds and before.is_present(name) {
-    result == (old @sessions).id_of(name)
-      and result is some(id)
-      and @sessions.unsent(id) is some(unsent)
-      and unsent == (old @outboxes).waiting(name)
+    @only_replaced(old self, name) and result == (old @sessions).id_of(name)
   }
+
+  replaced = @sessions.id_of(session.name)
+  if @seating.is_present(session.name) {
+    if key is none or not @keys.matches(session.name, key) { fail Refusal.name_taken }
+    @replace_connection(edit tx, session)
+  } else {
+    if @seating.knows(session.name) and not @keys.matches(session.name, key) {
+      fail Refusal.wrong_key
+    }
+
+    @arrive(edit tx, session, key, now)
+  }
+
+  replaced
+}
+
+// Since `before`, nobody but `name` has come or gone, no outbox has lost anything, and anyone who
+// was moved was first told of a split.
+spec fn Chat.only_arrived(self, before: Chat, name: Str) -> Bool {
+  @told_movers_first(before, :split) and @kept_output(before) and every other: Text {
+    other == name
+      or (@seating.is_present(other) == before.seating.is_present(other)
+        and @outboxes.only_grew(before.outboxes, other))
+  }
+}
+
+// Seats somebody who wasn't connected.
+fn Chat.arrive(edit self, edit tx: Tx, session: Session, key: NameKey?, now: MonotonicTime) {
+  proved require not @seating.is_present(session.name)
+  claim @seating.is_present(session.name) and @only_arrived(old self, session.name)
 
   name = session.name
-  replaced = @sessions.id_of(name)
-  if @seating.is_present(name) {
-    if key is none or not @keys.matches(name, key) { fail Refusal.name_taken }
-    @sessions.replace(session, @outboxes.drain(name))
-    @welcome(edit tx, name)
-    @show_lounge(edit tx, name)
-  } else {
-    if @seating.knows(name) and not @keys.matches(name, key) { fail Refusal.wrong_key }
-    @keys.set(name, key)
-    @sessions.begin(session)
-    @welcome(edit tx, name)
+  @keys.set(name, key)
+  @sessions.begin(session)
+  @welcome(edit tx, name)
 
-    var next = copy @seating.value
-    placement.admit(edit next, name, @doors, @ties, now)
-    @reseat(edit tx, next, :split, now)
-  }
-
-  // Any moves have been announced by now, and the rest is only for `name`.
-  prove @told_movers_first(old self, :split)
+  var next = copy @seating.value
+  placement.admit(edit next, name, @doors, @ties, now)
+  @reseat(edit tx, next, :split, now)
   @remind(edit tx, name)
-  replaced
+}
+
+// Since `before`, nothing has changed but `name`'s connection and outbox. All that was in the
+// outbox has been set aside for the old connection.
+spec fn Chat.only_replaced(self, before: Chat, name: Str) -> Bool {
+  identical(self, Chat { ..before, sessions: @sessions, outboxes: @outboxes })
+    and before.sessions.id_of(name) is some(replaced)
+    and @sessions.unsent(replaced) is some(unsent)
+    and unsent == before.outboxes.waiting(name)
+    and every other: Text {
+      other == name or @outboxes.is_untouched(before.outboxes, other)
+    }
+}
+
+// Gives a connected resident's place to a new connection.
+fn Chat.replace_connection(edit self, edit tx: Tx, session: Session) {
+  claim @only_replaced(old self, session.name)
+
+  name = session.name
+  @sessions.replace(session, @outboxes.drain(name))
+  @welcome(edit tx, name)
+  @show_lounge(edit tx, name)
+  @remind(edit tx, name)
 }
 
 // Begins a new outbox. That also wakes any connection that has just been replaced.

@@ -99,7 +99,7 @@ fn World.take_step(edit self, step: Step) {
     :arrive(person) if not @views.has("r{person}") => {
       crowd = @crowd_to_join("r{person}")
       @sessions["r{person}"] = @new_session("r{person}")
-      expect @chat.arrive(edit tx, @sessions["r{person}"], key_for("r{person}"), @now) is none
+      expect @chat.connect(edit tx, @sessions["r{person}"], key_for("r{person}"), @now) is none
       @views["r{person}"] = View { group: Set.of([Text("r{person}")]) }
       @deliver()
       expect (@views["r{person}"].latest.last() == "door closed") == @closed.has("r{person}")
@@ -183,10 +183,10 @@ fn World.replace(edit self, name: Text) {
   var tx = Tx.for_test()
   session = @new_session(name)
   for key in [none, some(key_for("another"))] {
-    expect @chat.arrive(edit tx, session, key, @now) fails :name_taken
+    expect @chat.connect(edit tx, session, key, @now) fails :name_taken
   }
 
-  expect @chat.arrive(edit tx, session, key_for(name), @now) == @sessions[name].id
+  expect @chat.connect(edit tx, session, key_for(name), @now) == @sessions[name].id
   @replaced.push(replace(edit @sessions[name], session))
 
   view = replace(edit @views[name], View { group: Set.of([name]) })
@@ -511,7 +511,7 @@ test "a connection that leaves twice doesn't take out the next holder of its nam
 test "a new line doesn't copy those that are waiting in an outbox" {
   with Shared = new(Settings { limit: 20, half_life: 5m, merge_after: 30s }) {
     shared_state.change(Shared, (chat, tx) => {
-      _ = chat.arrive(edit tx, Session { name: "ann", id: 1 }, none, Clock.monotonic())
+      _ = chat.connect(edit tx, Session { name: "ann", id: 1 }, none, Clock.monotonic())
       _ = chat.take_output("ann")
       for _ in 0..50_000 { chat.say(edit tx, "ann", "a") }
     })

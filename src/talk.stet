@@ -47,7 +47,7 @@ pub fn handle_connection(edit connection: Connection) fails EndReason {
   wait_for_first_turn(edit connection, allowance)
 
   // A bad first line closes the connection, since the client may be speaking some other protocol.
-  presence = arrive(hello, allowance) catch refusal {
+  presence = begin_session(hello, allowance) catch refusal {
     _ = take allowance
     return connection.send(Notice.refused(refusal).line())
   }
@@ -113,12 +113,14 @@ fn wait_for_first_turn(edit connection: Connection, allowance: Allowance) fails 
   }
 }
 
-fn arrive(hello: FirstLine, allowance: Allowance) -> Presence fails Refusal {
+fn begin_session(hello: FirstLine, allowance: Allowance) -> Presence fails Refusal {
   :whole(bytes) = hello else fail Refusal.too_long
   Hello { name, key } = protocol.parse_hello(bytes)
   session = Session { name, id: allowance.id }
-  replaced =
-    shared_state.change(Shared, (chat, tx) => chat.arrive(edit tx, session, key, Clock.monotonic()))
+  replaced = shared_state.change(
+    Shared,
+    (chat, tx) => chat.connect(edit tx, session, key, Clock.monotonic()),
+  )
   presence = Presence { session }
   if replaced is some(id) { allowance.trade_with(id) }
   presence

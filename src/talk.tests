@@ -4,7 +4,7 @@ test "a line waits for the server to catch up in the lounges that it reaches, an
   with Shared = chat.new(chat.Settings { limit: 2, half_life: 5m, merge_after: 30s }) {
     sessions = List.filled_by(3, id => Session { name: ["ann", "bob", "cat"][id], id })
     shared_state.change(Shared, (state, tx) => {
-      for session in sessions { _ = state.arrive(edit tx, session, none, Clock.monotonic()) }
+      for session in sessions { _ = state.connect(edit tx, session, none, Clock.monotonic()) }
       for _ in 0..300 { state.say(edit tx, "ann", "a".repeat(1000)) }
     })
 
