@@ -80,5 +80,12 @@ fn next_merge(
   hosts = sizes.filter(
     (lounge, size) => lounge != from and should_merge(sizes[from], size, seating.limit)
   )
-  (from, try placement.best_lounge(seating, seating.members(from), hosts, ties, now))
+  party = seating.members(from)
+  into = try placement.best_lounge(
+    seating,
+    party,
+    hosts,
+    (member, name) => ties.between(member, name, now),
+  )
+  (from, into)
 }

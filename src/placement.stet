@@ -20,9 +20,26 @@ pub fn admit(edit seating: Seating, name: Str, doors: Doors, ties: Ties, now: Mo
 
   with_roommates = seating.group_with(name).filter_map(roommate => seating.lounge_of(roommate))
   home = with_roommates.first()
-    else best_lounge(seating, Set.of([copy name]), seating.sizes(), ties, now, doors)
+    else best_lounge(seating, Set.of([copy name]), seating.sizes(), (newcomer, other) => {
+      pull_on_newcomer(newcomer, other, doors, ties, now)
+    })
+
   annex = seating.arrive(name)
   if home is some(lounge) { _ = settle(edit seating, annex, lounge, ties, now) }
+}
+
+// A newcomer's own replies and visits to somebody whose door is closed don't draw them there.
+fn pull_on_newcomer(
+  newcomer: Str,
+  other: Str,
+  doors: Doors,
+  ties: Ties,
+  now: MonotonicTime,
+) -> Int {
+  match doors.door_of(other) {
+    :open => ties.between(newcomer, other, now)
+    :closed => ties.strength(other, newcomer, now)
+  }
 }
 
 // Makes one group of two, and brings it together in whichever of their lounges has room. If neither
@@ -44,7 +61,8 @@ pub fn unite(edit seating: Seating, one: Str, other: Str, ties: Ties, now: Monot
   party = seating.members(annex)
   sizes = Map.of(origins, lounge => (lounge, seating.size_of(lounge)))
   roomy = sizes.filter((_, size) => size + party.size <= seating.limit)
-  home = best_lounge(seating, party, if roomy.is_empty() { sizes } else { roomy }, ties, now)
+  choices = if roomy.is_empty() { sizes } else { roomy }
+  home = best_lounge(seating, party, choices, (member, name) => ties.between(member, name, now))
     else panic("they came from somewhere")
   if settle(edit seating, annex, home, ties, now) { :split } else { :together }
 }
@@ -62,30 +80,20 @@ pub fn visit(edit seating: Seating, visitor: Str, host: Str, ties: Ties, now: Mo
   _ = settle(edit seating, annex, home, ties, now)
 }
 
-// Of the lounges whose sizes are given, returns the one that `party` talks with most. If that's a
-// tie, as it is for strangers, it returns the emptiest. What the party said to somebody whose door
-// is closed in `doors` doesn't count. Only an arrival passes those.
+// Of the lounges whose sizes are given, returns the one whose people pull hardest on `party`, by
+// `pull(member, other)`. If that's a tie, as it is for strangers, it returns the emptiest.
 pub fn best_lounge(
   seating: Seating,
   party: Set<Text>,
   sizes: Map<Lounge, Int>,
-  ties: Ties,
-  now: MonotonicTime,
-  doors: Doors = Doors(),
+  pull: fn(Str, Str) -> Int,
 ) -> Lounge? {
   claim if result is some(lounge) { sizes.has(lounge) } else { sizes.is_empty() }
 
   var pulls = Map.of(sizes.keys(), lounge => (lounge, 0))
-  for name in seating.everyone().difference(party) {
-    if seating.lounge_of(name) is some(lounge) and pulls.has(lounge) {
-      is_open = doors.door_of(name) is :open
-      for member in party {
-        pulls[lounge] += if is_open {
-          ties.between(member, name, now)
-        } else {
-          ties.strength(name, member, now)
-        }
-      }
+  for other in seating.everyone().difference(party) {
+    if seating.lounge_of(other) is some(lounge) and pulls.has(lounge) {
+      for member in party { pulls[lounge] += pull(member, other) }
     }
   }
 
