@@ -24,8 +24,8 @@ pub type Chat {
   sessions: Sessions = Sessions(),
   keys: NameKeys = NameKeys(),
   doors: Doors = Doors(),
-  requests: Requests = Requests(),
-  invitations: Requests = Requests(),  // From hosts to their guests.
+  requests: Requests = Requests(:too_many_requests),
+  invitations: Requests = Requests(:too_many_invitations),  // From hosts to their guests.
   outboxes: Outboxes = Outboxes(),
 }
   // Only connecting and disconnecting change who has a lounge.
@@ -410,8 +410,7 @@ pub fn Chat.invite(edit self, edit tx: Tx, name: Str, guest: Str) fails Refusal 
   claim if succeeds { @invitations.has(name, guest) }
 
   @check_addressee(name, guest)
-  is_new = @invitations.add(name, guest) catch _ { fail Refusal.too_many_invitations }
-  if is_new { @tell(edit tx, guest, :invited(name, guest)) }
+  if @invitations.add(name, guest) { @tell(edit tx, guest, :invited(name, guest)) }
   @tell(edit tx, name, :invited(name, guest))
 }
 

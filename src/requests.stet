@@ -6,9 +6,12 @@ import ./protocol { Refusal }
 
 const max_open_per_asker = 32
 
-pub type Requests { by_asker: Table<Text, Set<Text>> }
+pub type Requests {
+  too_many: Refusal,  // For an asker who has all that they may have open.
+  by_asker: Table<Text, Set<Text>> = Table(),
+}
 
-pub fn Requests.new() -> Requests { Requests { by_asker: Table() } }
+pub fn Requests.new(too_many: Refusal) -> Requests { Requests { too_many } }
 
 pub fn Requests.visit(edit self, edit visitor: Visitor) { @by_asker.visit(edit visitor) }
 
@@ -44,7 +47,7 @@ pub fn Requests.add(edit self, asker: Str, asked: Str) -> Bool fails Refusal {
 
   if @has(asker, asked) { return false }
   edit open = @by_asker.get_or_insert(asker, Set())
-  if open.size >= max_open_per_asker { fail Refusal.too_many_requests }
+  if open.size >= max_open_per_asker { fail @too_many }
   open.add(asked)
 }
 

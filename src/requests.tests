@@ -8,7 +8,7 @@ pub fn open_pairs(requests: Requests) -> Set<(Text, Text)> {
 }
 
 test "an asker's quota counts only the requests that are open" {
-  var requests = Requests()
+  var requests = Requests(:too_many_requests)
   for i in 0..max_open_per_asker { expect requests.add("eve", "r{i}") }
   expect not requests.add("eve", "r0")
   expect requests.add("eve", "ann") fails :too_many_requests
