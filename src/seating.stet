@@ -151,7 +151,7 @@ pub fn Seating.group_size(self, group: Group) -> Int {
   @residents.count((_, one) => one.group == group)
 }
 
-pub fn Seating.has_roommates(self, name: Str) -> Bool {
+pub spec fn Seating.has_roommates(self, name: Str) -> Bool {
   @group_of(name) is some(group) and @group_size(group) > 1
 }
 
@@ -293,26 +293,27 @@ pub fn Seating.arrive(edit self, name: Str) -> Lounge {
   claim @joined_nobody(old self)
 
   group = @enroll(name)
-  lounge = @set_aside(group)
+  lounge = @set_aside([group])
   @residents[name].lounge = lounge
   prove @residents.values().count(one => one.lounge == lounge)
     <= @residents.values().count(one => one.group == group)
   lounge
 }
 
-// Moves a group to a lounge of its own.
-fn Seating.set_aside(edit self, group: Group) -> Lounge {
+// Moves the connected members of some groups to a lounge of their own.
+fn Seating.set_aside(edit self, groups: [Group]) -> Lounge {
+  proved require @residents.values().count(one => one.lounge is not none and groups.has(one.group))
+    <= @limit
   claim @has_same_people(old self) and @has_same_groups(old self)
   claim (old self).size_of(result) == 0
   claim every _, one in @residents {
-    (one.lounge == result) == (one.group == group and one.lounge is not none)
+    (one.lounge == result) == (groups.has(one.group) and one.lounge is not none)
   }
 
   lounge = @unused_lounge()
   prove @size_of(lounge) == 0
-  prove @residents.values().count(one => one.group == group) <= @limit
   for _, edit resident in @residents {
-    if resident.group == group and resident.lounge is not none { resident.lounge = lounge }
+    if resident.lounge is not none and groups.has(resident.group) { resident.lounge = lounge }
   }
 
   lounge
@@ -431,16 +432,14 @@ pub fn Seating.unite(edit self, one: Str, other: Str) -> Lounge fails Refusal {
 
   kept = @residents[one].group
   absorbed = @residents[other].group
-  if @group_size(kept) + @group_size(absorbed) > @limit { fail Refusal.group_too_large }
-  newcomers = Int(not @has_roommates(one)) + Int(not @has_roommates(other))
+  (kept_size, absorbed_size) = (@group_size(kept), @group_size(absorbed))
+  if kept_size + absorbed_size > @limit { fail Refusal.group_too_large }
+  newcomers = Int(kept_size <= 1) + Int(absorbed_size <= 1)
   if @roommate_count() + newcomers > max_roommates { fail Refusal.too_many_groups }
 
-  lounge = @unused_lounge()
+  lounge = @set_aside([kept, absorbed])
   for _, edit resident in @residents {
-    if resident.group == kept or resident.group == absorbed {
-      resident.group = kept
-      if resident.lounge is not none { resident.lounge = lounge }
-    }
+    if resident.group == absorbed { resident.group = kept }
   }
 
   lounge
@@ -455,22 +454,11 @@ pub fn Seating.meet(edit self, one: Str, other: Str) -> Lounge fails Refusal {
   claim if succeeds { (old self).size_of(result) == 0 }
   claim if succeeds { @lounge_of(one) == result and @lounge_of(other) == result }
 
-  first = @residents[one].group
-  second = @residents[other].group
-  people = @residents.count(
-    (_, resident) => resident.lounge is not none
-      and (resident.group == first or resident.group == second)
-  )
+  groups = [@residents[one].group, @residents[other].group]
+  people =
+    @residents.count((_, resident) => resident.lounge is not none and groups.has(resident.group))
   if people > @limit { fail Refusal.no_room }
-
-  lounge = @unused_lounge()
-  for _, edit resident in @residents {
-    if resident.lounge is not none and (resident.group == first or resident.group == second) {
-      resident.lounge = lounge
-    }
-  }
-
-  lounge
+  @set_aside(groups)
 }
 
 // Takes a resident out of their group. Nobody moves.
