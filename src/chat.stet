@@ -121,18 +121,18 @@ fn Chat.new(settings: Settings) -> Chat {
   }
 }
 
-fn Chat.visit_tables(edit self, edit visitor: Visitor) {
-  @ties.visit(edit visitor)
-  @sessions.visit(edit visitor)
-  @keys.visit(edit visitor)
-  @doors.visit(edit visitor)
-  @requests.visit(edit visitor)
-  @invitations.visit(edit visitor)
-  @outboxes.visit(edit visitor)
+fn Chat.walk_tables(edit self, edit walker: Visitor) {
+  @ties.walk_tables(edit walker)
+  @sessions.walk_tables(edit walker)
+  @keys.walk_tables(edit walker)
+  @doors.walk_tables(edit walker)
+  @requests.walk_tables(edit walker)
+  @invitations.walk_tables(edit walker)
+  @outboxes.walk_tables(edit walker)
 }
 
 pub fn new(settings: Settings) -> SharedState<Chat> {
-  shared_state.new(Chat(settings), Chat.visit_tables)
+  shared_state.new(Chat(settings), Chat.walk_tables)
 }
 
 // Answers a hello. If somebody is connected under the name, their key replaces their connection

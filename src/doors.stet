@@ -7,7 +7,7 @@ pub type Doors { by_name: Table<Text, Door> }
 
 pub fn Doors.new() -> Doors { Doors { by_name: Table() } }
 
-pub fn Doors.visit(edit self, edit visitor: Visitor) { @by_name.visit(edit visitor) }
+pub fn Doors.walk_tables(edit self, edit walker: Visitor) { @by_name.visit(edit walker) }
 
 pub fn Doors.door_of(self, name: Str) -> Door { @by_name.get(name) else :open }
 

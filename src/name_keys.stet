@@ -15,7 +15,7 @@ pub type NameKeys { by_name: Table<Text, NameKey> }
 
 pub fn NameKeys.new() -> NameKeys { NameKeys { by_name: Table() } }
 
-pub fn NameKeys.visit(edit self, edit visitor: Visitor) { @by_name.visit(edit visitor) }
+pub fn NameKeys.walk_tables(edit self, edit walker: Visitor) { @by_name.visit(edit walker) }
 
 pub spec fn NameKeys.key_of(self, name: Str) -> NameKey? { @by_name.get(name) }
 

@@ -25,16 +25,16 @@ spec fn joined(lines: Table<Int, Frozen<Text>>, count: Int) -> [u8] {
   joined(lines, count - 1) + line.value.bytes
 }
 
-fn Outbox.visit(edit self, edit visitor: Visitor) { @lines.visit(edit visitor) }
+fn Outbox.walk_tables(edit self, edit walker: Visitor) { @lines.visit(edit walker) }
 
 pub type Outboxes { by_name: Table<Text, Outbox> = Table(), overdue: Table<Text, Bool> = Table() }
   claim every name: Text { @overdue.has(name) == (@waiting(name).size > overdue_bytes) }
 
 pub fn Outboxes.new() -> Outboxes { Outboxes {} }
 
-pub fn Outboxes.visit(edit self, edit visitor: Visitor) {
-  @by_name.visit_with_rows(edit visitor, Outbox.visit)
-  @overdue.visit(edit visitor)
+pub fn Outboxes.walk_tables(edit self, edit walker: Visitor) {
+  @by_name.visit_with_rows(edit walker, Outbox.walk_tables)
+  @overdue.visit(edit walker)
 }
 
 // What a resident's task waits on to learn that their outbox has changed.

@@ -20,9 +20,9 @@ spec fn Allowances.changed_only(self, before: Allowances, id: Int) -> Bool {
   every other: Int { other == id or @held.get(other) == before.held.get(other) }
 }
 
-fn Allowances.visit_tables(edit self, edit visitor: Visitor) { @held.visit(edit visitor) }
+fn Allowances.walk_tables(edit self, edit walker: Visitor) { @held.visit(edit walker) }
 
-pub fn new() -> SharedState<Allowances> { shared_state.new(Allowances {}, Allowances.visit_tables) }
+pub fn new() -> SharedState<Allowances> { shared_state.new(Allowances {}, Allowances.walk_tables) }
 
 // Returns the id that the allowance is now held under, which is never given out again.
 fn Allowances.take_over(edit self, now: MonotonicTime) -> Int {

@@ -167,7 +167,7 @@ pub fn divide(crowd: Crowd, start: [Bool]) -> List<Bool> {
   }
 }
 
-// Visits every division in Gray-code order, so each costs one flip. The last group stays put, since
+// Tries every division in Gray-code order, so each costs one flip. The last group stays put, since
 // a mirror image scores the same.
 fn Search.in_full(self, start: [Bool]) -> List<Bool> {
   proved require start.size == @sizes.size

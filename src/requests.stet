@@ -13,7 +13,7 @@ pub type Requests {
 
 pub fn Requests.new(too_many: Refusal) -> Requests { Requests { too_many } }
 
-pub fn Requests.visit(edit self, edit visitor: Visitor) { @by_asker.visit(edit visitor) }
+pub fn Requests.walk_tables(edit self, edit walker: Visitor) { @by_asker.visit(edit walker) }
 
 pub fn Requests.has(self, asker: Str, asked: Str) -> Bool {
   @by_asker.get(asker) is some(open) and open.has(asked)

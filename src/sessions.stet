@@ -12,9 +12,9 @@ pub type Sessions {
 
 pub fn Sessions.new() -> Sessions { Sessions {} }
 
-pub fn Sessions.visit(edit self, edit visitor: Visitor) {
-  @current.visit(edit visitor)
-  @replaced.visit(edit visitor)
+pub fn Sessions.walk_tables(edit self, edit walker: Visitor) {
+  @current.visit(edit walker)
+  @replaced.visit(edit walker)
 }
 
 pub fn Sessions.id_of(self, name: Str) -> Int? { @current.get(name) }

@@ -30,9 +30,9 @@ pub type Ties {
 
 pub fn Ties.new(half_life: HalfLife) -> Ties { Ties { half_life } }
 
-pub fn Ties.visit(edit self, edit visitor: Visitor) {
-  @by_speaker.visit(edit visitor)
-  @speakers.visit(edit visitor)
+pub fn Ties.walk_tables(edit self, edit walker: Visitor) {
+  @by_speaker.visit(edit walker)
+  @speakers.visit(edit walker)
 }
 
 pub fn Ties.record_reply(edit self, speaker: Str, addressee: Str, now: MonotonicTime) {

@@ -143,7 +143,7 @@ test "after a flood, the pace delays nobody in a crowd of newcomers by more than
 }
 
 // What a connection sends, and the answer after which its client hangs up.
-table Visit          | text: Str                  | last_answer: Str {
+table ShortStay      | text: Str                  | last_answer: Str {
   quits              | "hello eve\nsay a\nquit\n" | "bye quit"
   hangs_up           | "hello eve\nsay a\n"       | "said eve a"
   hangs_up_in_a_line | "hello eve\nsay"           | "welcome eve"
@@ -157,7 +157,7 @@ table Visit          | text: Str                  | last_answer: Str {
 
 const too_long_hello: Text = "hello {too_long_line}\n"
 
-test "one connection after another is read at the pace of a single one" (visits: [Visit; 12]) {
+test "one connection after another is read at the pace of a single one" (stays: [ShortStay; 12]) {
   with_server([], () => {
     pair_up_and_lose_bob("hello bob")
     wait(5s)
@@ -165,16 +165,12 @@ test "one connection after another is read at the pace of a single one" (visits:
     _ = send("eve", whole_allowance("eve"))
 
     var beyond_burst = 0
-    for visit in visits {
+    for stay in stays {
       close("eve")
-      reply = write_bytes_until(
-        "eve",
-        visit.text,
-        2s,
-        so_far => so_far.bytes().contains(visit.last_answer),
-      )
-      expect reply.bytes().contains(visit.last_answer)
-      beyond_burst += visit.text.count("\n")
+      reply =
+        write_bytes_until("eve", stay.text, 2s, so_far => so_far.bytes().contains(stay.last_answer))
+      expect reply.bytes().contains(stay.last_answer)
+      beyond_burst += stay.text.count("\n")
       expect turns_since(since) == beyond_burst
     }
   })
