@@ -57,11 +57,11 @@ pub type Chat {
   claim every pub method except [invite, leave, visit, set_door] {
     identical(@invitations, old @invitations)
   }
-  // What's queued for somebody stays there, in order, until they take it or leave. `connect` says
+  // What's in somebody's outbox stays there, in order, until they take it or leave. `connect` says
   // what becomes of it if their connection is replaced.
   claim every pub method except [take_output, connect] { @kept_output(old self) }
-  // Whichever command moves somebody, the first line that it queues for them says so. A visit's
-  // reason names its visitors, so it makes this claim itself.
+  // Whichever command moves somebody, the first line that it adds to their outbox says so. A
+  // visit's reason names its visitors, so it makes this claim itself.
   claim every pub method except [visit] {
     @told_movers_first(old self, :split)
       or @told_movers_first(old self, :merge)
@@ -518,8 +518,8 @@ fn Chat.check_addressee(self, speaker: Str, addressee: Str) fails Refusal {
   if not @seating.is_present(addressee) { fail Refusal.offline }
 }
 
-// Since `before`, the line was queued once for everyone who was then in the speaker's lounge, and
-// nothing was queued for anyone else.
+// Since `before`, the line was added once to the outbox of everyone who was then in the speaker's
+// lounge, and nothing was added to any other.
 spec fn Chat.has_posted(self, before: Chat, speaker: Str, line: Str) -> Bool {
   before.seating.is_present(speaker) and every name: Text {
     if before.seating.lounge_of(name) == before.seating.lounge_of(speaker) {
@@ -581,6 +581,8 @@ fn Chat.lounge_of(self, name: Str) -> Lounge {
 
 // Whether nobody in `name`'s lounge has an overdue outbox.
 pub fn Chat.is_caught_up_around(self, name: Str) -> Bool {
+  // An outbox is overdue once it holds over 256 KiB. That's written out, and not taken from
+  // `overdue_bytes` in outboxes.stet, so that a slip in the constant can't change the claim too.
   claim result == every other: Text {
     @seating.lounge_of(other) != @seating.lounge_of(name)
       or @outboxes.waiting(other).size <= 262_144
@@ -593,7 +595,7 @@ pub fn Chat.is_caught_up_around(self, name: Str) -> Bool {
 pub fn Chat.has_output(self, name: Str) -> Bool { @outboxes.has_output(name) }
 
 pub fn Chat.take_output(edit self, name: Str) -> Text {
-  // It gives all that was queued, in order, and leaves none of it to be given again.
+  // It gives all that was in the outbox, in order, and leaves none of it to be given again.
   claim result == (old @outboxes).waiting(name) and @outboxes.waiting(name).size == 0
   claim every other: Text {
     other == name or @outboxes.is_untouched(old @outboxes, other)

@@ -1,5 +1,6 @@
-// How fast lines are read. Without a pace, one client could overflow the outboxes of everyone on a
-// slower network. An allowance of lines outlasts its connection, so reconnecting doesn't refill it.
+// How fast lines are read. Without a pace, one client could drown out a lounge, and have everyone
+// there who is on a slower network dropped as too slow. An allowance of lines outlasts its
+// connection, so reconnecting doesn't refill it.
 import rate_limit { Bucket, Decision }
 import shared_state { SharedState, Table, Visitor }
 
