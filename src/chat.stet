@@ -32,11 +32,8 @@ pub type Chat {
   claim every pub method except [connect, leave] { @seating.has_same_people((old @seating).value) }
   // Nothing else changes which connection speaks for somebody.
   claim every pub method except [connect, leave] { identical(@sessions, old @sessions) }
-  // Nothing parts roommates but their own wish. The other two are private, and their callers are
-  // covered.
-  claim every method except [leave_group, reseat, set_seating] {
-    @seating.kept_roommates((old @seating).value)
-  }
+  // Nothing parts roommates but their own wish. Seating's own claims keep them in one lounge.
+  // `reseat` and `set_seating` are private, and their callers are covered.
   claim every method except [leave_group, reseat, set_seating] {
     @seating.remembered_roommates((old @seating).value)
   }

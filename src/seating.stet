@@ -217,18 +217,6 @@ pub spec fn Seating.has_same_groups(self, before: Seating) -> Bool {
   every name: Text { @group_of(name) == before.group_of(name) }
 }
 
-// Any two who were roommates `before`, and are connected now, are still roommates and share a
-// lounge.
-pub spec fn Seating.kept_roommates(self, before: Seating) -> Bool {
-  every one: Text {
-    every other: Text {
-      if before.are_together(one, other) and @is_present(one) and @is_present(other) {
-        @are_together(one, other) and @lounge_of(one) == @lounge_of(other)
-      }
-    }
-  }
-}
-
 // Any two who were roommates `before` still are, connected or not.
 pub spec fn Seating.remembered_roommates(self, before: Seating) -> Bool {
   every one: Text {
