@@ -281,7 +281,10 @@ pub fn Seating.arrive(edit self, name: Str) -> Lounge {
   claim @joined_nobody(old self)
 
   group = @enroll(name)
-  lounge = @set_aside([group])
+  groups = [group]
+  prove @residents.values().count(one => one.lounge is not none and groups.has(one.group))
+    <= @residents.values().count(one => one.group == group)
+  lounge = @set_aside(groups)
   @residents[name].lounge = lounge
   prove @residents.values().count(one => one.lounge == lounge)
     <= @residents.values().count(one => one.group == group)
@@ -422,7 +425,7 @@ pub fn Seating.unite(edit self, one: Str, other: Str) -> Lounge fails Refusal {
   absorbed = @residents[other].group
   (kept_size, absorbed_size) = (@group_size(kept), @group_size(absorbed))
   if kept_size + absorbed_size > @limit { fail Refusal.group_too_large }
-  newcomers = Int(kept_size <= 1) + Int(absorbed_size <= 1)
+  newcomers = Int(kept_size == 1) + Int(absorbed_size == 1)
   if @roommate_count() + newcomers > max_roommates { fail Refusal.too_many_groups }
 
   lounge = @set_aside([kept, absorbed])

@@ -149,6 +149,9 @@ fn converse(
 
   var reader = Reader {}
   loop {
+    invariant take_output.calls.size == Backlog.send.calls.size
+      and not last take_output returned none
+
     if send_output(edit connection, edit backlog, session) is some(goodbye) {
       return :goodbye(goodbye)
     }
@@ -170,6 +173,9 @@ fn converse(
 fn send_output(edit connection: Connection, edit backlog: Backlog, session: Session) -> Goodbye?
     fails EndReason {
   loop {
+    invariant take_output.calls.size == Backlog.send.calls.size
+      and not last take_output returned none
+
     output = take_output(session) else return :replaced
     is_reading = backlog.send(edit connection, output)
     if backlog.is_too_large() { return :too_slow }
