@@ -433,6 +433,13 @@ pub fn Seating.unite(edit self, one: Str, other: Str) -> Lounge fails Refusal {
     if resident.group == absorbed { resident.group = kept }
   }
 
+  // Every group still fits in a lounge.
+  prove every group: Group {
+    @residents.values().count(resident => resident.group == group) <= @limit
+  } by {
+    count_after_uniting((old @residents).values(), @residents.values(), kept, absorbed, group)
+  }
+
   lounge
 }
 

@@ -33,3 +33,26 @@ proof fn count_after_dividing(
       before.count(one => one.lounge == lounge)
     }
 }
+
+// How many are in a group once `absorbed` has become part of `kept`.
+proof fn count_after_uniting(
+  before: [Resident],
+  after: [Resident],
+  kept: Group,
+  absorbed: Group,
+  group: Group,
+) {
+  require kept != absorbed, after.size == before.size
+  require every at, one in before {
+    after[at].group == if one.group == absorbed { kept } else { one.group }
+  }
+
+  claim after.count(one => one.group == group)
+    == if group == kept {
+      before.count(one => one.group == kept) + before.count(one => one.group == absorbed)
+    } else if group == absorbed {
+      0
+    } else {
+      before.count(one => one.group == group)
+    }
+}
