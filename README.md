@@ -1,33 +1,73 @@
 # Lounges
 
-A chat server that divides a crowded lounge along its conversations and joins quiet lounges together, keeping people with those they talk to. Friends can find and visit each other. It keeps everything in memory, so nothing survives a restart. It has no accounts or encryption.
+Lounges is a chat server for student housing, where move-in week swings between hundreds of talkers and a handful. Residents connect over TCP and talk in rooms called lounges. When a lounge gets crowded, the server splits it between its conversations, and when lounges empty, it merges them. Roommates can ask to stay together, and friends can find and visit each other.
+
+The server keeps everything in memory, so nothing survives a restart. It has no accounts or encryption.
+
+## Running it
+With Stet installed, build the server and start it from this folder:
 
     stet build
-    tmp/main --listen 127.0.0.1:7000 --limit 4
+    tmp/main --listen 127.0.0.1:7000 --limit 3
+
+It prints `listening on 127.0.0.1:7000`, and runs until it's sent SIGTERM, when it tells everyone `bye shutdown`. It exits with 2 if an option is bad, and with 1 if it can't listen.
 
 | Option | Default | Meaning |
 |-|-|-|
 | `--listen` | | Where residents connect |
 | `--limit` | 20 | The most people in a lounge, from 2 to 500 |
-| `--half-life` | 5m | How long a reply takes to lose half of its weight |
+| `--half-life` | 5m | How long a reply takes to lose half of its weight, which is at least 1s |
 | `--merge-after` | 30s | How long lounges stay emptied before they merge |
 
-Connect with any line-based TCP client, such as netcat. Here `>` marks what Ann types. Bob and Dan have agreed to stay together, and a fifth arrival splits the lounge.
+## A first conversation
+Start the server as above, and open a terminal for each of Ann, Bob, Cat and Dan. Connect each with `nc 127.0.0.1 7000`, or any other line-based TCP client, when its turn first comes, since a new connection has only a minute to say hello. Then type these lines in order:
 
-    > hello ann
+| Who | Types |
+|-|-|
+| Ann | `hello ann` |
+| Bob | `hello bob` |
+| Cat | `hello cat` |
+| Ann | `say where is the laundry?` |
+| Cat | `reply ann in the basement` |
+| Dan | `hello dan` |
+
+Dan would be the fourth in a lounge for three, so it splits. Cat has replied to Ann, and the server keeps those two together. This is all that each of them is sent:
+
+Ann:
+
     welcome ann
     lounge 1 ann
     joined bob
     joined cat
-    joined dan
-    > say where is the laundry?
+    said ann where is the laundry?
+    replied cat ann in the basement
+    went 2 bob
+
+Bob:
+
+    welcome bob
+    lounge 1 ann bob
+    joined cat
     said ann where is the laundry?
     replied cat ann in the basement
     moved 1 2 split
-    lounge 2 ann cat
+    lounge 2 bob dan
+
+Cat:
+
+    welcome cat
+    lounge 1 ann bob cat
+    said ann where is the laundry?
+    replied cat ann in the basement
+    went 2 bob
+
+Dan:
+
+    welcome dan
+    lounge 2 bob dan
 
 ## The protocol
-Lines are UTF-8, and end with LF or CR LF.
+Each side sends lines of UTF-8 text, which end with LF or CR LF. The lines for you wait in your outbox until your connection takes them.
 
 | You send | To |
 |-|-|
@@ -109,26 +149,36 @@ If you're dropped you leave at once, just as if you had disconnected, and no mor
 - A connection whose lines are still waiting hasn't ended, even if its client has hung up. So a flooder who hangs up without waiting for answers counts as many connections at once.
 
 ## What's proved, and what's tested
-Each rule here is proved, apart from what follows "Only tested". Lines for you wait in a queue of your own until they're sent.
+As a resident, you can rely on these things, which are proved for every history of commands. You're in exactly one lounge, and it's never over its limit. You're never parted from your roommates unless one of you asks, and nobody becomes your roommate without the consent of someone in your group. A message goes into the outboxes of exactly those who are in the lounge when it's accepted, and if you're moved, you're told before you hear from the new lounge. If you gave a key, nobody without it takes your name while you're connected or in a group. A closed door keeps uninvited people in other lounges from finding or visiting you.
 
-- **Limits.** No lounge is ever over its limit, even after a split, and no group is too large for one. Only tested: that the limit is the one given by `--limit`, how little a split cuts, and that each side gets a quarter.
-- **One lounge each.** From arriving until you leave, you're in exactly one lounge. Only tested: what counts as leaving, which includes losing your connection and being dropped by the server.
-- **Roommates.** Those who are connected share a lounge. Connected or not, they stay in each other's group until one of them sends `alone`, which takes only its sender out.
-- **Keys.** An absent roommate's name is given to just those who bring the key that the roommate came with, or none if they had none. No command changes that key meanwhile, and a refused arrival changes nothing. Only tested: that your name is freed and your key forgotten once you're neither connected nor in a group.
-- **Replacing a connection.** While you're connected, a hello under your name is accepted just when you gave a key and it brings that key. That moves nobody, tells nobody else, and changes no key, group, door, request or invitation. Your whole queue is set aside for the old connection. Only tested: what each connection is then sent, and that the server tells the old one from the new, so that the old one can no longer speak for you or take you out when it ends.
-- **Consent.** Two groups become one only when a member of each has sent `together` to the other, and the first request is still open. That's enough, if both are connected, a lounge could hold everyone and there are places for them among the 10,000 roommates. Nobody can open a request for somebody else, and leaving or `alone` drops those from and to you. No request stays open between roommates, and `together` ends no other. Only tested: that there are never more than 10,000 roommates.
-- **Visits.** A visit is accepted just when the host is connected in another lounge, their door lets you in, and a lounge could hold you both and your connected roommates. It ends with you and your host in one lounge, even if it takes a split, and changes no group. A refused one changes nothing. Only tested: which refusal is given, which side moves and to what number, that nobody else moves, and that the visit counts as a reply.
-- **Doors.** While your door is closed, nobody outside your lounge succeeds with `where` or `visit` on you unless they hold your open invitation. Everyone else's `where` gives your true lounge while you're connected. Only your own `door` command changes your door while you're connected or in a group. Only tested: that it starts open and is forgotten with your key, and that while it's closed nobody's own replies or visits to you choose the lounge that they arrive in.
-- **Invitations.** Only your own `invite` opens an invitation from you, and only for the guest that you name. It ends with their accepted visit, when either of you leaves, or when you send `door closed`. Only tested: that nothing else ends it, and the limit of 32.
-- **Messages.** An accepted message is added once to the end of the queue of everyone then in the speaker's lounge, and to nobody else's.
-- **Queues.** No command removes or reorders what's in your queue, except that replacing your connection sets it aside. While you're in the chat, what's taken from it is handed to your connection once and in order. Only tested: that it's taken at all, that the rest is sent when you leave, and that it reaches the network.
-- **Slow readers.** You're never sent `bye too-slow` unless your own connection was offered over 1 MiB more than it took. No line is left out of your queue for lack of room. Only tested: that a burst waits for the server to catch up, so that a prompt reader isn't offered that much at once; and that somebody who does fall behind is dropped at once, which bounds what's kept for them.
-- **Moves.** Whichever command moves you, the first line that it queues for you is `moved`, with your old and new lounges. So it comes after all that you were sent in the old lounge, and before anything from the new one. It names the right cause for an arrival, a merge and a visit. Only tested: the cause when groups unite.
-- **Merging.** A round of merges joins only pairs that the rule under "Who goes where" allows, and goes on until no such pair is left. Only tested: that a round is run and takes effect every second, which lounges have waited long enough for it, and which partner is chosen.
-- **Allowances.** A connection's allowance is left behind just as it stands. A newcomer's has no more whole lines than any left behind that's still refilling. Nobody's arrival, line or leaving changes another connection's, except that a trade exchanges two as they stand. Only tested: that only a replaced connection and its replacement trade, that each line waits its turn, that every ending leaves its allowance behind, and that it stays there until it's taken or full.
+Those proofs are about the server's decisions. That your lines are read correctly, and that your outbox reaches you over the network, is only tested. So is how good the server's choices are: where you arrive, how little conversation a split cuts, and which lounges it picks to merge.
+
+To check it all yourself, run `stet prove --thorough` and then `stet test --thorough --scripts`.
+
+### Where each proof stops
+| Subject | What's proved | What's only tested |
+|-|-|-|
+| Limits | No lounge is ever over its limit, even after a split, and no group is too large for one. | The limit is the one given by `--limit`. A split cuts little, and gives each side a quarter. |
+| One lounge each | From arriving until you leave, you're in exactly one lounge. | Losing your connection and being dropped both count as leaving. |
+| Roommates | Those who are connected share a lounge. Connected or not, they stay in each other's group until one of them sends `alone`, which takes only its sender out. | There are never more than 10,000 roommates. |
+| Consent | Two groups become one only when a member of each has sent `together` to the other, and the first request is still open. That's enough, if both are connected, a lounge could hold everyone and there are places for them among the 10,000. Nobody can open a request for somebody else, and leaving or `alone` drops those from and to you. No request stays open between roommates, and `together` ends no other. | You may have only 32 requests open. |
+| Keys | An absent roommate's name is given to just those who bring the key that the roommate came with, or none if they had none. No command changes that key meanwhile, and a refused hello changes nothing. | Your name is freed and your key forgotten once you're neither connected nor in a group. |
+| Replacing a connection | While you're connected, a hello under your name is accepted just when you gave a key and it brings that key. That moves nobody, tells nobody else, and changes no key, group, door, request or invitation. Your whole outbox is set aside for the old connection. | Each connection is then sent the right lines. The old one can no longer speak for you, or take you out when it ends. |
+| Visits | A visit is accepted just when the host is connected in another lounge, their door lets you in, and a lounge could hold you both and your connected roommates. It ends with you and your host in one lounge, even if it takes a split, and changes no group. A refused one changes nothing. | The right refusal is given, the right side moves to the right number, and nobody else moves. The visit counts as a reply. |
+| Doors | While your door is closed, nobody outside your lounge succeeds with `where` or `visit` on you unless they hold your open invitation. Everyone else's `where` gives your true lounge while you're connected. Only your own `door` command changes your door while you're connected or in a group. | Your door starts open, and is forgotten with your key. While it's closed, nobody's own replies or visits to you choose the lounge that they arrive in. |
+| Invitations | Only your own `invite` opens an invitation from you, and only for the guest that you name. It ends with their accepted visit, when either of you leaves, or when you send `door closed`. | Nothing else ends it, and you may have only 32 open. |
+| Messages | An accepted message is added once to the end of the outbox of everyone then in the speaker's lounge, and to nobody else's. | A new line doesn't copy those that are already in an outbox. |
+| Outboxes | No command removes or reorders what's in your outbox, except that replacing your connection sets it aside. While you're in the chat, what's taken from it is handed to your connection once and in order. | It's taken at all, it reaches the network, and the rest is sent when you leave. |
+| Slow readers | You're never sent `bye too-slow` unless your own connection was offered over 1 MiB more than it took. No line is left out of your outbox for lack of room. | A burst waits for the server to catch up, so a prompt reader isn't offered that much at once. Somebody who does fall behind is dropped at once, which bounds what's kept for them. |
+| Moves | Whichever command moves you, the first line that it adds to your outbox is `moved`, with your old and new lounges. It names the right cause for an arrival, a merge and a visit. | The cause is right when groups unite. Nobody who stayed is sent `moved`. |
+| Merging | A round of merges joins only pairs that the rule under "Who goes where" allows, and goes on until no such pair is left. | A round is run and takes effect every second, it takes just the lounges that have waited long enough, and each gets the right partner. |
+| Allowances | A connection's allowance is left behind just as it stands. A newcomer's has no more whole lines than any left behind that's still refilling. Nobody's arrival, line or leaving changes another connection's, except that a trade exchanges two as they stand. | Only a replaced connection and its replacement trade, and each line waits its turn. Every ending leaves its allowance behind, where it stays until it's taken or full. |
+
+It's also only tested that each line runs the right command under its sender's name, that the other notices are right, that replies fade, and that the timeouts hold.
 
 The proofs are about commands that finish. Overflows, indexes and a few lookups are checked at run time, and a failed check would undo that command and end its connection, or skip that round of merges. The proofs also rely on Stet's `shared_state` to commit each command whole, one at a time.
 
-Also only tested: that each line, including a hello and its key, is read correctly and runs the right command under its sender's name; that `moved` goes to nobody who stayed, beyond the step that sends it; the other notices; which lounge you arrive in; fading; timeouts; and that a new line doesn't copy those already in a queue.
+### The tests
+The scenes in src/scenes/ run the real server on a simulated network and clock, with a file for each subject, and include races. The tests beside each module check random histories against what residents were told, small splits against a search of every division, and large ones against crowds whose best split is known.
 
-The tests include races on a simulated network, random histories checked against what residents were told, small splits checked against a search of every division, large ones against crowds whose best split is known, and, on the built server, 2,000 residents arriving or visiting at once, 1,000 replacing their connections at once, bursts of up to 9,500 messages in a lounge of 500, and 10,000 roommates.
+The scripts in test/ load the built server. They have 2,000 residents arrive or visit at once, and 1,000 replace their connections at once. They also send bursts of up to 9,500 messages in a lounge of 500, and fill all 10,000 places for roommates.

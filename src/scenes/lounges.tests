@@ -101,6 +101,31 @@ test "a message that races a split reaches the whole lounge before it, or one si
   })
 }
 
+test "the first conversation in README.md runs as shown" {
+  with_server(["--limit", "3"], () => {
+    var heard = Map<Text, Text>()
+    for (name, line) in [
+      ("ann", "hello ann"),
+      ("bob", "hello bob"),
+      ("cat", "hello cat"),
+      ("ann", "say where is the laundry?"),
+      ("cat", "reply ann in the basement"),
+      ("dan", "hello dan"),
+    ] {
+      answer = send(name, "{line}\n")
+      heard.get_or_insert(name, "").add(answer)
+    }
+
+    for name, edit text in heard { text.add(receive(name)) }
+    talk = "said ann where is the laundry?\nreplied cat ann in the basement\n"
+    expect heard["ann"] == "welcome ann\nlounge 1 ann\njoined bob\njoined cat\n{talk}went 2 bob\n"
+    expect heard["bob"]
+      == "welcome bob\nlounge 1 ann bob\njoined cat\n{talk}moved 1 2 split\nlounge 2 bob dan\n"
+    expect heard["cat"] == "welcome cat\nlounge 1 ann bob cat\n{talk}went 2 bob\n"
+    expect heard["dan"] == "welcome dan\nlounge 2 bob dan\n"
+  })
+}
+
 test "a split cuts a busy exchange that has faded before a slight one that's fresh" {
   (half_life, expected) = each(("1m", "ann bob"), ("10h", "bob cat"))
   with_server(["--limit", "4", "--half-life", half_life], () => {
