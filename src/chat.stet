@@ -399,10 +399,10 @@ pub fn Chat.visit(edit self, edit tx: Tx, name: Str, host: Str, now: MonotonicTi
   @invitations.remove(host, name)
   @reseat(edit tx, next, :visit(visitors), now)
   @outboxes.send_to_all(edit tx, visitors, Frozen.of(Notice.visited(name, host).line()))
-
-  // So far, outboxes have only been added to.
-  prove every one: Text { @outboxes.only_grew(old @outboxes, one) }
   @tell(edit tx, host, :visited(name, host))
+
+  // Each of those three only added to outboxes.
+  prove every one: Text { @outboxes.only_grew(old @outboxes, one) }
 }
 
 pub fn Chat.invite(edit self, edit tx: Tx, name: Str, guest: Str) fails Refusal {

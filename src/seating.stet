@@ -429,9 +429,13 @@ pub fn Seating.unite(edit self, one: Str, other: Str) -> Lounge fails Refusal {
   if @roommate_count() + newcomers > max_roommates { fail Refusal.too_many_groups }
 
   lounge = @set_aside([kept, absorbed])
+  spec aside = @residents
   for _, edit resident in @residents {
     if resident.group == absorbed { resident.group = kept }
   }
+
+  // Joining the groups moved nobody.
+  prove every name: Text { @residents.get(name)?.lounge == aside.get(name)?.lounge }
 
   // Every group still fits in a lounge.
   prove every group: Group {

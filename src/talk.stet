@@ -91,7 +91,7 @@ fn see_off(edit connection: Connection, edit backlog: Backlog, session: Session,
 type FirstLine = whole(List<u8>) | too_long
 
 fn first_line(edit connection: Connection) -> FirstLine fails EndReason {
-  connection.mark_idle()  // A shutdown needn't wait for a hello, and can say goodbye at once.
+  connection.mark_idle()  // A shutdown needn't wait for a client that has sent nothing.
   bytes = tasks.limit_waits(
     hello_timeout,
     () => connection.read_line(max_line_size),
